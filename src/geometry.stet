@@ -1,0 +1,140 @@
+// Where gears mesh and where parts touch, seen along the shafts. The tests here compare squares of
+// whole micrometers, so nothing is rounded. The ranges are what keeps those squares in an Int.
+
+pub type Mm = Decimal(3)
+pub type Coordinate = Mm where -100_000 <= it <= 100_000
+pub type Length = Mm where 0 < it <= 100_000
+
+// The module, which is the pitch diameter for each tooth. Below 0.05 mm, one tooth more would be
+// lost in the mesh tolerance.
+pub type ToothSize = Mm where 0.05 <= it <= 100
+
+// With fewer than three teeth, the roots would pass the center.
+pub type Teeth = Int where 3 <= it <= 10_000
+pub type Plane = Int where it >= 1
+
+const mesh_tolerance: Mm = 0.01
+
+// The housing's lower left corner is at 0, 0.
+pub data Point { x: Coordinate, y: Coordinate }
+pub data Housing { width: Length, height: Length }
+
+// A gear in its place.
+pub data Wheel { center: Point, plane: Plane, teeth: Teeth, tooth_size: ToothSize }
+
+pub type Diameter = Mm where 0 < it <= 1_000_200
+pub data Disc { center: Point, diameter: Diameter }
+
+// Returns the length without trailing zeros, as in "2.5".
+pub fn mm_text(length: Mm) -> Text { length.text().without_trailing_zeros() }
+
+fn squared_distance(a: Point, b: Point) -> Int {
+  (across, up) = (a.x.units - b.x.units, a.y.units - b.y.units)
+  across * across + up * up
+}
+
+pub fn Wheel.pitch_diameter(self) -> Mm { @tooth_size * @teeth }
+
+// A standard tooth stands one module above the pitch circle, and its root is 1.25 below.
+pub fn Wheel.tips(self) -> Disc {
+  claim result.center == @center and result.diameter.units == @tooth_size.units * (@teeth + 2)
+
+  Disc { center: @center, diameter: @tooth_size * (@teeth + 2) }
+}
+
+pub fn Wheel.has_room_for_shaft(self, diameter: Length) -> Bool {
+  claim result == (100 * diameter.units < @tooth_size.units * (100 * @teeth - 250))
+
+  diameter * 2 < @tooth_size * (2 * @teeth - 5)
+}
+
+// Returns true if the two would mesh at the right distance.
+pub fn Wheel.matches(self, other: Wheel) -> Bool {
+  @plane == other.plane and @tooth_size == other.tooth_size
+}
+
+// Twice the distance from `a` to `b`, squared, in micrometers.
+pub spec fn span_squared(a: Point, b: Point) -> Int {
+  (2 * a.x.units - 2 * b.x.units) * (2 * a.x.units - 2 * b.x.units)
+    + (2 * a.y.units - 2 * b.y.units) * (2 * a.y.units - 2 * b.y.units)
+}
+
+// The rule of meshing. Both sides are doubled, so 20 is the tolerance of 10 micrometers.
+pub spec fn should_mesh(a: Wheel, b: Wheel) -> Bool {
+  span = a.tooth_size.units * (a.teeth + b.teeth)
+  a.plane == b.plane
+    and a.tooth_size == b.tooth_size
+    and (span - 20) * (span - 20) <= span_squared(a.center, b.center) <= (span + 20) * (span + 20)
+}
+
+pub fn Wheel.meshes_with(self, other: Wheel) -> Bool {
+  claim result == should_mesh(self, other)
+
+  if not @matches(other) { return false }
+  span = @pitch_diameter() + other.pitch_diameter()
+  (near, far) = ((span - mesh_tolerance * 2).units, (span + mesh_tolerance * 2).units)
+  near * near <= 4 * squared_distance(@center, other.center) <= far * far
+}
+
+pub proof fn meshing_is_mutual(a: Wheel, b: Wheel) { claim a.meshes_with(b) == b.meshes_with(a) }
+
+// The tolerance never hides a wrong tooth count.
+pub proof fn only_one_count_meshes(a: Wheel, b: Wheel, other: Wheel) {
+  require other.center == b.center, a.meshes_with(b), a.meshes_with(other)
+  claim other.teeth == b.teeth
+}
+
+pub spec fn covers(disc: Disc, point: Point) -> Bool {
+  span_squared(disc.center, point) < disc.diameter.units * disc.diameter.units
+}
+
+pub spec fn should_overlap(a: Disc, b: Disc) -> Bool {
+  span = a.diameter.units + b.diameter.units
+  span_squared(a.center, b.center) < span * span
+}
+
+// Discs that only touch don't overlap.
+pub fn Disc.overlaps(self, other: Disc) -> Bool {
+  claim result == should_overlap(self, other)
+
+  span = (@diameter + other.diameter).units
+  4 * squared_distance(@center, other.center) < span * span
+}
+
+// Two discs that are said not to overlap have no point in common.
+pub proof fn apart_share_no_point(a: Disc, b: Disc, point: Point) {
+  require covers(a, point), covers(b, point)
+  claim a.overlaps(b)
+
+  triangle_inequality(
+    2 * (a.center.x.units - point.x.units),
+    2 * (a.center.y.units - point.y.units),
+    a.diameter.units,
+    2 * (point.x.units - b.center.x.units),
+    2 * (point.y.units - b.center.y.units),
+    b.diameter.units,
+  )
+}
+
+// If (p, q) is shorter than a, and (r, s) is shorter than b, their sum is shorter than a + b.
+proof fn triangle_inequality(p: Int, q: Int, a: Int, r: Int, s: Int, b: Int) {
+  require a > 0, b > 0, p * p + q * q < a * a, r * r + s * s < b * b
+  claim (p + r) * (p + r) + (q + s) * (q + s) < (a + b) * (a + b)
+
+  prove (p * b - r * a) * (p * b - r * a) + (q * b - s * a) * (q * b - s * a) >= 0
+  prove (p * p + q * q) * (b * b) < (a * a) * (b * b)
+  prove (r * r + s * s) * (a * a) < (b * b) * (a * a)
+  prove (a * b) * (p * r + q * s) < (a * b) * (a * b)
+  prove p * r + q * s < a * b
+}
+
+pub fn Housing.holds(self, disc: Disc) -> Bool {
+  claim if result {
+    every point: Point {
+      if covers(disc, point) { 0 < point.x < @width and 0 < point.y < @height }
+    }
+  }
+
+  Point { x, y } = disc.center
+  disc.diameter <= min(min(x, @width - x), min(y, @height - y)) * 2
+}
