@@ -1,0 +1,152 @@
+// What the engineer has sketched, and the changes that she can make to it.
+import ./geometry { Housing, Length, Plane, Point, Teeth, ToothSize, Wheel }
+
+pub type Name = Text where it.size > 0, "can't be empty"
+
+// An input speed in rpm, or a ratio that's wanted.
+pub type Amount = Decimal(3) where 0 < it <= 1_000_000
+
+// A gear with a clutch spins freely on its shaft, except in the settings that are named here.
+pub data Clutch { engaged_in: List<Name> = [] }
+
+// A gear with no clutch is fixed to its shaft.
+pub data Gear { plane: Plane, teeth: Teeth, tooth_size: ToothSize, clutch: Clutch? = none }
+
+pub type Role = input | output
+
+pub data Shaft {
+  name: Name,
+  center: Point,
+  diameter: Length = 12,
+  role: Role? = none,
+  // A stub reaches only from its first gear to its last. Other shafts pass through every plane.
+  is_stub: Bool = false,
+  gears: List<Gear> = [],
+}
+
+// A choice of clutches, such as first gear.
+pub data Setting { name: Name, wanted_ratio: Amount? = none }
+
+pub type Design {
+  pub housing: Housing,
+  pub input_rpm: Amount,
+  pub readonly shafts: List<Shaft>,
+  pub readonly settings: List<Setting>,
+}
+  claim every i in 0..@shafts.size {
+    every j in 0..i { @shafts[i].name != @shafts[j].name }
+  },
+    "two shafts have the same name"
+
+  claim every i in 0..@shafts.size {
+    every j in 0..i {
+      @shafts[i].role is none or @shafts[i].role != @shafts[j].role
+    }
+  },
+    "there's more than one input or output"
+
+  claim every shaft in @shafts {
+    every i in 0..shaft.gears.size {
+      every j in 0..i { shaft.gears[i].plane != shaft.gears[j].plane }
+    }
+  },
+    "a shaft has two gears on one plane"
+
+  claim @settings.size > 0, "there has to be a setting"
+  claim every i in 0..@settings.size {
+    every j in 0..i { @settings[i].name != @settings[j].name }
+  },
+    "two settings have the same name"
+
+pub table Refusal | message: Str {
+  name_taken      | "That name is taken."
+  plane_taken     | "This shaft already has a gear on that plane."
+  no_gear         | "This shaft has no gear on this plane."
+}
+
+pub fn Design.new() -> Design {
+  Design {
+    housing: Housing { width: 240, height: 160 },
+    input_rpm: 1000,
+    shafts: [],
+    settings: [Setting { name: "1st" }],
+  }
+}
+
+pub fn Shaft.gear_on(self, plane: Plane) -> read Gear? {
+  @gears.first_where(gear => gear.plane == plane)
+}
+
+pub fn Shaft.wheel(self, gear: Gear) -> Wheel {
+  Wheel { center: @center, plane: gear.plane, teeth: gear.teeth, tooth_size: gear.tooth_size }
+}
+
+pub fn Design.find_role(self, role: Role) -> Size? {
+  @shafts.find_where(shaft => shaft.role == role)
+}
+
+// Counts A to Z, and then AA, AB and so on, from 0.
+fn letters(number: Size) -> Text {
+  last = "{Char(u8('A' + number % 26))}"
+  if number < 26 { last } else { letters(number / 26 - 1) + last }
+}
+
+// Adds a shaft with the first free letter. It's the input, unless there is one.
+pub fn Design.add_shaft(edit self, center: Point) {
+  var number = 0, name: Name = "A"
+  while @shafts.any(shaft => shaft.name == name) {
+    number += 1
+    name = letters(number)
+  }
+
+  role: Role? = if @find_role(:input) is none { :input } else { none }
+  @shafts.push(Shaft { name, center, role })
+}
+
+pub fn Design.remove_shaft(edit self, shaft: Size) { @shafts.remove(shaft) }
+
+pub fn Design.move_shaft(edit self, shaft: Size, center: Point) { @shafts[shaft].center = center }
+
+pub fn Design.size_shaft(edit self, shaft: Size, diameter: Length) {
+  @shafts[shaft].diameter = diameter
+}
+
+pub fn Design.rename_shaft(edit self, shaft: Size, name: Name) {
+  if name == @shafts[shaft].name { return }
+  if @shafts.any(other => other.name == name) { fail Refusal.name_taken }
+  @shafts[shaft].name = name
+}
+
+pub fn Design.toggle_stub(edit self, shaft: Size) {
+  @shafts[shaft].is_stub = not @shafts[shaft].is_stub
+}
+
+// Takes the role from whichever shaft had it.
+pub fn Design.give_role(edit self, shaft: Size, role: Role) {
+  if @find_role(role) is some(holder) { @shafts[holder].role = none }
+  @shafts[shaft].role = role
+}
+
+fn Design.find_gear(self, shaft: Size, plane: Plane) -> Size {
+  @shafts[shaft].gears.find_where(gear => gear.plane == plane) else fail Refusal.no_gear
+}
+
+pub fn Design.add_gear(edit self, shaft: Size, gear: Gear) {
+  if @shafts[shaft].gear_on(gear.plane) is not none { fail Refusal.plane_taken }
+  @shafts[shaft].gears.push(gear)
+}
+
+// Puts `gear` in place of the one on `plane`, though it may be on another plane itself.
+pub fn Design.replace_gear(edit self, shaft: Size, plane: Plane, gear: Gear) {
+  at = @find_gear(shaft, plane)
+  if gear.plane != plane and @shafts[shaft].gear_on(gear.plane) is not none {
+    fail Refusal.plane_taken
+  }
+
+  @shafts[shaft].gears[at] = gear
+}
+
+pub fn Design.remove_gear(edit self, shaft: Size, plane: Plane) {
+  at = @find_gear(shaft, plane)
+  @shafts[shaft].gears.remove(at)
+}
