@@ -58,10 +58,22 @@ pub type Design {
   },
     "two settings have the same name"
 
+  claim every shaft in @shafts {
+    every gear in shaft.gears { gear.names_only(@settings) }
+  },
+    "a clutch is engaged in a setting that doesn't exist"
+
+fn Gear.names_only(self, settings: [Setting]) -> Bool {
+  clutch = @clutch else return true
+  clutch.engaged_in.all(name => settings.any(setting => setting.name == name))
+}
+
 pub table Refusal | message: Str {
   name_taken      | "That name is taken."
   plane_taken     | "This shaft already has a gear on that plane."
   no_gear         | "This shaft has no gear on this plane."
+  no_clutch       | "This gear is fixed to its shaft, so there's no clutch to engage."
+  last_setting    | "A design needs at least one setting."
 }
 
 pub fn Design.new() -> Design {
@@ -131,22 +143,92 @@ fn Design.find_gear(self, shaft: Size, plane: Plane) -> Size {
   @shafts[shaft].gears.find_where(gear => gear.plane == plane) else fail Refusal.no_gear
 }
 
-pub fn Design.add_gear(edit self, shaft: Size, gear: Gear) {
-  if @shafts[shaft].gear_on(gear.plane) is not none { fail Refusal.plane_taken }
-  @shafts[shaft].gears.push(gear)
+// The new gear is fixed to its shaft.
+pub fn Design.add_gear(edit self, shaft: Size, plane: Plane, teeth: Teeth, tooth_size: ToothSize) {
+  if @shafts[shaft].gear_on(plane) is not none { fail Refusal.plane_taken }
+  @shafts[shaft].gears.push(Gear { plane, teeth, tooth_size })
 }
 
-// Puts `gear` in place of the one on `plane`, though it may be on another plane itself.
-pub fn Design.replace_gear(edit self, shaft: Size, plane: Plane, gear: Gear) {
+pub fn Design.size_gear(edit self, shaft: Size, plane: Plane, teeth: Teeth, tooth_size: ToothSize) {
   at = @find_gear(shaft, plane)
-  if gear.plane != plane and @shafts[shaft].gear_on(gear.plane) is not none {
-    fail Refusal.plane_taken
-  }
+  edit gear = @shafts[shaft].gears[at]
+  (gear.teeth, gear.tooth_size) = (teeth, tooth_size)
+}
 
-  @shafts[shaft].gears[at] = gear
+pub fn Design.move_gear(edit self, shaft: Size, from: Plane, to: Plane) {
+  at = @find_gear(shaft, from)
+  if to != from and @shafts[shaft].gear_on(to) is not none { fail Refusal.plane_taken }
+  @shafts[shaft].gears[at].plane = to
 }
 
 pub fn Design.remove_gear(edit self, shaft: Size, plane: Plane) {
   at = @find_gear(shaft, plane)
   @shafts[shaft].gears.remove(at)
+}
+
+// Returns true if the gear has to turn with its shaft in this setting.
+pub fn Gear.is_held(self, setting: Setting) -> Bool {
+  clutch = @clutch else return true
+  clutch.engaged_in.has(setting.name)
+}
+
+// Fixes the gear to its shaft, or gives it a clutch that's engaged only in this setting.
+pub fn Design.toggle_clutch(edit self, shaft: Size, plane: Plane, setting: Size) {
+  at = @find_gear(shaft, plane)
+  name = @settings[setting].name
+  edit gear = @shafts[shaft].gears[at]
+  gear.clutch = if gear.clutch is none { Clutch { engaged_in: [name] } } else { none }
+}
+
+pub fn Design.toggle_engaged(edit self, shaft: Size, plane: Plane, setting: Size) {
+  at = @find_gear(shaft, plane)
+  name = @settings[setting].name
+  edit clutch = @shafts[shaft].gears[at].clutch else fail Refusal.no_clutch
+  if clutch.engaged_in.has(name) {
+    clutch.engaged_in.retain(other => other != name)
+  } else {
+    clutch.engaged_in.push(name)
+  }
+}
+
+// The new setting has every clutch released.
+pub fn Design.add_setting(edit self, setting: Setting) {
+  if @settings.any(other => other.name == setting.name) { fail Refusal.name_taken }
+  @settings.push(setting)
+}
+
+// Returns the gear with its clutch engaged in the setting `to`, if any, in place of `from`.
+fn Gear.with_setting_renamed(self, from: Name, to: Name?) -> Gear {
+  claim result.plane == @plane
+  claim if result.clutch is some(clutch) {
+    @clutch is some(was) and every name in clutch.engaged_in {
+      to == name or (name != from and was.engaged_in.has(name))
+    }
+  }
+
+  clutch = @clutch else return self
+  var engaged_in = clutch.engaged_in.filter(name => name != from)
+  if to is some(name) and clutch.engaged_in.has(from) { engaged_in.push(name) }
+  Gear { ..self, clutch: Clutch { engaged_in } }
+}
+
+fn Shaft.with_setting_renamed(self, from: Name, to: Name?) -> Shaft {
+  Shaft { ..self, gears: @gears.map(gear => gear.with_setting_renamed(from, to)) }
+}
+
+// The setting keeps its clutches, even under a new name.
+pub fn Design.replace_setting(edit self, at: Size, setting: Setting) {
+  name = @settings[at].name
+  if setting.name != name and @settings.any(other => other.name == setting.name) {
+    fail Refusal.name_taken
+  }
+
+  @shafts = @shafts.map(shaft => shaft.with_setting_renamed(name, setting.name))
+  @settings[at] = setting
+}
+
+pub fn Design.remove_setting(edit self, at: Size) {
+  if @settings.size == 1 { fail Refusal.last_setting }
+  removed = @settings.remove(at)
+  @shafts = @shafts.map(shaft => shaft.with_setting_renamed(removed.name, none))
 }

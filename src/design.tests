@@ -36,16 +36,60 @@ test "the first shaft is the input, until another is given that role" {
 
 test "a shaft has one gear on each plane" {
   var design = with_shafts(1)
-  design.add_gear(0, gear(1, 20))
-  design.add_gear(0, gear(2, 30))
-  expect design.add_gear(0, gear(1, 40)) fails Refusal.plane_taken
-  expect design.replace_gear(0, 2, gear(1, 40)) fails Refusal.plane_taken
+  design.add_gear(0, 1, 20, 2)
+  design.add_gear(0, 2, 30, 2)
+  expect design.add_gear(0, 1, 40, 2) fails Refusal.plane_taken
+  expect design.move_gear(0, 2, 1) fails Refusal.plane_taken
 
-  design.replace_gear(0, 2, gear(2, 31))
-  design.replace_gear(0, 1, gear(3, 21))
-  expect design.shafts[0].gears == [gear(3, 21), gear(2, 31)]
+  design.size_gear(0, 2, 31, 2)
+  design.move_gear(0, 2, 2)
+  design.move_gear(0, 1, 3)
+  expect design.shafts[0].gears == [gear(3, 20), gear(2, 31)]
 
   design.remove_gear(0, 3)
   expect design.remove_gear(0, 3) fails Refusal.no_gear
   expect design.shafts[0].gears == [gear(2, 31)]
+}
+
+// It has one shaft with one gear, whose clutch is engaged in the first of two settings.
+fn with_clutch() -> Design {
+  var design = with_shafts(1)
+  design.add_setting(Setting { name: "2nd" })
+  design.add_gear(0, 1, 20, 2)
+  design.toggle_clutch(0, 1, 0)
+  design
+}
+
+fn held(design: Design) -> List<Bool> {
+  design.settings.map(setting => design.shafts[0].gears[0].is_held(setting))
+}
+
+test "a clutch is engaged for each setting separately, and a fixed gear is held in all" {
+  var design = with_clutch()
+  expect held(design) == [true, false]
+  design.toggle_engaged(0, 1, 1)
+  expect held(design) == [true, true]
+  design.toggle_engaged(0, 1, 0)
+  expect held(design) == [false, true]
+
+  design.toggle_clutch(0, 1, 0)
+  expect held(design) == [true, true]
+  expect design.toggle_engaged(0, 1, 0) fails Refusal.no_clutch
+}
+
+test "a setting that's renamed keeps its clutches" {
+  var design = with_clutch()
+  expect design.replace_setting(0, Setting { name: "2nd" }) fails Refusal.name_taken
+  design.replace_setting(0, Setting { name: "Low", wanted_ratio: 3 })
+  design.add_setting(Setting { name: "1st" })
+  expect held(design) == [true, false, false]
+}
+
+test "a setting that's removed leaves nothing for the next of its name" {
+  var design = with_clutch()
+  design.remove_setting(0)
+  expect design.remove_setting(0) fails Refusal.last_setting
+  design.add_setting(Setting { name: "1st" })
+  expect design.add_setting(Setting { name: "1st" }) fails Refusal.name_taken
+  expect held(design) == [false, false]
 }
