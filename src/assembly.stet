@@ -1,0 +1,155 @@
+// A design with its gears put in their places: which of them mesh, and how they turn in a setting.
+import ./design { Design, Gear, Setting, Shaft }
+import ./geometry { Wheel }
+import ./train { Conflict, Link, Motion }
+
+// A gear, and the number of its shaft.
+pub data Mounted { shaft: Size, gear: Gear, wheel: Wheel }
+
+// The numbers of two gears.
+pub data Mesh { a: Size, b: Size }
+
+pub type Assembly {
+  pub readonly design: Design,
+  pub readonly gears: List<Mounted>,
+  pub readonly meshes: List<Mesh>,
+}
+  claim are_gears_of(@gears, @design.shafts)
+  claim are_meshes_of(@meshes, @gears)
+
+pub spec fn is_mounted(mounted: Mounted, shafts: [Shaft]) -> Bool {
+  mounted.shaft < shafts.size
+    and shafts[mounted.shaft].gears.has(mounted.gear)
+    and mounted.wheel.center == shafts[mounted.shaft].center
+    and mounted.wheel.plane == mounted.gear.plane
+    and mounted.wheel.teeth == mounted.gear.teeth
+    and mounted.wheel.tooth_size == mounted.gear.tooth_size
+}
+
+// No gear is made up, and none is left out.
+pub spec fn are_gears_of(gears: [Mounted], shafts: [Shaft]) -> Bool {
+  every mounted in gears { is_mounted(mounted, shafts) } and every at, shaft in shafts {
+    every gear in shaft.gears {
+      any mounted in gears { mounted.shaft == at and mounted.gear == gear }
+    }
+  }
+}
+
+// No mesh is made up, and none is left out.
+pub spec fn are_meshes_of(meshes: [Mesh], gears: [Mounted]) -> Bool {
+  every mesh in meshes {
+    mesh.a < mesh.b < gears.size and geometry.should_mesh(gears[mesh.a].wheel, gears[mesh.b].wheel)
+  }
+    and every b in 0..gears.size {
+      every a in 0..b {
+        if geometry.should_mesh(gears[a].wheel, gears[b].wheel) { meshes.has(Mesh { a, b }) }
+      }
+    }
+}
+
+fn mount_gears(shafts: [Shaft]) -> List<Mounted> {
+  claim are_gears_of(result, shafts)
+
+  var gears = List<Mounted>()
+  for at, shaft in shafts {
+    invariant are_gears_of(gears, shafts[..at])
+
+    gears += shaft.gears.map(gear => Mounted { shaft: at, gear, wheel: shaft.wheel(gear) })
+  }
+
+  gears
+}
+
+fn find_meshes(gears: [Mounted]) -> List<Mesh> {
+  claim are_meshes_of(result, gears)
+
+  var meshes = List<Mesh>()
+  for b, second in gears {
+    invariant are_meshes_of(meshes, gears[..b])
+
+    spec earlier = meshes
+    for a, first in gears[..b] {
+      invariant every mesh in earlier { meshes.has(mesh) }
+      invariant every mesh in meshes {
+        mesh.a < mesh.b <= b and geometry.should_mesh(gears[mesh.a].wheel, gears[mesh.b].wheel)
+      }
+
+      invariant every done in 0..a {
+        if geometry.should_mesh(gears[done].wheel, second.wheel) { meshes.has(Mesh { a: done, b }) }
+      }
+
+      if first.wheel.meshes_with(second.wheel) { meshes.push(Mesh { a, b }) }
+    }
+  }
+
+  meshes
+}
+
+pub fn Assembly.new(take design: Design) -> Assembly {
+  claim result.design == design
+
+  gears = mount_gears(design.shafts)
+  Assembly { design, meshes: find_meshes(gears), gears }
+}
+
+// How everything turns in one setting.
+pub data Running { shafts: List<Motion>, gears: List<Motion>, conflicts: List<Conflict> }
+
+// The solver's bodies are the shafts, and then the gears. A gear that's held is part of its shaft's
+// body, and leaves its own unused.
+pub fn Assembly.body_of(self, gear: Size, setting: Setting) -> Size {
+  mounted = @gears[gear]
+  if mounted.gear.is_held(setting) { mounted.shaft } else { @design.shafts.size + gear }
+}
+
+pub fn Assembly.link(self, mesh: Mesh, setting: Setting) -> Link {
+  Link {
+    a: @body_of(mesh.a, setting),
+    a_teeth: @gears[mesh.a].gear.teeth,
+    b: @body_of(mesh.b, setting),
+    b_teeth: @gears[mesh.b].gear.teeth,
+  }
+}
+
+pub fn Assembly.links(self, setting: Setting) -> List<Link> {
+  @meshes.map(mesh => @link(mesh, setting))
+}
+
+pub fn Assembly.run(self, setting: Setting) -> Running {
+  claim result.shafts.size == @design.shafts.size and result.gears.size == @gears.size
+
+  // Gears in mesh turn by their tooth counts, or else are both locked.
+  claim every mesh in @meshes {
+    train.move_together(@link(mesh, setting), result.gears[mesh.a], result.gears[mesh.b])
+  }
+
+  // A gear that's fixed, or whose clutch is engaged, turns with its shaft.
+  claim every at, mounted in @gears {
+    if mounted.gear.clutch is none
+        or mounted.gear.clutch is some(clutch) and clutch.engaged_in.has(setting.name) {
+      result.gears[at] == result.shafts[mounted.shaft]
+    }
+  }
+
+  claim every at, motion in result.shafts {
+    train.is_true(
+      motion,
+      at,
+      @links(setting),
+      @design.shafts.size + @gears.size,
+      @design.find_role(:input),
+    )
+  }
+
+  claim every at, shaft in @design.shafts {
+    if shaft.role == :input { train.is_input_motion(result.shafts[at]) }
+  }
+
+  shaft_count = @design.shafts.size
+  solution = train.solve(@links(setting), shaft_count + @gears.size, @design.find_role(:input))
+  Running {
+    shafts: solution.motions[..shaft_count],
+    gears: List.filled_by(@gears.size, gear => solution.motions[@body_of(gear, setting)]),
+    conflicts: solution.conflicts,
+  }
+}
