@@ -102,6 +102,12 @@ pub fn Assembly.body_of(self, gear: Size, setting: Setting) -> Size {
   if mounted.gear.is_held(setting) { mounted.shaft } else { @design.shafts.size + gear }
 }
 
+pub type Part = shaft(Size) | gear(Size)
+
+pub fn Assembly.part_of(self, body: Size) -> Part {
+  if body < @design.shafts.size { :shaft(body) } else { :gear(body - @design.shafts.size) }
+}
+
 pub fn Assembly.link(self, mesh: Mesh, setting: Setting) -> Link {
   Link {
     a: @body_of(mesh.a, setting),

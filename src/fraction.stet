@@ -58,6 +58,12 @@ pub fn Fraction.inverse(self) -> Fraction? {
   Fraction { numerator, denominator: @numerator.abs() }
 }
 
+pub fn Fraction.abs(self) -> Fraction { Fraction { ..self, numerator: @numerator.abs() } }
+
+pub fn Fraction.plus(self, number: Int) -> Fraction {
+  Fraction { ..self, numerator: @numerator.add(@denominator.mul_int(number)) }
+}
+
 pub fn Fraction.is_negative(self) -> Bool { @numerator.negative }
 
 // Returns "-3/2", or "4" for a whole number.

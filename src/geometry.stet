@@ -33,6 +33,11 @@ fn squared_distance(a: Point, b: Point) -> Int {
   across * across + up * up
 }
 
+// This is rounded to a micrometer, so it's for showing and not for deciding.
+pub fn Point.distance_to(self, other: Point) -> Mm {
+  Mm.units(((4 * squared_distance(self, other)).isqrt() + 1) / 2)
+}
+
 pub fn Wheel.pitch_diameter(self) -> Mm { @tooth_size * @teeth }
 
 // A standard tooth stands one module above the pitch circle, and its root is 1.25 below.
@@ -51,6 +56,11 @@ pub fn Wheel.has_room_for_shaft(self, diameter: Length) -> Bool {
 // Returns true if the two would mesh at the right distance.
 pub fn Wheel.matches(self, other: Wheel) -> Bool {
   @plane == other.plane and @tooth_size == other.tooth_size
+}
+
+// Returns the distance between centers at which the two mesh, to a micrometer.
+pub fn Wheel.mesh_distance(self, other: Wheel) -> Mm {
+  (@pitch_diameter() + other.pitch_diameter()).div(2, :half_up)
 }
 
 // Twice the distance from `a` to `b`, squared, in micrometers.
