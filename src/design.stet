@@ -1,4 +1,5 @@
 // What the engineer has sketched, and the changes that she can make to it.
+import json { Json }
 import ./geometry { Housing, Length, Plane, Point, Teeth, ToothSize, Wheel }
 
 pub type Name = Text where it.size > 0, "can't be empty"
@@ -62,6 +63,8 @@ pub type Design {
     every gear in shaft.gears { gear.names_only(@settings) }
   },
     "a clutch is engaged in a setting that doesn't exist"
+
+pub Design is Json { is_saved = true }
 
 fn Gear.names_only(self, settings: [Setting]) -> Bool {
   clutch = @clutch else return true
@@ -232,3 +235,8 @@ pub fn Design.remove_setting(edit self, at: Size) {
   removed = @settings.remove(at)
   @shafts = @shafts.map(shaft => shaft.with_setting_renamed(removed.name, none))
 }
+
+pub fn Design.to_json(self) -> Text { json.pretty(json.encode(self)) + "\n" }
+
+// This refuses a design that breaks a rule above, or has a field that the next save would drop.
+pub fn Design.from_json(bytes: [u8]) -> Design { json.decode_saved<Design>(bytes) }

@@ -93,3 +93,31 @@ test "a setting that's removed leaves nothing for the next of its name" {
   expect design.add_setting(Setting { name: "1st" }) fails Refusal.name_taken
   expect held(design) == [false, false]
 }
+
+test "any design reads back as it was written" (design: Design) {
+  expect Design.from_json(design.to_json()) == design
+}
+
+test "a file that breaks a rule is refused, with the reason" {
+  var design = with_clutch()
+  design.add_gear(0, 2, 30, 2)
+  design.add_shaft(origin)
+  design.give_role(1, :output)
+  expect Design.from_json(design.to_json()) == design
+
+  (from, to, reason) = each(
+    (`"name": "B"`, `"name": "A"`, "two shafts have the same name"),
+    (`"output"`, `"input"`, "more than one input"),
+    (`"plane": 2`, `"plane": 1`, "two gears on one plane"),
+    (`"name": "2nd"`, `"name": "1st"`, "two settings have the same name"),
+    (`"name": "1st"`, `"name": "Low"`, "a setting that doesn't exist"),
+    (`"teeth": 30`, `"teeth": 0`, "shafts[0].gears[1].teeth"),
+    (`"is_stub"`, `"is_stud"`, "isn't known"),
+  )
+  _ = Design.from_json(design.to_json().replace(from, to)) catch e {
+    expect "{e}".contains(reason)
+    return
+  }
+
+  expect false
+}

@@ -1,5 +1,6 @@
 // Where gears mesh and where parts touch, seen along the shafts. The tests here compare squares of
 // whole micrometers, so nothing is rounded. The ranges are what keeps those squares in an Int.
+import json { Json }
 
 pub type Mm = Decimal(3)
 pub type Coordinate = Mm where -100_000 <= it <= 100_000
@@ -16,8 +17,8 @@ pub type Plane = Int where it >= 1
 const mesh_tolerance: Mm = 0.01
 
 // The housing's lower left corner is at 0, 0.
-pub data Point { x: Coordinate, y: Coordinate }
-pub data Housing { width: Length, height: Length }
+pub data Point is Json { x: Coordinate, y: Coordinate }
+pub data Housing is Json { width: Length, height: Length }
 
 // A gear in its place.
 pub data Wheel { center: Point, plane: Plane, teeth: Teeth, tooth_size: ToothSize }
