@@ -34,11 +34,13 @@ pub type Design {
   pub readonly shafts: List<Shaft>,
   pub readonly settings: List<Setting>,
 }
+  // allow(slow-guard): the search for meshes compares every pair too.
   claim every i in 0..@shafts.size {
     every j in 0..i { @shafts[i].name != @shafts[j].name }
   },
     "two shafts have the same name"
 
+  // allow(slow-guard): the search for meshes compares every pair too.
   claim every i in 0..@shafts.size {
     every j in 0..i {
       @shafts[i].role is none or @shafts[i].role != @shafts[j].role
@@ -54,11 +56,14 @@ pub type Design {
     "a shaft has two gears on one plane"
 
   claim @settings.size > 0, "there has to be a setting"
+
+  // allow(slow-guard): a gearbox has few settings.
   claim every i in 0..@settings.size {
     every j in 0..i { @settings[i].name != @settings[j].name }
   },
     "two settings have the same name"
 
+  // allow(slow-guard): a gearbox has few settings.
   claim every shaft in @shafts {
     every gear in shaft.gears { gear.names_only(@settings) }
   },
@@ -90,6 +95,11 @@ pub fn Design.new() -> Design {
 
 pub fn Shaft.gear_on(self, plane: Plane) -> read Gear? {
   @gears.first_where(gear => gear.plane == plane)
+}
+
+// Returns the name with any role, as in "A (input)".
+pub fn Shaft.title(self) -> Text {
+  if @role is some(role) { "{@name} ({role.name})" } else { @name }
 }
 
 pub fn Shaft.wheel(self, gear: Gear) -> Wheel {

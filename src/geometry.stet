@@ -26,8 +26,8 @@ pub data Wheel { center: Point, plane: Plane, teeth: Teeth, tooth_size: ToothSiz
 pub type Diameter = Mm where 0 < it <= 1_000_200
 pub data Disc { center: Point, diameter: Diameter }
 
-// Returns the length without trailing zeros, as in "2.5".
-pub fn mm_text(length: Mm) -> Text { length.text().without_trailing_zeros() }
+// Returns the number without trailing zeros, as in "2.5".
+pub fn decimal_text<D: Decimal>(number: D) -> Text { number.text().without_trailing_zeros() }
 
 fn squared_distance(a: Point, b: Point) -> Int {
   (across, up) = (a.x.units - b.x.units, a.y.units - b.y.units)

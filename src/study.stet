@@ -1,9 +1,9 @@
 // All that follows from a design, worked out once, and the words for it.
 import ./assembly { Assembly, Running }
 import ./collisions { Collision }
-import ./design { Design, Shaft }
+import ./design { Design }
 import ./fraction { Fraction }
-import ./geometry { Plane, mm_text }
+import ./geometry { decimal_text }
 import ./train { Conflict, Motion }
 
 pub type Study {
@@ -76,11 +76,9 @@ pub fn Study.rpm_text(self, motion: Motion) -> Text {
 }
 
 // A gear is named for its shaft and its plane, as in "B.2".
-pub fn gear_name(shaft: Shaft, plane: Plane) -> Text { "{shaft.name}.{plane}" }
-
 pub fn Study.gear_name(self, gear: Size) -> Text {
   mounted = @assembly.gears[gear]
-  gear_name(@design().shafts[mounted.shaft], mounted.gear.plane)
+  "{@shaft_name(mounted.shaft)}.{mounted.gear.plane}"
 }
 
 pub fn Study.engaged_text(self, setting: Size) -> Text {
@@ -111,7 +109,7 @@ pub fn Study.conflict_text(self, conflict: Conflict) -> Text {
 fn Study.why_not_in_mesh(self, first: Size, second: Size) -> Text {
   (a, b) = (@assembly.gears[first].wheel, @assembly.gears[second].wheel)
   if not a.matches(b) { return "their tooth sizes differ" }
-  "they mesh at {mm_text(a.mesh_distance(b))} mm, not {mm_text(a.center.distance_to(b.center))}"
+  "they mesh at {decimal_text(a.mesh_distance(b))} mm, not {decimal_text(a.center.distance_to(b.center))}"
 }
 
 pub fn Study.collision_text(self, collision: Collision) -> Text {

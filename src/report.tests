@@ -1,0 +1,51 @@
+import ./design { Setting }
+import ./samples { gearbox }
+
+test "the table of a gearbox that works" {
+  var design = gearbox()
+  design.replace_setting(1, Setting { name: "2nd", wanted_ratio: 1.3 })
+  expect text(Study(design)) == """
+    Ratios, as input turns : output turns, with the input at 1000 rpm.
+    A minus sign means that a shaft turns against the input.
+
+    Setting  Clutches    Ratio  Decimal  Output rpm  Wanted  Off by
+    1st      B.1          -3:1       -3   ≈-333.333
+    2nd      B.2        -41:31  ≈-1.323   ≈-756.098     1.3  ≈1.737% high
+    Reverse  B.3           3:1        3    ≈333.333
+    Neutral            neutral
+
+    Turns of each shaft, for one turn of the input.
+
+    Shaft        1st     2nd  Reverse  Neutral
+    A (input)      1       1        1        1
+    B (output)  -1/3  -31/41      1/3     idle
+    C           -4/5    -4/5     -4/5     -4/5
+
+    Mesh     Teeth  Module  Centers
+    A.1 B.1  18:54       2    72 mm
+    A.2 B.2  31:41       2    72 mm
+    A.3 C.3  16:20       2    36 mm
+    B.3 C.3  48:20       2    68 mm
+
+    Nothing collides, and it all fits in 240 × 160 mm.
+
+    """
+}
+
+test "locks and collisions are listed" {
+  var design = gearbox()
+  design.toggle_engaged(1, 2, 0)
+  design.toggle_stub(2)
+  expect text(Study(design)).lines().last_items(2) == [
+    "Locked in 1st: A loop turns shaft B both -1/3 and -31/41 for each turn of shaft A.",
+    "Collision: A.2 hits shaft C.",
+  ]
+}
+
+test "a name can't send commands to the terminal" {
+  var design = gearbox()
+  design.rename_shaft(2, "\x1b[2J")
+  design.replace_setting(0, Setting { name: "\x1b[2J" })
+  design.toggle_stub(2)
+  expect not text(Study(design)).contains("\x1b")
+}
