@@ -1,0 +1,166 @@
+// Where a shaft lands when it's moved. Floats propose the places, and the exact rule of meshing
+// decides among them.
+import ./collisions
+import ./design { Design }
+import ./geometry { Coordinate, Length, Mm, Point, Wheel }
+
+// A gear on the moving shaft, and one on another shaft that it could mesh with. They mesh wherever
+// the moving shaft is on a ring around the other.
+pub data Pair { own: Wheel, other: Wheel }
+
+pub fn Pair.meshes_at(self, center: Point) -> Bool { Wheel { ..@own, center }.meshes_with(@other) }
+
+pub fn Pair.radius(self) -> F64 { F64(@own.mesh_distance(@other)) }
+
+// The pair is a gear of the moving shaft and a gear of another.
+pub spec fn is_real(pair: Pair, design: Design, moving: Size) -> Bool {
+  moving < design.shafts.size
+    and any gear in design.shafts[moving].gears { pair.own == design.shafts[moving].wheel(gear) }
+    and any at, other in design.shafts {
+      at != moving and any gear in other.gears { pair.other == other.wheel(gear) }
+    }
+}
+
+pub spec fn is_in_mesh_at(center: Point, design: Design, moving: Size) -> Bool {
+  any pair: Pair {
+    is_real(pair, design, moving) and geometry.should_mesh(Wheel { ..pair.own, center }, pair.other)
+  }
+}
+
+pub fn pairs_of(design: Design, moving: Size) -> List<Pair> {
+  claim every pair in result { is_real(pair, design, moving) }
+
+  shaft = design.shafts[moving]
+  var pairs = List<Pair>()
+  for at, other in design.shafts {
+    if at == moving { continue }
+    for gear in other.gears {
+      own = shaft.gear_on(gear.plane) else continue
+      pair = Pair { own: shaft.wheel(own), other: other.wheel(gear) }
+      if pair.own.matches(pair.other) { pairs.push(pair) }
+    }
+  }
+
+  pairs
+}
+
+fn mesh_count(pairs: [Pair], center: Point) -> Size { pairs.count(pair => pair.meshes_at(center)) }
+
+// Returns none for a place beyond the range of coordinates.
+fn point_near(x: F64, y: F64) -> Point? {
+  Point {
+    x: try Coordinate.of(try Mm.from_float(x, :half_even)),
+    y: try Coordinate.of(try Mm.from_float(y, :half_even)),
+  }
+}
+
+// Returns the point of the pair's ring that's nearest to `target`.
+fn nearest_on_ring(pair: Pair, target: Point) -> Point? {
+  center = pair.other.center
+  angle = F64(target.y - center.y).atan2(F64(target.x - center.x))
+  point_near(
+    F64(center.x) + pair.radius() * angle.cos(),
+    F64(center.y) + pair.radius() * angle.sin(),
+  )
+}
+
+// Returns the points where two rings cross. Rings that miss each other by a hair still mesh within
+// the tolerance, so for any that miss, this gives a point between them.
+fn crossings(first: Pair, second: Pair) -> List<Point> {
+  (a, b) = (first.other.center, second.other.center)
+  if a == b { return [] }
+
+  (dx, dy) = (F64(b.x - a.x), F64(b.y - a.y))
+  apart = dx.hypot(dy)
+  along = (apart.powi(2) + first.radius().powi(2) - second.radius().powi(2)) / (2.0 * apart)
+  aside = max(first.radius().powi(2) - along.powi(2), 0.0).sqrt()
+  [aside, -aside].filter_map(
+    side => point_near(
+      F64(a.x) + (along * dx - side * dy) / apart,
+      F64(a.y) + (along * dy + side * dx) / apart,
+    )
+  )
+}
+
+// Returns the places where these pairs might mesh, one or two at a time.
+fn proposals(pairs: [Pair], target: Point) -> List<Point> {
+  var places = pairs.filter_map(pair => nearest_on_ring(pair, target))
+  for at, second in pairs {
+    for first in pairs[..at] { places += crossings(first, second) }
+  }
+
+  places
+}
+
+// Returns the centers that the shaft could share, as a gearbox's output does with its input.
+fn places_in_line(design: Design, moving: Size) -> List<Point> {
+  shaft = design.shafts[moving]
+  design.shafts
+    .filter(other => not collisions.share_a_plane(shaft, other))
+    .map(other => other.center)
+}
+
+// Returns the place within `reach` of `target` where the most gears mesh, if any do. Of those, it
+// prefers one in line with another shaft, and then the nearest.
+pub fn snap(design: Design, moving: Size, target: Point, reach: Length) -> Point? {
+  claim if result is some(place) { is_in_mesh_at(place, design, moving) }
+
+  near = pairs_of(design, moving).filter(pair => {
+    (target.distance_to(pair.other.center) - pair.own.mesh_distance(pair.other)).abs() <= reach
+  })
+
+  in_line = places_in_line(design, moving)
+  places = (in_line + proposals(near, target)).filter(place => {
+    target.distance_to(place) <= reach and near.any(pair => pair.meshes_at(place))
+  })
+
+  places.min_by(
+    place => (-mesh_count(near, place), not in_line.has(place), target.distance_to(place))
+  )
+}
+
+// Returns the nearest place, however far, where more of the shaft's gears mesh than do now.
+pub fn next_mesh(design: Design, moving: Size) -> Point? {
+  claim if result is some(place) { is_in_mesh_at(place, design, moving) }
+
+  from = design.shafts[moving].center
+  pairs = pairs_of(design, moving)
+  count = mesh_count(pairs, from)
+  places = proposals(pairs, from).sorted_by(place => from.distance_to(place))
+  places.first_where(place => mesh_count(pairs, place) > count)
+}
+
+pub table Direction | x: Int | y: Int {
+  left              | -1     | 0
+  right             | 1      | 0
+  up                | 0      | 1
+  down              | 0      | -1
+}
+
+fn next_multiple(from: Coordinate, sign: Int, step: Length) -> Coordinate? {
+  if sign == 0 { return from }
+  Coordinate.of(step * sign * ((from.units * sign).floor_div(step.units) + 1))
+}
+
+// Returns the next point that way on a grid of `step`, or none at the end of the coordinates.
+pub fn step_on_grid(from: Point, direction: Direction, step: Length) -> Point? {
+  Point {
+    x: try next_multiple(from.x, direction.x, step),
+    y: try next_multiple(from.y, direction.y, step),
+  }
+}
+
+// Returns where one press of an arrow takes the shaft. It stops at a mesh that's on its way, and
+// slides along the ring while that leads the right way. Then it pulls free.
+pub fn step_with_snap(design: Design, moving: Size, direction: Direction, step: Length) -> Point? {
+  from = design.shafts[moving].center
+  pairs = pairs_of(design, moving)
+  var target = from
+  loop {
+    target = try step_on_grid(target, direction, step)
+    place = snap(design, moving, target, step) else return target
+    progress = (place.x - from.x) * direction.x + (place.y - from.y) * direction.y
+    is_new = pairs.any(pair => pair.meshes_at(place) and not pair.meshes_at(from))
+    if progress * 4 >= step or (progress > 0 and is_new) { return place }
+  }
+}
