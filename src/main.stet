@@ -23,10 +23,13 @@ Options is cli.Cli { file as "FILE", prints_table as "--table" }
 // How long the program has to finish after a signal such as SIGTERM.
 const time_to_stop = 5s
 
+// Every key is a key of its own, and the mouse is left for selecting text.
+const ui_options = ui.Options { uses_alt: false, uses_mouse: false }
+
 // Takes over the terminal, runs the view until it ends, and then puts the terminal back.
 fn run_on_screen(edit app: App) -> ui.Ending {
   (ending, received) = terminal.full_screen(time_to_stop, screen => with ScreenIo = screen.io() {
-    ui.run(edit app, (edit draft, edit provider) => with ui.View = edit provider {
+    ui.run(edit app, ui_options, (edit draft, edit provider) => with ui.View = edit provider {
       view.show(edit draft)
     })
   })
@@ -52,7 +55,7 @@ fn main() -> u8 {
   options = cli.read<Options>("geartrain") catch e { return cli.report(e) }
   if options.prints_table { return print_table(options.file.path()) }
 
-  var app = App.new()
+  var app = App(Design.new())
   ending = run_on_screen(edit app) catch e {
     return io.report(1, "geartrain: can't use the terminal: {e}")
   }

@@ -15,10 +15,10 @@ with Env = FakeEnv { vars: Map(), arguments: ["box.json"] },
 test "q quits, and the terminal is put back" {
   // If the q were lost, the program would rightly keep running.
   run_as_written()
-  Stdin.after(1s, "+")
+  Stdin.after(1s, "s")
   Stdin.after(2s, "q")
   expect main() == 0 and Terminal.mode is :normal
-  expect Stdout.out.contains("Count")
+  expect Stdout.out.contains("(input)")
 }
 
 test "Ctrl-C isn't a success" {

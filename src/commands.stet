@@ -1,0 +1,119 @@
+// What each key does to the sketch.
+import ./app { App, Complaint }
+import ./design { Design }
+import ./geometry { Housing, Length, Point }
+import ./snap { Direction }
+
+// A key is named as `tui.Keystroke` reads it.
+pub table Command | key: Str    | help: Str {
+  add_shaft       | "s"         | "add a shaft"
+  next_shaft      | "tab"       | "next shaft"
+  previous_shaft  | "shift+tab" | "previous shaft"
+  left            | "left"      | "move the shaft left"
+  right           | "right"     | "move it right"
+  up              | "up"        | "move it up"
+  down            | "down"      | "move it down"
+  finer_step      | ","         | "move by smaller steps"
+  coarser_step    | "."         | "move by larger steps"
+  jump            | "m"         | "jump to the nearest mesh"
+  toggle_snap     | "f"         | "move freely, or snap"
+  make_input      | "i"         | "make it the input"
+  make_output     | "o"         | "make it the output"
+  toggle_stub     | "t"         | "stub, or through all planes"
+  remove_shaft    | "X"         | "delete the shaft"
+  next_plane      | "]"         | "next plane"
+  previous_plane  | "["         | "previous plane"
+  undo            | "u"         | "undo"
+  redo            | "U"         | "redo"
+}
+
+const steps: List<Length> = [0.01, 0.1, 0.5, 1, 2, 5, 10, 20, 50, 100, 1000]
+
+// Does what the key asks, or leaves a notice that says why not.
+pub fn press(edit app: App, command: Command) {
+  app.notice.clear()
+  was_moving = replace(edit app.is_moving, false)
+  perform(edit app, command, was_moving) catch complaint { app.notice = complaint.message }
+}
+
+fn perform(edit app: App, command: Command, was_moving: Bool) {
+  match command {
+    :add_shaft => add_shaft(edit app)
+    :next_shaft => select_shaft(edit app, 1)
+    :previous_shaft => select_shaft(edit app, -1)
+    :left => move_shaft(edit app, :left, was_moving)
+    :right => move_shaft(edit app, :right, was_moving)
+    :up => move_shaft(edit app, :up, was_moving)
+    :down => move_shaft(edit app, :down, was_moving)
+    :finer_step => app.step = steps.last_where(step => step < app.step) else app.step
+    :coarser_step => app.step = steps.first_where(step => step > app.step) else app.step
+    :jump => jump(edit app)
+    :toggle_snap => app.snaps = not app.snaps
+    :make_input => change_shaft(edit app, (edit design, shaft) => design.give_role(shaft, :input))
+    :make_output => change_shaft(edit app, (edit design, shaft) => design.give_role(shaft, :output))
+    :toggle_stub => change_shaft(edit app, (edit design, shaft) => design.toggle_stub(shaft))
+    :remove_shaft => change_shaft(edit app, (edit design, shaft) => design.remove_shaft(shaft))
+    :next_plane => app.selected.plane += 1
+    :previous_plane => if app.selected.plane > 1 { app.selected.plane -= 1 }
+    :undo => app.undo()
+    :redo => app.redo()
+  }
+}
+
+fn selected_shaft(app: App) -> Size {
+  if app.shaft() is none {
+    fail Complaint { message: "There's no shaft yet. Press s to add one." }
+  }
+
+  app.selected.shaft
+}
+
+fn change_shaft<E>(edit app: App, apply: fn(edit Design, Size) fails E) {
+  shaft = selected_shaft(app)
+  app.change((edit design) => apply(edit design, shaft))
+}
+
+fn select_shaft(edit app: App, by: Int) {
+  app.selected.shaft = (selected_shaft(app) + by).floor_mod(app.design().shafts.size)
+}
+
+// Returns a point at so many quarters of the housing's width and height.
+fn quarter_point(housing: Housing, across: Int, up: Int) -> Point {
+  Point { x: housing.width.div(4, :down) * across, y: housing.height.div(4, :down) * up }
+}
+
+const spots = [(1, 2), (3, 2), (2, 3), (2, 1), (1, 3), (3, 3), (1, 1), (3, 1)]
+
+// Returns the first spot that's clear of the other shafts, or else the middle of the housing.
+fn free_spot(design: Design) -> Point {
+  for (across, up) in spots {
+    spot = quarter_point(design.housing, across, up)
+    if design.shafts.all(shaft => shaft.center.distance_to(spot) > shaft.diameter) { return spot }
+  }
+
+  quarter_point(design.housing, 2, 2)
+}
+
+fn add_shaft(edit app: App) {
+  app.change((edit design) => design.add_shaft(free_spot(design)))
+  app.selected.shaft = app.design().shafts.size - 1
+}
+
+fn move_shaft(edit app: App, direction: Direction, was_moving: Bool) {
+  shaft = selected_shaft(app)
+  found = if app.snaps {
+    snap.step_with_snap(app.design(), shaft, direction, app.step)
+  } else {
+    snap.step_on_grid(app.design().shafts[shaft].center, direction, app.step)
+  }
+
+  center = found else fail Complaint { message: "That's the edge of the sketchpad." }
+  app.change(was_moving, (edit design) => design.move_shaft(shaft, center))
+  app.is_moving = true
+}
+
+fn jump(edit app: App) {
+  center = snap.next_mesh(app.design(), selected_shaft(app))
+    else fail Complaint { message: "There's no place where more of this shaft's gears would mesh." }
+  change_shaft(edit app, (edit design, shaft) => design.move_shaft(shaft, center))
+}

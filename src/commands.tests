@@ -1,0 +1,77 @@
+import ./samples { gearbox }
+
+// Presses keys whose names are separated by spaces.
+fn after(take design: Design, keys: Str) -> App {
+  var app = App(design)
+  for key in keys.words() {
+    press(
+      edit app,
+      Command.all.first_where(command => command.key == key) else panic("no command has that key"),
+    )
+  }
+
+  app
+}
+
+fn center(app: App) -> Point { (app.shaft() else panic("there's a shaft")).center }
+
+test "no two commands share a key" {
+  expect Set.of(Command.all.map(command => Text(command.key))).size == Command.all.size
+}
+
+test "a new shaft goes to a free spot, and is selected" {
+  app = after(Design.new(), "s s s")
+  expect app.design().shafts.map(shaft => (shaft.center.x, shaft.center.y))
+    == [(60, 80), (180, 80), (120, 120)]
+  expect app.selected.shaft == 2
+  expect center(after(Design.new(), "s ".repeat(10))) == Point { x: 120, y: 80 }
+}
+
+test "a key that needs a shaft says so" {
+  expect after(Design.new(), each("tab", "left", "m", "i", "t", "X")).notice.contains("no shaft")
+}
+
+test "Tab goes round the shafts both ways" {
+  expect after(gearbox(), "tab tab tab tab").selected.shaft == 1
+  expect after(gearbox(), "shift+tab").selected.shaft == 2
+}
+
+test "arrows snap, unless that's turned off" {
+  expect center(after(gearbox(), "tab right left")).x == 132
+  expect center(after(gearbox(), "tab f right left")).x == 130
+  expect center(after(gearbox(), "tab f , , right")).x == 133
+  expect center(after(gearbox(), "tab f . right")).x == 140
+}
+
+test "m jumps back into mesh, or says that there's nowhere better" {
+  expect center(after(gearbox(), "shift+tab X right right right m")).x == 132
+  expect after(gearbox(), "m").notice.contains("no place")
+}
+
+test "a run of moves is undone as one" {
+  app = after(gearbox(), "tab t right right up u")
+  expect center(app) == Point { x: 132, y: 80 } and app.design().shafts[1].is_stub
+}
+
+test "undo brings back a deleted shaft, and selects it" {
+  expect after(gearbox(), "shift+tab X").selected.shaft == 1
+  app = after(gearbox(), "shift+tab X tab u")
+  expect app.design() == gearbox() and app.selected.shaft == 2
+}
+
+test "a change ends what can be redone, but a key that changes nothing doesn't" {
+  expect after(gearbox(), "X u t U").notice == "There's nothing to redo."
+  expect after(gearbox(), "X u i U").design().shafts.size == 2
+}
+
+test "whatever is pressed, it can all be undone and redone" (commands: List<Command>) {
+  pressed = commands.first_items(40).filter(command => command is not :undo | :redo)
+  var app = App(gearbox())
+  for command in pressed { press(edit app, command) }
+  last = copy app.design()
+
+  for _ in pressed { press(edit app, :undo) }
+  expect app.design() == gearbox()
+  for _ in pressed { press(edit app, :redo) }
+  expect app.design() == last
+}
