@@ -1,10 +1,14 @@
 // The state of the sketchpad: the design and its history, and what's selected in it. It knows
 // nothing about the screen.
+import ./assembly { Running }
 import ./design { Design, Gear, Shaft }
 import ./geometry { Length, Plane }
 import ./study { Study }
 
 pub data Selection { shaft: Size = 0, plane: Plane = 1, setting: Size = 0 }
+
+// Each level doubles the scale. At 0 everything is in sight.
+pub type Zoom = Int where 0 <= it <= 20
 
 data Version { design: Frozen<Design>, selected: Selection }
 
@@ -21,6 +25,7 @@ pub type App {
   pub is_moving: Bool = false,
   pub step: Length = 5,
   pub snaps: Bool = true,
+  pub zoom: Zoom = 0,
   pub notice: Text = "",
 }
 
@@ -29,6 +34,8 @@ pub fn App.new(take design: Design) -> App { App { current: Frozen.of(Study(desi
 pub fn App.study(self) -> read Study { @current.value }
 
 pub fn App.design(self) -> read Design { @study().design() }
+
+pub fn App.running(self) -> read Running { @study().runs[@selected.setting] }
 
 // This is none only while there are no shafts.
 pub fn App.shaft(self) -> read Shaft? { @design().shafts.get(@selected.shaft) }

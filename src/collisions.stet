@@ -1,5 +1,5 @@
 // Finds the parts that are in each other's way, or that don't fit in the housing.
-import ./assembly { Assembly, Mounted }
+import ./assembly { Assembly, Mounted, Part }
 import ./design { Shaft }
 import ./geometry { Disc, Plane }
 
@@ -11,6 +11,16 @@ pub type Collision =
   | gear_and_wall(Size)
   | shaft_and_wall(Size)
   | bore(Size)  // The gear is too small to go around its own shaft.
+
+pub fn Collision.involves(self, part: Part) -> Bool {
+  match self {
+    :gears(a, b) => part == :gear(a) or part == :gear(b)
+    :gear_and_shaft(gear, shaft) => part == :gear(gear) or part == :shaft(shaft)
+    :shafts(a, b) => part == :shaft(a) or part == :shaft(b)
+    :gear_and_wall(gear) | :bore(gear) => part == :gear(gear)
+    :shaft_and_wall(shaft) => part == :shaft(shaft)
+  }
+}
 
 pub fn disc_of(shaft: Shaft) -> Disc {
   claim result.center == shaft.center and result.diameter == shaft.diameter

@@ -1,5 +1,5 @@
 // What each key does to the sketch.
-import ./app { App, Complaint }
+import ./app { App, Complaint, Zoom }
 import ./design { Design }
 import ./geometry { Housing, Length, Point }
 import ./snap { Direction }
@@ -23,6 +23,8 @@ pub table Command | key: Str    | help: Str {
   remove_shaft    | "X"         | "delete the shaft"
   next_plane      | "]"         | "next plane"
   previous_plane  | "["         | "previous plane"
+  zoom_in         | "z"         | "zoom in on the shaft"
+  zoom_out        | "Z"         | "zoom out"
   undo            | "u"         | "undo"
   redo            | "U"         | "redo"
 }
@@ -55,6 +57,8 @@ fn perform(edit app: App, command: Command, was_moving: Bool) {
     :remove_shaft => change_shaft(edit app, (edit design, shaft) => design.remove_shaft(shaft))
     :next_plane => app.selected.plane += 1
     :previous_plane => if app.selected.plane > 1 { app.selected.plane -= 1 }
+    :zoom_in => app.zoom = Zoom.of(app.zoom + 1) else app.zoom
+    :zoom_out => app.zoom = Zoom.of(app.zoom - 1) else app.zoom
     :undo => app.undo()
     :redo => app.redo()
   }

@@ -4,6 +4,7 @@ import extra/tui { Keystroke, Style }
 import ./app { App }
 import ./commands { Command }
 import ./geometry { decimal_text }
+import ./plan
 
 fn command_for(event: tui.Event) -> Command? {
   stroke = try Keystroke.from_event(event)
@@ -18,7 +19,11 @@ pub fn show(edit app: App) {
   })
 
   if ui.is_pressed(:char('q')) { ui.quit() }
-  ui.panel("Plane {app.selected.plane}", height: :fill, () => details(app))
+  ui.panel("Plane {app.selected.plane}", height: :fill, () => {
+    ui.canvas((edit frame) => plan.draw(edit frame, app))
+  })
+
+  details(app)
   status_line(app)
 }
 
