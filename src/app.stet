@@ -1,7 +1,8 @@
 // The state of the sketchpad: the design and its history, and what's selected in it. It knows
 // nothing about the screen.
 import ./assembly { Running }
-import ./design { Design, Gear, Shaft }
+import ./design { Design, Gear, Refusal, Shaft }
+import ./forms { Form }
 import ./geometry { Length, Plane }
 import ./study { Study }
 
@@ -26,6 +27,7 @@ pub type App {
   pub step: Length = 5,
   pub snaps: Bool = true,
   pub zoom: Zoom = 0,
+  pub form: Form? = none,
   pub notice: Text = "",
 }
 
@@ -40,6 +42,10 @@ pub fn App.running(self) -> read Running { @study().runs[@selected.setting] }
 // This is none only while there are no shafts.
 pub fn App.shaft(self) -> read Shaft? { @design().shafts.get(@selected.shaft) }
 
+pub fn App.needed_shaft(self) -> read Shaft {
+  @shaft() else fail Complaint { message: "There's no shaft yet. Press s to add one." }
+}
+
 pub fn App.gear(self) -> read Gear? { (try @shaft()).gear_on(@selected.plane) }
 
 fn App.version(self) -> Version {
@@ -53,10 +59,10 @@ fn App.show(edit self, take design: Design) {
   @current = Frozen.of(Study(design))
 }
 
-// Every change to the design goes through here. One that fails partway changes nothing.
-pub fn App.change<E>(edit self, joins_last: Bool = false, apply: fn(edit Design) fails E) fails E {
+// Every change to the design goes through here. One that's refused partway changes nothing.
+pub fn App.change(edit self, joins_last: Bool = false, apply: fn(edit Design) fails Refusal) {
   var design = copy @design()
-  apply(edit design)
+  apply(edit design) catch refusal { fail Complaint { message: refusal.message } }
   if design == @design() { return }
 
   if not joins_last { @past.push(@version()) }

@@ -1,7 +1,8 @@
 // What each key does to the sketch.
 import ./app { App, Complaint, Zoom }
-import ./design { Design }
-import ./geometry { Housing, Length, Point }
+import ./design { Design, Refusal }
+import ./forms
+import ./geometry { Housing, Length, Plane, Point, Teeth }
 import ./snap { Direction }
 
 // A key is named as `tui.Keystroke` reads it.
@@ -20,9 +21,15 @@ pub table Command | key: Str    | help: Str {
   make_input      | "i"         | "make it the input"
   make_output     | "o"         | "make it the output"
   toggle_stub     | "t"         | "stub, or through all planes"
+  edit_shaft      | "e"         | "type its place, size and name"
   remove_shaft    | "X"         | "delete the shaft"
   next_plane      | "]"         | "next plane"
   previous_plane  | "["         | "previous plane"
+  edit_gear       | "g"         | "add or change a gear"
+  more_teeth      | "+"         | "one tooth more"
+  fewer_teeth     | "-"         | "one tooth fewer"
+  remove_gear     | "x"         | "delete the gear"
+  edit_housing    | "h"         | "housing and input speed"
   zoom_in         | "z"         | "zoom in on the shaft"
   zoom_out        | "Z"         | "zoom out"
   undo            | "u"         | "undo"
@@ -54,9 +61,16 @@ fn perform(edit app: App, command: Command, was_moving: Bool) {
     :make_input => change_shaft(edit app, (edit design, shaft) => design.give_role(shaft, :input))
     :make_output => change_shaft(edit app, (edit design, shaft) => design.give_role(shaft, :output))
     :toggle_stub => change_shaft(edit app, (edit design, shaft) => design.toggle_stub(shaft))
+    :edit_shaft => app.form = forms.for_shaft(app)
     :remove_shaft => change_shaft(edit app, (edit design, shaft) => design.remove_shaft(shaft))
-    :next_plane => app.selected.plane += 1
+    :next_plane => app.selected.plane = app.selected.plane.checked_add(1) else app.selected.plane
     :previous_plane => if app.selected.plane > 1 { app.selected.plane -= 1 }
+    :edit_gear => app.form = forms.for_gear(app)
+    :more_teeth => add_teeth(edit app, 1)
+    :fewer_teeth => add_teeth(edit app, -1)
+    :remove_gear =>
+      change_gear(edit app, (edit design, shaft, plane) => design.remove_gear(shaft, plane))
+    :edit_housing => app.form = forms.for_housing(app)
     :zoom_in => app.zoom = Zoom.of(app.zoom + 1) else app.zoom
     :zoom_out => app.zoom = Zoom.of(app.zoom - 1) else app.zoom
     :undo => app.undo()
@@ -65,16 +79,18 @@ fn perform(edit app: App, command: Command, was_moving: Bool) {
 }
 
 fn selected_shaft(app: App) -> Size {
-  if app.shaft() is none {
-    fail Complaint { message: "There's no shaft yet. Press s to add one." }
-  }
-
+  _ = app.needed_shaft()
   app.selected.shaft
 }
 
-fn change_shaft<E>(edit app: App, apply: fn(edit Design, Size) fails E) {
+fn change_shaft(edit app: App, apply: fn(edit Design, Size) fails Refusal) {
   shaft = selected_shaft(app)
   app.change((edit design) => apply(edit design, shaft))
+}
+
+fn change_gear(edit app: App, apply: fn(edit Design, Size, Plane) fails Refusal) {
+  plane = app.selected.plane
+  change_shaft(edit app, (edit design, shaft) => apply(edit design, shaft, plane))
 }
 
 fn select_shaft(edit app: App, by: Int) {
@@ -120,4 +136,15 @@ fn jump(edit app: App) {
   center = snap.next_mesh(app.design(), selected_shaft(app))
     else fail Complaint { message: "There's no place where more of this shaft's gears would mesh." }
   change_shaft(edit app, (edit design, shaft) => design.move_shaft(shaft, center))
+}
+
+fn add_teeth(edit app: App, count: Int) {
+  gear = app.gear() else fail Complaint { message: Refusal.no_gear.message }
+  teeth = Teeth.of(gear.teeth + count)
+    else fail Complaint { message: "Teeth has to be {forms.Field.teeth.hint}." }
+  tooth_size = gear.tooth_size
+  change_gear(
+    edit app,
+    (edit design, shaft, plane) => design.size_gear(shaft, plane, teeth, tooth_size),
+  )
 }

@@ -75,3 +75,12 @@ test "whatever is pressed, it can all be undone and redone" (commands: List<Comm
   for _ in pressed { press(edit app, :redo) }
   expect app.design() == last
 }
+
+test "+ and - change the selected gear, and x deletes it" {
+  expect after(gearbox(), "] + + -").gear()?.teeth == 32
+  expect after(gearbox(), "] x").design().shafts[0].gears.map(gear => gear.plane) == [1, 3]
+  expect after(gearbox(), each("x +", "x x")).notice == "This shaft has no gear on this plane."
+
+  app = after(gearbox(), "- ".repeat(16))
+  expect app.gear()?.teeth == 3 and app.notice.contains("from 3 to 10000")
+}

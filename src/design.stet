@@ -4,8 +4,10 @@ import ./geometry { Housing, Length, Plane, Point, Teeth, ToothSize, Wheel }
 
 pub type Name = Text where it.size > 0, "can't be empty"
 
+pub type Number = Decimal(3)
+
 // An input speed in rpm, or a ratio that's wanted.
-pub type Amount = Decimal(3) where 0 < it <= 1_000_000
+pub type Amount = Number where 0 < it <= 1_000_000
 
 // A gear with a clutch spins freely on its shaft, except in the settings that are named here.
 pub data Clutch { engaged_in: List<Name> = [] }

@@ -3,6 +3,7 @@ import extra/term_ui as ui
 import extra/tui { Keystroke, Style }
 import ./app { App }
 import ./commands { Command }
+import ./forms
 import ./geometry { decimal_text }
 import ./plan
 
@@ -14,6 +15,7 @@ fn command_for(event: tui.Event) -> Command? {
 // This runs again after every key, so it changes the state only inside a handler.
 pub fn show(edit app: App) {
   ui.intercept_keys(event => {
+    if app.form is not none { return false }
     commands.press(edit app, command_for(event) else return false)
     true
   })
@@ -25,6 +27,27 @@ pub fn show(edit app: App) {
 
   details(app)
   status_line(app)
+  form_dialog(edit app)
+}
+
+fn form_dialog(edit app: App) {
+  edit form = app.form else return
+  var is_submitted = false, is_canceled = false
+  ui.dialog("form", form.title, () => {
+    for edit entry in form.entries {
+      ui.row(() => {
+        ui.label(" {entry.field.label}", width: :fixed(16))
+        if ui.text_input(entry.field.name, edit entry.typed, entry.offered) { is_submitted = true }
+      })
+    }
+
+    ui.text(form.problem, style: Style { color: :red })
+    ui.label(" Type to replace. Tab next, Enter OK, Esc cancel", style: Style { dim: true })
+    if ui.is_pressed(:escape) { is_canceled = true }
+  })
+
+  if is_submitted { forms.submit(edit app) }
+  if is_canceled { app.form = none }
 }
 
 fn details(app: App) {

@@ -32,3 +32,9 @@ test "a notice lasts until the next key" {
   expect screen_after(gearbox(), "u").contains("nothing to undo")
   expect not screen_after(gearbox(), "u\t").contains("nothing to undo")
 }
+
+test "a form takes the keys until Enter or Esc" {
+  expect screen_after(gearbox(), "e70\t90\t\tsq\r").contains("sq (input) at 70, 90")
+  expect screen_after(gearbox(), "e70\x1b\t").contains("B (output) at 132, 80")
+  expect screen_after(gearbox(), "gx\r").contains("Teeth has to be")
+}

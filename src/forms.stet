@@ -1,0 +1,154 @@
+// The forms in which exact values are typed: what each one offers, and what it does with the
+// answers.
+import ./app { App, Complaint }
+import ./design { Amount, Name, Shaft }
+import ./geometry {
+  Coordinate, Housing, Length, Mm, Plane, Point, Teeth, ToothSize, Wheel, decimal_text,
+}
+
+pub table Field | label: Str      | hint: Str {
+  name          | "Name"          | "some text"
+  x             | "x (mm)"        | "from -100000 to 100000, with up to 3 decimals"
+  y             | "y (mm)"        | "from -100000 to 100000, with up to 3 decimals"
+  diameter      | "Diameter (mm)" | "from 0.001 to 100000"
+  teeth         | "Teeth"         | "a whole number from 3 to 10000"
+  tooth_size    | "Module (mm)"   | "from 0.05 to 100, with up to 3 decimals"
+  plane         | "Plane"         | "a whole number from 1 up"
+  width         | "Width (mm)"    | "from 0.001 to 100000"
+  height        | "Height (mm)"   | "from 0.001 to 100000"
+  rpm           | "Input rpm"     | "from 0.001 to 1000000"
+}
+
+// A field that nothing is typed in keeps the value that it offers.
+pub data Entry { field: Field, offered: Text, typed: Text = "" }
+
+pub type Subject = shaft | new_gear | gear | housing
+
+pub data Form { subject: Subject, title: Text, entries: List<Entry>, problem: Text = "" }
+
+fn form_of(subject: Subject, title: Str, offers: [(Field, Text)]) -> Form {
+  Form { subject, title, entries: offers.map(((field, offered)) => Entry { field, offered }) }
+}
+
+pub fn for_shaft(app: App) -> Form {
+  shaft = app.needed_shaft()
+  form_of(:shaft, "Shaft {shaft.name}", [
+    (:x, decimal_text(shaft.center.x)),
+    (:y, decimal_text(shaft.center.y)),
+    (:diameter, decimal_text(shaft.diameter)),
+    (:name, Text(shaft.name)),
+  ])
+}
+
+// Returns the gear that would mesh with `other` from this center, if a whole number of teeth does.
+fn partner_for(other: Wheel, center: Point) -> Wheel? {
+  both = (4 * center.distance_to(other.center).units + other.tooth_size.units)
+    / (2 * other.tooth_size.units)
+  wheel = Wheel { ..other, center, teeth: try Teeth.of(both - other.teeth) }
+  if wheel.meshes_with(other) { wheel } else { none }
+}
+
+// Suggests a gear that meshes where the shaft is, or else one of the nearest gear's tooth size.
+fn suggested_gear(app: App, shaft: Shaft) -> (Teeth, ToothSize) {
+  plane = app.selected.plane
+  wheels = app.study().assembly.gears
+    .map(mounted => mounted.wheel)
+    .sorted_by(wheel => (wheel.plane != plane, wheel.center.distance_to(shaft.center)))
+  nearest = wheels.first() else return (20, 2)
+  if nearest.plane == plane and partner_for(nearest, shaft.center) is some(partner) {
+    return (partner.teeth, partner.tooth_size)
+  }
+
+  (20, nearest.tooth_size)
+}
+
+// Offers the selected gear, or a new one if the shaft has none on this plane.
+pub fn for_gear(app: App) -> Form {
+  shaft = app.needed_shaft()
+  plane = app.selected.plane
+  if app.gear() is some(gear) {
+    return form_of(:gear, "Gear {shaft.name}.{plane}", [
+      (:teeth, "{gear.teeth}"),
+      (:tooth_size, decimal_text(gear.tooth_size)),
+      (:plane, "{plane}"),
+    ])
+  }
+
+  (teeth, tooth_size) = suggested_gear(app, shaft)
+  form_of(:new_gear, "New gear {shaft.name}.{plane}", [
+    (:teeth, "{teeth}"),
+    (:tooth_size, decimal_text(tooth_size)),
+  ])
+}
+
+pub fn for_housing(app: App) -> Form {
+  form_of(:housing, "Housing and drive", [
+    (:width, decimal_text(app.design().housing.width)),
+    (:height, decimal_text(app.design().housing.height)),
+    (:rpm, decimal_text(app.design().input_rpm)),
+  ])
+}
+
+// Returns the field's value, or complains with what it should have been.
+fn Form.read<T: Owned>(self, field: Field, parse: fn(Str) -> T?) -> T {
+  entry = @entries.first_where(entry => entry.field == field) else panic("the form has that field")
+  parse(if entry.typed.is_blank() { entry.offered } else { entry.typed.trim() })
+    else fail Complaint { message: "{field.label} has to be {field.hint}." }
+}
+
+fn Form.coordinate(self, field: Field) -> Coordinate {
+  @read(field, text => Coordinate.of(try Mm.read(text)))
+}
+
+fn Form.length(self, field: Field) -> Length { @read(field, text => Length.of(try Mm.read(text))) }
+
+fn Form.name(self) -> Name { @read(:name, text => Name.of(text)) }
+
+fn Form.gear_size(self) -> (Teeth, ToothSize) {
+  (
+    @read(:teeth, text => Teeth.of(try text.to_int())),
+    @read(:tooth_size, text => ToothSize.of(try Mm.read(text))),
+  )
+}
+
+fn read_amount(text: Str) -> Amount? { Amount.of(try design.Number.read(text)) }
+
+fn apply(edit app: App, form: Form) {
+  (shaft, plane) = (app.selected.shaft, app.selected.plane)
+  match form.subject {
+    :shaft => {
+      center = Point { x: form.coordinate(:x), y: form.coordinate(:y) }
+      (diameter, name) = (form.length(:diameter), form.name())
+      app.change((edit design) => {
+        design.move_shaft(shaft, center)
+        design.size_shaft(shaft, diameter)
+        design.rename_shaft(shaft, name)
+      })
+    }
+    :new_gear => {
+      (teeth, tooth_size) = form.gear_size()
+      app.change((edit design) => design.add_gear(shaft, plane, teeth, tooth_size))
+    }
+    :gear => {
+      (teeth, tooth_size) = form.gear_size()
+      new_plane = form.read(:plane, text => Plane.of(try text.to_int()))
+      app.change((edit design) => {
+        design.size_gear(shaft, plane, teeth, tooth_size)
+        design.move_gear(shaft, plane, new_plane)
+      })
+
+      app.selected.plane = new_plane
+    }
+    :housing => {
+      housing = Housing { width: form.length(:width), height: form.length(:height) }
+      rpm = form.read(:rpm, read_amount)
+      app.change((edit design) => (design.housing, design.input_rpm) = (housing, rpm))
+    }
+  }
+}
+
+// Applies the open form and closes it. If an answer won't do, it stays open and says why.
+pub fn submit(edit app: App) {
+  form = app.form.take() else return
+  apply(edit app, form) catch complaint { app.form = Form { ..form, problem: complaint.message } }
+}

@@ -1,0 +1,70 @@
+import ./design { Design }
+import ./samples { add_shaft, gearbox }
+
+// Types these answers in the form's first fields, and presses Enter.
+fn answered(take app: App, take form: Form, answers: [Str]) -> App {
+  for at, answer in answers { form.entries[at].typed = answer }
+  app.form = form
+  submit(edit app)
+  app
+}
+
+fn problem(app: App) -> Text { app.form?.problem else "" }
+
+fn offers(form: Form) -> List<Text> { form.entries.map(entry => entry.offered) }
+
+test "a form that's left blank changes nothing" (design: Design) {
+  app = App(design)
+  expect answered(app, for_housing(app), []).design() == design
+  if app.shaft() is not none { expect answered(app, for_shaft(app), []).design() == design }
+  if app.gear() is not none { expect answered(app, for_gear(app), []).design() == design }
+}
+
+test "a shaft gets an exact place, a size and a name" {
+  app = App(gearbox())
+  changed = answered(app, for_shaft(app), [" -1.125", "", "20", "Main "])
+  expect changed.form is none
+  expect offers(for_shaft(changed)) == ["-1.125", "80", "20", "Main"]
+}
+
+test "a form that's refused stays open, and applies none of its answers" {
+  app = App(gearbox())
+  refused = answered(app, for_shaft(app), ["10", "", "", "B"])
+  expect problem(refused) == "That name is taken." and refused.design() == gearbox()
+  expect refused.form is some(form) and form.entries[0].typed == "10"
+}
+
+test "a number that's out of range, or that would be rounded, is refused" {
+  app = App(gearbox())
+  expect problem(answered(app, for_gear(app), [each("2", "10001", "20.5", "many")]))
+    == "Teeth has to be a whole number from 3 to 10000."
+  expect problem(answered(app, for_gear(app), ["", each("0.049", "100.001", "1.0625")]))
+    .starts_with("Module")
+  expect problem(answered(app, for_gear(app), ["", "", "0"])).starts_with("Plane")
+  expect problem(answered(app, for_shaft(app), ["100000.001"])).starts_with("x")
+  expect problem(answered(app, for_housing(app), ["", "0"])).starts_with("Height")
+  expect problem(answered(app, for_housing(app), ["", "", "-5"])).starts_with("Input rpm")
+}
+
+test "a gear can go to a free plane, and stays selected" {
+  app = App(gearbox())
+  expect problem(answered(app, for_gear(app), ["", "", "2"])).contains("already has a gear")
+  expect offers(for_gear(answered(app, for_gear(app), ["36", "1", "5"]))) == ["36", "1", "5"]
+}
+
+test "the housing and the input's speed can be changed" {
+  app = App(gearbox())
+  expect offers(for_housing(answered(app, for_housing(app), ["200", "150.5", "1450"])))
+    == ["200", "150.5", "1450"]
+}
+
+test "a new gear is offered the teeth that would mesh, if any would" {
+  (x, teeth) = each((Mm(60), "55"), (59.995, "55"), (60.4, "20"))
+  var design = Design.new()
+  add_shaft(edit design, x, 0, [])
+  add_shaft(edit design, 0, 0, [25])
+  design.size_gear(1, 1, 25, 1.5)
+  app = App(design)
+  expect offers(for_gear(app)) == [teeth, "1.5"]
+  expect offers(for_gear(answered(app, for_gear(app), []))) == [teeth, "1.5", "1"]
+}
