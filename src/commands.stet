@@ -6,34 +6,41 @@ import ./geometry { Housing, Length, Plane, Point, Teeth }
 import ./snap { Direction }
 
 // A key is named as `tui.Keystroke` reads it.
-pub table Command | key: Str    | help: Str {
-  add_shaft       | "s"         | "add a shaft"
-  next_shaft      | "tab"       | "next shaft"
-  previous_shaft  | "shift+tab" | "previous shaft"
-  left            | "left"      | "move the shaft left"
-  right           | "right"     | "move it right"
-  up              | "up"        | "move it up"
-  down            | "down"      | "move it down"
-  finer_step      | ","         | "move by smaller steps"
-  coarser_step    | "."         | "move by larger steps"
-  jump            | "m"         | "jump to the nearest mesh"
-  toggle_snap     | "f"         | "move freely, or snap"
-  make_input      | "i"         | "make it the input"
-  make_output     | "o"         | "make it the output"
-  toggle_stub     | "t"         | "stub, or through all planes"
-  edit_shaft      | "e"         | "type its place, size and name"
-  remove_shaft    | "X"         | "delete the shaft"
-  next_plane      | "]"         | "next plane"
-  previous_plane  | "["         | "previous plane"
-  edit_gear       | "g"         | "add or change a gear"
-  more_teeth      | "+"         | "one tooth more"
-  fewer_teeth     | "-"         | "one tooth fewer"
-  remove_gear     | "x"         | "delete the gear"
-  edit_housing    | "h"         | "housing and input speed"
-  zoom_in         | "z"         | "zoom in on the shaft"
-  zoom_out        | "Z"         | "zoom out"
-  undo            | "u"         | "undo"
-  redo            | "U"         | "redo"
+pub table Command  | key: Str    | help: Str {
+  add_shaft        | "s"         | "add a shaft"
+  next_shaft       | "tab"       | "next shaft"
+  previous_shaft   | "shift+tab" | "previous shaft"
+  left             | "left"      | "move the shaft left"
+  right            | "right"     | "move it right"
+  up               | "up"        | "move it up"
+  down             | "down"      | "move it down"
+  finer_step       | ","         | "move by smaller steps"
+  coarser_step     | "."         | "move by larger steps"
+  jump             | "m"         | "jump to the nearest mesh"
+  toggle_snap      | "f"         | "move freely, or snap"
+  make_input       | "i"         | "make it the input"
+  make_output      | "o"         | "make it the output"
+  toggle_stub      | "t"         | "stub, or through all planes"
+  edit_shaft       | "e"         | "type its place, size and name"
+  remove_shaft     | "X"         | "delete the shaft"
+  next_plane       | "]"         | "next plane"
+  previous_plane   | "["         | "previous plane"
+  edit_gear        | "g"         | "add or change a gear"
+  more_teeth       | "+"         | "one tooth more"
+  fewer_teeth      | "-"         | "one tooth fewer"
+  remove_gear      | "x"         | "delete the gear"
+  toggle_clutch    | "c"         | "give it a clutch, or fix it"
+  toggle_engaged   | "enter"     | "engage or release the clutch"
+  next_setting     | "space"     | "next clutch setting"
+  previous_setting | "b"         | "previous setting"
+  add_setting      | "a"         | "add a setting"
+  edit_setting     | "A"         | "its name and wanted ratio"
+  remove_setting   | "D"         | "delete the setting"
+  edit_housing     | "h"         | "housing and input speed"
+  zoom_in          | "z"         | "zoom in on the shaft"
+  zoom_out         | "Z"         | "zoom out"
+  undo             | "u"         | "undo"
+  redo             | "U"         | "redo"
 }
 
 const steps: List<Length> = [0.01, 0.1, 0.5, 1, 2, 5, 10, 20, 50, 100, 1000]
@@ -46,6 +53,7 @@ pub fn press(edit app: App, command: Command) {
 }
 
 fn perform(edit app: App, command: Command, was_moving: Bool) {
+  setting = app.selected.setting
   match command {
     :add_shaft => add_shaft(edit app)
     :next_shaft => select_shaft(edit app, 1)
@@ -70,6 +78,19 @@ fn perform(edit app: App, command: Command, was_moving: Bool) {
     :fewer_teeth => add_teeth(edit app, -1)
     :remove_gear =>
       change_gear(edit app, (edit design, shaft, plane) => design.remove_gear(shaft, plane))
+    :toggle_clutch => change_gear(
+      edit app,
+      (edit design, shaft, plane) => design.toggle_clutch(shaft, plane, setting),
+    )
+    :toggle_engaged => change_gear(
+      edit app,
+      (edit design, shaft, plane) => design.toggle_engaged(shaft, plane, setting),
+    )
+    :next_setting => select_setting(edit app, 1)
+    :previous_setting => select_setting(edit app, -1)
+    :add_setting => app.form = forms.for_new_setting(app)
+    :edit_setting => app.form = forms.for_setting(app)
+    :remove_setting => app.change((edit design) => design.remove_setting(setting))
     :edit_housing => app.form = forms.for_housing(app)
     :zoom_in => app.zoom = Zoom.of(app.zoom + 1) else app.zoom
     :zoom_out => app.zoom = Zoom.of(app.zoom - 1) else app.zoom
@@ -95,6 +116,10 @@ fn change_gear(edit app: App, apply: fn(edit Design, Size, Plane) fails Refusal)
 
 fn select_shaft(edit app: App, by: Int) {
   app.selected.shaft = (selected_shaft(app) + by).floor_mod(app.design().shafts.size)
+}
+
+fn select_setting(edit app: App, by: Int) {
+  app.selected.setting = (app.selected.setting + by).floor_mod(app.design().settings.size)
 }
 
 // Returns a point at so many quarters of the housing's width and height.

@@ -84,3 +84,27 @@ test "+ and - change the selected gear, and x deletes it" {
   app = after(gearbox(), "- ".repeat(16))
   expect app.gear()?.teeth == 3 and app.notice.contains("from 3 to 10000")
 }
+
+fn ratio(app: App) -> Text { app.study().ratio(app.selected.setting).text() }
+
+test "Space and b go round the settings" {
+  expect ratio(after(gearbox(), "space")) == "-41:31"
+  expect ratio(after(gearbox(), "b b")) == "3:1"
+}
+
+test "Enter works the selected gear's clutch in the selected setting" {
+  expect ratio(after(gearbox(), "tab enter")) == "neutral"
+  expect ratio(after(gearbox(), "tab space enter")) == "LOCKED"
+  expect ratio(after(gearbox(), "tab space enter b")) == "-3:1"
+  expect after(gearbox(), "enter").notice.contains("no clutch")
+}
+
+test "a new clutch is engaged in the selected setting alone" {
+  expect ratio(after(gearbox(), "c")) == "-3:1"
+  expect ratio(after(gearbox(), "space c b")) == "neutral"
+}
+
+test "any setting but the last can be deleted" {
+  expect ratio(after(gearbox(), "b D")) == "3:1"
+  expect after(gearbox(), "D D D D").notice == "A design needs at least one setting."
+}

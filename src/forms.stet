@@ -1,7 +1,7 @@
 // The forms in which exact values are typed: what each one offers, and what it does with the
 // answers.
 import ./app { App, Complaint }
-import ./design { Amount, Name, Shaft }
+import ./design { Amount, Name, Setting, Shaft }
 import ./geometry {
   Coordinate, Housing, Length, Mm, Plane, Point, Teeth, ToothSize, Wheel, decimal_text,
 }
@@ -17,12 +17,13 @@ pub table Field | label: Str      | hint: Str {
   width         | "Width (mm)"    | "from 0.001 to 100000"
   height        | "Height (mm)"   | "from 0.001 to 100000"
   rpm           | "Input rpm"     | "from 0.001 to 1000000"
+  wanted_ratio  | "Wanted ratio"  | "from 0.001 to 1000000, or none"
 }
 
 // A field that nothing is typed in keeps the value that it offers.
 pub data Entry { field: Field, offered: Text, typed: Text = "" }
 
-pub type Subject = shaft | new_gear | gear | housing
+pub type Subject = shaft | new_gear | gear | new_setting | setting | housing
 
 pub data Form { subject: Subject, title: Text, entries: List<Entry>, problem: Text = "" }
 
@@ -81,6 +82,32 @@ pub fn for_gear(app: App) -> Form {
   ])
 }
 
+fn ordinal(number: Size) -> Text {
+  ending = match number % 10 {
+    _ if 11 <= number % 100 <= 13 => "th"
+    1 => "st"
+    2 => "nd"
+    3 => "rd"
+    else => "th"
+  }
+
+  "{number}{ending}"
+}
+
+pub fn for_new_setting(app: App) -> Form {
+  var number = 1
+  while app.design().settings.any(setting => setting.name == ordinal(number)) { number += 1 }
+  form_of(:new_setting, "New setting", [(:name, ordinal(number)), (:wanted_ratio, "none")])
+}
+
+pub fn for_setting(app: App) -> Form {
+  setting = app.design().settings[app.selected.setting]
+  form_of(:setting, "Setting {setting.name}", [
+    (:name, Text(setting.name)),
+    (:wanted_ratio, setting.wanted_ratio.map(ratio => decimal_text(ratio)) else "none"),
+  ])
+}
+
 pub fn for_housing(app: App) -> Form {
   form_of(:housing, "Housing and drive", [
     (:width, decimal_text(app.design().housing.width)),
@@ -89,11 +116,14 @@ pub fn for_housing(app: App) -> Form {
   ])
 }
 
+fn Form.answer(self, field: Field) -> Str {
+  entry = @entries.first_where(entry => entry.field == field) else panic("the form has that field")
+  if entry.typed.is_blank() { entry.offered } else { entry.typed.trim() }
+}
+
 // Returns the field's value, or complains with what it should have been.
 fn Form.read<T: Owned>(self, field: Field, parse: fn(Str) -> T?) -> T {
-  entry = @entries.first_where(entry => entry.field == field) else panic("the form has that field")
-  parse(if entry.typed.is_blank() { entry.offered } else { entry.typed.trim() })
-    else fail Complaint { message: "{field.label} has to be {field.hint}." }
+  parse(@answer(field)) else fail Complaint { message: "{field.label} has to be {field.hint}." }
 }
 
 fn Form.coordinate(self, field: Field) -> Coordinate {
@@ -112,6 +142,11 @@ fn Form.gear_size(self) -> (Teeth, ToothSize) {
 }
 
 fn read_amount(text: Str) -> Amount? { Amount.of(try design.Number.read(text)) }
+
+fn Form.setting(self) -> Setting {
+  if @answer(:wanted_ratio) == "none" { return Setting { name: @name() } }
+  Setting { name: @name(), wanted_ratio: @read(:wanted_ratio, read_amount) }
+}
 
 fn apply(edit app: App, form: Form) {
   (shaft, plane) = (app.selected.shaft, app.selected.plane)
@@ -138,6 +173,15 @@ fn apply(edit app: App, form: Form) {
       })
 
       app.selected.plane = new_plane
+    }
+    :new_setting => {
+      setting = form.setting()
+      app.change((edit design) => design.add_setting(setting))
+      app.selected.setting = app.design().settings.size - 1
+    }
+    :setting => {
+      (at, setting) = (app.selected.setting, form.setting())
+      app.change((edit design) => design.replace_setting(at, setting))
     }
     :housing => {
       housing = Housing { width: form.length(:width), height: form.length(:height) }

@@ -68,3 +68,20 @@ test "a new gear is offered the teeth that would mesh, if any would" {
   expect offers(for_gear(app)) == [teeth, "1.5"]
   expect offers(for_gear(answered(app, for_gear(app), []))) == [teeth, "1.5", "1"]
 }
+
+test "a new setting is offered the next ordinal, and is selected" {
+  app = App(gearbox())
+  added = answered(app, for_new_setting(app), [])
+  expect added.selected.setting == 4 and offers(for_setting(added)) == ["3rd", "none"]
+  expect [4, 11, 12, 13, 21, 112].map(number => ordinal(number))
+    == ["4th", "11th", "12th", "13th", "21st", "112th"]
+}
+
+test "a wanted ratio can be set and cleared" {
+  app = App(gearbox())
+  wanted = answered(app, for_setting(app), ["Low", "3.25"])
+  expect offers(for_setting(wanted)) == ["Low", "3.25"]
+  expect offers(for_setting(answered(wanted, for_setting(wanted), ["", "none"]))) == ["Low", "none"]
+  expect problem(answered(app, for_setting(app), ["", "0"])).starts_with("Wanted ratio")
+  expect problem(answered(app, for_setting(app), ["2nd"])) == "That name is taken."
+}
