@@ -1,7 +1,7 @@
 // The state of the sketchpad: the design and its history, and what's selected in it. It knows
 // nothing about the screen.
 import ./assembly { Running }
-import ./design { Design, Gear, Refusal, Shaft }
+import ./design { Design, Gear, Refusal, Setting, Shaft }
 import ./forms { Form }
 import ./geometry { Length, Plane }
 import ./study { Study }
@@ -36,6 +36,8 @@ pub fn App.new(take design: Design) -> App { App { current: Frozen.of(Study(desi
 pub fn App.study(self) -> read Study { @current.value }
 
 pub fn App.design(self) -> read Design { @study().design() }
+
+pub fn App.setting(self) -> read Setting { @design().settings[@selected.setting] }
 
 pub fn App.running(self) -> read Running { @study().runs[@selected.setting] }
 

@@ -101,7 +101,7 @@ pub fn for_new_setting(app: App) -> Form {
 }
 
 pub fn for_setting(app: App) -> Form {
-  setting = app.design().settings[app.selected.setting]
+  setting = app.setting()
   form_of(:setting, "Setting {setting.name}", [
     (:name, Text(setting.name)),
     (:wanted_ratio, setting.wanted_ratio.map(ratio => decimal_text(ratio)) else "none"),

@@ -110,11 +110,11 @@ fn draw_rings(edit picture: Picture, app: App, view: Viewport) {
   }
 }
 
-// Writes text whose middle is in the cell that has this dot, if that's in sight.
+// Writes text whose middle is at this dot, if that's in sight.
 fn put_at(edit frame: Frame, x: F64, y: F64, text: Str, style: Style) {
   across = x.round().to_int(0, 2 * frame.columns - 1) else return
   down = y.round().to_int(0, 4 * frame.rows - 1) else return
-  frame.put(across / 2 - (tui.display_width(text) - 1) / 2, down / 4, text, style)
+  frame.put((across + 1 - tui.display_width(text)).floor_div(2), down / 4, text, style)
 }
 
 fn mark_meshes(edit frame: Frame, app: App, view: Viewport) {

@@ -26,8 +26,8 @@ fn find(frame: Frame, text: Str) -> (Size, Size)? {
 test "each shaft is labeled in its place, with its direction" {
   // The frame is 119 by 79 dots, so a millimeter is 79/160 of a dot.
   frame = drawn(gearbox(), [])
-  expect find(frame, "A↻") == (15, 10) and find(frame, "B↺") == (32, 10)
-  expect find(frame, "C↺") == (18, 5) and find(frame, "◆") == (19, 10)
+  expect find(frame, "A↻") == (14, 10) and find(frame, "B↺") == (32, 10)
+  expect find(frame, "C↺") == (17, 5) and find(frame, "◆") == (19, 10)
 }
 
 test "only the selected plane's meshes are marked" {
@@ -38,7 +38,7 @@ test "only the selected plane's meshes are marked" {
 
 test "zooming keeps the selected shaft in the middle" {
   frame = drawn(gearbox(), [:next_shaft, :zoom_in, :zoom_in])
-  expect find(frame, "B↺") == (30, 10) and find(frame, "A↻") is none
+  expect find(frame, "B↺") == (29, 10) and find(frame, "A↻") is none
 }
 
 test "a shaft that's outside the housing is still in sight" {

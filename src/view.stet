@@ -5,6 +5,7 @@ import ./app { App }
 import ./commands { Command }
 import ./forms
 import ./geometry { decimal_text }
+import ./panels
 import ./plan
 
 fn command_for(event: tui.Event) -> Command? {
@@ -21,11 +22,7 @@ pub fn show(edit app: App) {
   })
 
   if ui.is_pressed(:char('q')) { ui.quit() }
-  ui.panel("Plane {app.selected.plane}", height: :fill, () => {
-    ui.canvas((edit frame) => plan.draw(edit frame, app))
-  })
-
-  details(app)
+  ui.with_size((_, rows) => sketch(app, rows))
   status_line(app)
   form_dialog(edit app)
 }
@@ -36,13 +33,13 @@ fn form_dialog(edit app: App) {
   ui.dialog("form", form.title, () => {
     for edit entry in form.entries {
       ui.row(() => {
-        ui.label(" {entry.field.label}", width: :fixed(16))
+        ui.label("{entry.field.label}", width: :fixed(16))
         if ui.text_input(entry.field.name, edit entry.typed, entry.offered) { is_submitted = true }
       })
     }
 
     ui.text(form.problem, style: Style { color: :red })
-    ui.label(" Type to replace. Tab next, Enter OK, Esc cancel", style: Style { dim: true })
+    ui.label("Type to replace. Tab next, Enter OK, Esc back", style: Style { dim: true })
     if ui.is_pressed(:escape) { is_canceled = true }
   })
 
@@ -50,12 +47,30 @@ fn form_dialog(edit app: App) {
   if is_canceled { app.form = none }
 }
 
-fn details(app: App) {
-  shaft = app.shaft() else return ui.text("Press s to add a shaft.")
-  ui.label("{shaft.title()} at {decimal_text(shaft.center.x)}, {decimal_text(shaft.center.y)}")
+const side_width = 34
+
+fn sketch(app: App, rows: Size) {
+  housing = app.design().housing
+  size = "{decimal_text(housing.width)} × {decimal_text(housing.height)} mm"
+  moves = "{if app.snaps { "snap" } else { "free" }} {decimal_text(app.step)} mm"
+  ui.row(height: :fill, () => {
+    ui.panel("Plane {app.selected.plane} · {size} · {moves}", width: :fill, () => {
+      ui.canvas((edit frame) => plan.draw(edit frame, app))
+    })
+
+    ui.column(width: :fixed(side_width), () => {
+      panels.settings(app, max(rows / 5, 1))
+      panels.selection(app)
+    })
+  })
+
+  panels.shaft_table(app, max(rows / 5, 1))
+  panels.problem(app)
 }
 
 fn status_line(app: App) {
   if not app.notice.is_empty() { return ui.label(app.notice, style: Style { color: :yellow }) }
-  ui.label("s shaft  arrows move  q quit", style: Style { dim: true })
+  ui.label("s shaft  g gear  c clutch  arrows move  Tab shaft  [ ] plane  q quit", style: Style {
+    dim: true,
+  })
 }

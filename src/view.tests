@@ -1,6 +1,6 @@
 // A Session runs the view with no terminal.
 import ./design { Design }
-import ./samples { gearbox }
+import ./samples { add_shaft, gearbox }
 
 const right = "\x1b[C"
 const shift_tab = "\x1b[Z"
@@ -14,7 +14,7 @@ fn screen_after(take design: Design, keys: Str) -> Text {
 }
 
 test "an empty sketch says how to begin" {
-  expect screen_after(Design.new(), "").contains("Press s to add a shaft.")
+  expect screen_after(Design.new(), "").contains("Press s to add a shaft")
 }
 
 test "each command's key can be typed" {
@@ -24,8 +24,8 @@ test "each command's key can be typed" {
 }
 
 test "keys select and move a shaft" {
-  expect screen_after(gearbox(), "\t{right}").contains("at 140, 80")
-  expect screen_after(gearbox(), shift_tab).contains("at 72.889, 113.614")
+  expect screen_after(gearbox(), "\t{right}").contains("At 140, 80")
+  expect screen_after(gearbox(), shift_tab).contains("At 72.889, 113.614")
 }
 
 test "a notice lasts until the next key" {
@@ -34,7 +34,59 @@ test "a notice lasts until the next key" {
 }
 
 test "a form takes the keys until Enter or Esc" {
-  expect screen_after(gearbox(), "e70\t90\t\tsq\r").contains("sq (input) at 70, 90")
-  expect screen_after(gearbox(), "e70\x1b\t").contains("B (output) at 132, 80")
+  expect screen_after(gearbox(), "e70\t90\r").contains("At 70, 90")
+  expect screen_after(gearbox(), "e\t\t\tsq\r").contains("Shaft sq (input)")
+  expect screen_after(gearbox(), "e70\x1bu").contains("nothing to undo")
   expect screen_after(gearbox(), "gx\r").contains("Teeth has to be")
+}
+
+test "the table has each shaft's speed and gears, in the selected setting" {
+  expect screen_after(gearbox(), " ").lines()[17..21] == [
+    "│Shaft       Speed     rpm         Pl. 1   Pl. 2   Pl. 3   Pl. 4   Pl. 5       │",
+    "│A (input)   ↻ 1       1000       ───18──────31──────16───────────────────     │",
+    "│B (output)  ↺ -31/41  ≈-756.098  ──(54)────[41]────(48)──────────────────     │",
+    "│C           ↺ -4/5    -800                       ───20───                     │",
+  ]
+}
+
+test "a gearbox is sketched from nothing" {
+  screen = screen_after(Design.new(), "sg18\r]g31\r[sog54\rmca\t1.3\r]g\rc")
+  expect screen.contains("1st      -3:1") and screen.contains("2nd      -41:31")
+  expect screen.contains("Wanted 1.3: ≈1.737% high") and screen.contains("Meshes with A.2")
+  expect screen.contains("Nothing collides, and nothing is locked.")
+}
+
+test "a released gear shows a speed of its own" {
+  screen = screen_after(gearbox(), "\t]")
+  expect screen.contains("41 teeth, module 2, released") and screen.contains("Gear speed ↺ -31/41")
+}
+
+test "a lock comes before a collision, and the rest are counted" {
+  screen = screen_after(gearbox(), "\t]\r\tt")
+  expect screen.contains("[1 of 2] Locked: A loop turns shaft B both -1/3 and -31/41")
+  expect screen.contains("B (output)  × LOCKED")
+  expect screen_after(gearbox(), "\t\tt").contains("Collision: A.2 hits shaft C.")
+}
+
+test "the selected shaft, plane and setting stay in sight" {
+  var design = Design.new()
+  for _ in 0..26 { add_shaft(edit design, 60, 80, []) }
+  screen = screen_after(design, shift_tab + "]".repeat(19) + "a\r".repeat(9))
+  expect screen.contains("│Z  ") and screen.contains("Pl. 20") and screen.contains("│10th ")
+}
+
+test "any keys work on any design, at any size" (
+  design: Design,
+  pressed: List<Command>,
+  columns: u8,
+  rows: u8,
+) {
+  var app = App(design), session = ui.Session.new((columns % 100, rows % 30))
+  for command in pressed.first_items(20) {
+    commands.press(edit app, command)
+    forms.submit(edit app)
+  }
+
+  frame = session.render((edit provider) => with ui.View = edit provider { show(edit app) })
+  expect frame.rows == rows % 30
 }
