@@ -16,6 +16,9 @@ data Version { design: Frozen<Design>, selected: Selection }
 // Says why something that the user asked for can't be done.
 pub data Complaint { message: Text }
 
+// Text that fills the screen until it's closed. `column` is how far it's scrolled sideways.
+pub data Page { title: Text, lines: List<Text>, column: Size = 0 }
+
 pub type App {
   // The event loop copies the whole App for each key, so the large parts are shared.
   current: Frozen<Study>,
@@ -28,6 +31,7 @@ pub type App {
   pub snaps: Bool = true,
   pub zoom: Zoom = 0,
   pub form: Form? = none,
+  pub page: Page? = none,
   pub notice: Text = "",
 }
 

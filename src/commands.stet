@@ -1,8 +1,10 @@
 // What each key does to the sketch.
-import ./app { App, Complaint, Zoom }
+import unicode
+import ./app { App, Complaint, Page, Zoom }
 import ./design { Design, Refusal }
 import ./forms
 import ./geometry { Housing, Length, Plane, Point, Teeth }
+import ./report
 import ./snap { Direction }
 
 // A key is named as `tui.Keystroke` reads it.
@@ -20,8 +22,8 @@ pub table Command  | key: Str    | help: Str {
   toggle_snap      | "f"         | "move freely, or snap"
   make_input       | "i"         | "make it the input"
   make_output      | "o"         | "make it the output"
-  toggle_stub      | "t"         | "stub, or through all planes"
-  edit_shaft       | "e"         | "type its place, size and name"
+  toggle_stub      | "t"         | "stub, or through shaft"
+  edit_shaft       | "e"         | "type its place, size, name"
   remove_shaft     | "X"         | "delete the shaft"
   next_plane       | "]"         | "next plane"
   previous_plane   | "["         | "previous plane"
@@ -29,18 +31,20 @@ pub table Command  | key: Str    | help: Str {
   more_teeth       | "+"         | "one tooth more"
   fewer_teeth      | "-"         | "one tooth fewer"
   remove_gear      | "x"         | "delete the gear"
-  toggle_clutch    | "c"         | "give it a clutch, or fix it"
-  toggle_engaged   | "enter"     | "engage or release the clutch"
+  toggle_clutch    | "c"         | "clutch the gear, or fix it"
+  toggle_engaged   | "enter"     | "engage or release it"
   next_setting     | "space"     | "next clutch setting"
   previous_setting | "b"         | "previous setting"
   add_setting      | "a"         | "add a setting"
-  edit_setting     | "A"         | "its name and wanted ratio"
+  edit_setting     | "A"         | "its name, wanted ratio"
   remove_setting   | "D"         | "delete the setting"
   edit_housing     | "h"         | "housing and input speed"
   zoom_in          | "z"         | "zoom in on the shaft"
   zoom_out         | "Z"         | "zoom out"
   undo             | "u"         | "undo"
   redo             | "U"         | "redo"
+  show_table       | "r"         | "ratio table"
+  show_help        | "?"         | "these keys"
 }
 
 const steps: List<Length> = [0.01, 0.1, 0.5, 1, 2, 5, 10, 20, 50, 100, 1000]
@@ -96,6 +100,8 @@ fn perform(edit app: App, command: Command, was_moving: Bool) {
     :zoom_out => app.zoom = Zoom.of(app.zoom - 1) else app.zoom
     :undo => app.undo()
     :redo => app.redo()
+    :show_table => app.page = page_of("Ratio table", report.text(app.study()))
+    :show_help => app.page = page_of("Keys", help_text())
   }
 }
 
@@ -172,4 +178,31 @@ fn add_teeth(edit app: App, count: Int) {
     edit app,
     (edit design, shaft, plane) => design.size_gear(shaft, plane, teeth, tooth_size),
   )
+}
+
+fn page_of(title: Str, text: Str) -> Page {
+  Page { title, lines: text.lines().map(line => Text(line)) }
+}
+
+const legend = """
+  q quits.
+  A gear is drawn as its pitch circle, with its tips dotted. ◆ marks a mesh.
+  Green is driven, magenta is locked, red collides, and faint is another plane.
+  A moving shaft snaps to the yellow rings. A speed is in turns of the input.
+  A stub shaft reaches only from its first gear to its last.
+  """
+
+// Lists the keys in two columns.
+fn help_text() -> Text {
+  half = Command.all.size.ceil_div(2)
+  rows = List.filled_by(half, row => {
+    var cells = List<Text>()
+    for at in row..Command.all.size by half {
+      cells += [Text(Command.all[at].key), Text(Command.all[at].help)]
+    }
+
+    cells
+  })
+
+  unicode.format_table(rows, [:right, :left, :right]) + "\n" + legend
 }

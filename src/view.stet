@@ -15,6 +15,8 @@ fn command_for(event: tui.Event) -> Command? {
 
 // This runs again after every key, so it changes the state only inside a handler.
 pub fn show(edit app: App) {
+  if app.page is not none { return page_view(edit app) }
+
   ui.intercept_keys(event => {
     if app.form is not none { return false }
     commands.press(edit app, command_for(event) else return false)
@@ -25,6 +27,26 @@ pub fn show(edit app: App) {
   ui.with_size((_, rows) => sketch(app, rows))
   status_line(app)
   form_dialog(edit app)
+}
+
+const sideways_step = 8
+
+fn page_view(edit app: App) {
+  edit page = app.page else return
+  ui.panel(page.title, () => {
+    ui.scroll_list(
+      "page",
+      page.lines.size,
+      at => ui.label(page.lines[at], first_column: page.column),
+    )
+  })
+
+  ui.label("arrows scroll  Esc back", style: Style { dim: true })
+  if ui.is_pressed(:left) { page.column = max(page.column - sideways_step, 0) }
+  if ui.is_pressed(:right) { page.column += sideways_step }
+  for key in [tui.Key.escape, :char('q'), :char('r'), :char('?')] {
+    if ui.is_pressed(key) { app.page = none }
+  }
 }
 
 fn form_dialog(edit app: App) {
@@ -68,9 +90,9 @@ fn sketch(app: App, rows: Size) {
   panels.problem(app)
 }
 
+const key_hints = "? keys  s shaft  g gear  arrows move  Tab next  [ ] plane  Space setting  q quit"
+
 fn status_line(app: App) {
   if not app.notice.is_empty() { return ui.label(app.notice, style: Style { color: :yellow }) }
-  ui.label("s shaft  g gear  c clutch  arrows move  Tab shaft  [ ] plane  q quit", style: Style {
-    dim: true,
-  })
+  ui.label(key_hints, style: Style { dim: true })
 }
