@@ -33,6 +33,8 @@ pub type App {
   pub form: Form? = none,
   pub page: Page? = none,
   pub notice: Text = "",
+  // Unlike a notice, this stays until a save succeeds.
+  pub save_problem: Text? = none,
 }
 
 pub fn App.new(take design: Design) -> App { App { current: Frozen.of(Study(design)) } }

@@ -185,7 +185,7 @@ fn page_of(title: Str, text: Str) -> Page {
 }
 
 const legend = """
-  q quits.
+  q quits. Each change is saved as you make it.
   A gear is drawn as its pitch circle, with its tips dotted. ◆ marks a mesh.
   Green is driven, magenta is locked, red collides, and faint is another plane.
   A moving shaft snaps to the yellow rings. A speed is in turns of the input.

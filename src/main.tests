@@ -1,4 +1,5 @@
 // These tests run the real main on a fake terminal. Time is simulated, so waiting takes no time.
+import json
 import sockets { FakeSignals }
 import system { FakeDisk, FakeEnv, FakeLog, FakeStdin, FakeStdout }
 import unix { FakeTerminal }
@@ -52,4 +53,45 @@ test "--table says so if the file is missing or damaged" {
   Env.arguments = ["box.json", "--table"]
   if each(true, false) { Fs.files["box.json"] = copy "shopping list".bytes }
   expect main() == 1 and Log.lines.any(line => line.contains("can't read the design"))
+}
+
+fn shafts_in_file() -> Size { Design.from_json(io.read("box.json")).shafts.size }
+
+test "the last change is saved, however the program ends" {
+  run_as_written()
+  Fs.files["box.json"] = gearbox().to_json().into_bytes()
+  Stdin.after(1s, "s")
+  match each(0..4) {
+    0 => Stdin.after(1010ms, "q")
+    1 => Stdin.after(1010ms, "\x03")
+    2 => Signals.after(1010ms, :term)
+    else => Signals.after(1010ms, :hup)
+  }
+
+  _ = main()
+  expect shafts_in_file() == 4
+}
+
+test "looking at a file doesn't write it, or make one" {
+  run_as_written()
+  if each(true, false) { Fs.files["box.json"] = json.encode(gearbox()).into_bytes() }
+  before = copy Fs.files
+  Stdin.after(1s, "\t ]")
+  Stdin.after(2s, "q")
+  expect main() == 0 and Fs.files == before
+}
+
+test "a file that isn't a design is left alone" {
+  run_as_written()
+  Fs.files["box.json"] = copy "shopping list".bytes
+  expect main() == 1 and Fs.files["box.json"] == "shopping list"
+}
+
+test "a design that can't be saved is printed at the end" {
+  run_as_written()
+  Fs.free_bytes = 0
+  Stdin.after(1s, "s")
+  Stdin.after(2s, "q")
+  expect main() == 1
+  expect Stdout.out.contains("Not saved") and Stdout.out.contains(`"name": "A"`)
 }

@@ -93,6 +93,10 @@ fn sketch(app: App, rows: Size) {
 const key_hints = "? keys  s shaft  g gear  arrows move  Tab next  [ ] plane  Space setting  q quit"
 
 fn status_line(app: App) {
+  if app.save_problem is some(problem) {
+    ui.text("Not saved: {problem}", Style { color: :red, bold: true })
+  }
+
   if not app.notice.is_empty() { return ui.label(app.notice, style: Style { color: :yellow }) }
   ui.label(key_hints, style: Style { dim: true })
 }

@@ -1,0 +1,48 @@
+// The file that a design is kept in.
+import io
+import ./design { Design }
+
+// How long a save waits for another copy of the program to finish its own.
+const wait_for_turn = 2s
+
+pub type SketchFile {
+  path: Path,
+  // What the file is known to hold. It's none after a save that failed, which may have landed.
+  saved: Design?,
+  // The contents that are ours to replace. Anything else was written by someone else.
+  ours: List<List<u8>>,
+}
+
+pub data ChangedElsewhere {}
+
+ChangedElsewhere is Shown {
+  fn text(self) -> LogLine { "something else has changed the file" }
+}
+
+// A missing file is an empty sketch, and isn't made until there's something to save.
+pub fn open(path: Path) -> (SketchFile, Design) {
+  bytes = io.read(path) catch io.Error { reason: :missing, .. } {
+    return (SketchFile { path, saved: Design.new(), ours: [] }, Design.new())
+  }
+
+  design = Design.from_json(bytes)
+  (SketchFile { path, saved: design, ours: [bytes] }, design)
+}
+
+pub fn SketchFile.holds(self, design: Design) -> Bool { @saved is some(saved) and saved == design }
+
+pub fn SketchFile.save(edit self, design: Design) {
+  if @holds(design) { return }
+
+  bytes = design.to_json().into_bytes()
+  path = @path
+  @saved = none
+  io.update(path, wait: wait_for_turn, contents => {
+    if contents is some(found) and not @ours.any(own => own == found) { fail ChangedElsewhere {} }
+    @ours.retain(own => contents is some(found) and own == found)
+    @ours.push(bytes)
+    bytes
+  })
+
+  (@saved, @ours) = (design, [bytes])
+}
