@@ -98,6 +98,16 @@ pub data Running { shafts: List<Motion>, gears: List<Motion>, conflicts: List<Co
 // The solver's bodies are the shafts, and then the gears. A gear that's held is part of its shaft's
 // body, and leaves its own unused.
 pub fn Assembly.body_of(self, gear: Size, setting: Setting) -> Size {
+  require gear < @gears.size
+
+  // A gear whose clutch is released shares its body with nothing.
+  claim result
+    == if @gears[gear].gear.clutch is some(clutch) and not clutch.engaged_in.has(setting.name) {
+      @design.shafts.size + gear
+    } else {
+      @gears[gear].shaft
+    }
+
   mounted = @gears[gear]
   if mounted.gear.is_held(setting) { mounted.shaft } else { @design.shafts.size + gear }
 }
@@ -109,6 +119,10 @@ pub fn Assembly.part_of(self, body: Size) -> Part {
 }
 
 pub fn Assembly.link(self, mesh: Mesh, setting: Setting) -> Link {
+  require mesh.a < @gears.size, mesh.b < @gears.size
+  claim result.a == @body_of(mesh.a, setting) and result.a_teeth == @gears[mesh.a].wheel.teeth
+  claim result.b == @body_of(mesh.b, setting) and result.b_teeth == @gears[mesh.b].wheel.teeth
+
   Link {
     a: @body_of(mesh.a, setting),
     a_teeth: @gears[mesh.a].gear.teeth,
@@ -118,7 +132,15 @@ pub fn Assembly.link(self, mesh: Mesh, setting: Setting) -> Link {
 }
 
 pub fn Assembly.links(self, setting: Setting) -> List<Link> {
+  claim result.size == @meshes.size
+  claim every at, mesh in @meshes { result[at] == @link(mesh, setting) }
+
   @meshes.map(mesh => @link(mesh, setting))
+}
+
+pub spec fn is_true(motion: Motion, body: Int, assembly: Assembly, links: [Link]) -> Bool {
+  count = assembly.design.shafts.size + assembly.gears.size
+  train.is_true(motion, body, links, count, assembly.design.find_role(:input))
 }
 
 pub fn Assembly.run(self, setting: Setting) -> Running {
@@ -137,14 +159,10 @@ pub fn Assembly.run(self, setting: Setting) -> Running {
     }
   }
 
-  claim every at, motion in result.shafts {
-    train.is_true(
-      motion,
-      at,
-      @links(setting),
-      @design.shafts.size + @gears.size,
-      @design.find_role(:input),
-    )
+  // No other speeds would do, and nothing that could turn is shown as locked.
+  claim every at, motion in result.shafts { is_true(motion, at, self, @links(setting)) }
+  claim every at, motion in result.gears {
+    is_true(motion, @body_of(at, setting), self, @links(setting))
   }
 
   claim every at, shaft in @design.shafts {
