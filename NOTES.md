@@ -12,3 +12,17 @@
 4. **A shaft that snaps is in mesh** where it lands.
 5. **If no collision is shown, it fits.** No part overlaps another or crosses the housing's wall.
 6. **My sketch isn't lost.** It comes back as I left it, and a file that's damaged, or that someone else has changed, is never overwritten.
+
+## Other rules
+- Tooth size is the metric module. Tips stand one module above the pitch circle, and roots 1.25 below it. Parts may touch, and no clearance is added.
+- Numbers have up to three decimals, and one that's out of range or has more is refused. Coordinates and lengths go up to 100 m, modules from 0.05 to 100 mm, teeth from 3 to 10,000, and rpm and wanted ratios up to a million. Nothing limits how many shafts, planes or settings there are.
+- The housing's lower left corner is at 0, 0. A part may be moved outside it, which is a collision.
+- A collision is reported, but doesn't change any speed.
+- A shaft passes through every plane, unless it's a stub, which reaches only from its first gear to its last. A stub with no gears passes through them all.
+- There's at most one input, which turns clockwise, and one output. A new shaft becomes the input if there's none.
+- A shaft that nothing drives is "idle", and a setting whose output is idle is "neutral". A setting is "LOCKED" if its input or its output is.
+- A wanted ratio is compared by size alone, whichever way the output turns.
+- A new clutch is engaged only in the selected setting, and a new setting has every clutch released.
+- An arrow moves a shaft to the next line of a grid, or to a mesh within one step of that. It prefers the place where the most gears mesh, and then one in line with another stub. Only the selected shaft moves.
+- A run of arrow presses is one step of undo. Undo goes back as far as the start of the session.
+- Changes are saved about a quarter of a second after they're made, and again on the way out. If a save fails, or something else has changed the file, the screen says so, and on exit the design is printed and the exit code is 1.
