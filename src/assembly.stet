@@ -52,8 +52,6 @@ fn mount_gears(shafts: [Shaft]) -> List<Mounted> {
 
   var gears = List<Mounted>()
   for at, shaft in shafts {
-    invariant are_gears_of(gears, shafts[..at])
-
     gears += shaft.gears.map(gear => Mounted { shaft: at, gear, wheel: shaft.wheel(gear) })
   }
 
@@ -65,8 +63,6 @@ fn find_meshes(gears: [Mounted]) -> List<Mesh> {
 
   var meshes = List<Mesh>()
   for b, second in gears {
-    invariant are_meshes_of(meshes, gears[..b])
-
     spec earlier = meshes
     for a, first in gears[..b] {
       invariant every mesh in earlier { meshes.has(mesh) }

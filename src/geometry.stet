@@ -132,10 +132,11 @@ proof fn triangle_inequality(p: Int, q: Int, a: Int, r: Int, s: Int, b: Int) {
   require a > 0, b > 0, p * p + q * q < a * a, r * r + s * s < b * b
   claim (p + r) * (p + r) + (q + s) * (q + s) < (a + b) * (a + b)
 
+  // A square isn't negative, and expanding this one bounds the two vectors' dot product by a × b.
   prove (p * b - r * a) * (p * b - r * a) + (q * b - s * a) * (q * b - s * a) >= 0
   prove (p * p + q * q) * (b * b) < (a * a) * (b * b)
-  prove (r * r + s * s) * (a * a) < (b * b) * (a * a)
-  prove (a * b) * (p * r + q * s) < (a * b) * (a * b)
+
+  // The claim's left side is the two squared lengths plus twice this.
   prove p * r + q * s < a * b
 }
 

@@ -99,12 +99,13 @@ fn spread(links: [Link], count: Size, start: Size) -> List<Fraction?> {
   speeds[start] = Fraction.whole(1)
   while has_grown {
     invariant are_forced(speeds, links, start)
+
+    // A pass that adds nothing has found no link that leaves the group.
     invariant has_grown
       or every link in links { (speeds[link.a] is none) == (speeds[link.b] is none) }
 
     has_grown = false
     for at, link in links {
-      invariant are_forced(speeds, links, start)
       invariant has_grown
         or every done in links[..at] { (speeds[done.a] is none) == (speeds[done.b] is none) }
 
