@@ -1,3 +1,4 @@
+import ./geometry { Coordinate }
 import ./samples { gearbox }
 
 // Presses keys whose names are separated by spaces.
@@ -41,6 +42,34 @@ test "arrows snap, unless that's turned off" {
   expect center(after(gearbox(), "tab f right left")).x == 130
   expect center(after(gearbox(), "tab f , , right")).x == 133
   expect center(after(gearbox(), "tab f . right")).x == 140
+}
+
+const three_speed: [u8] = embed "../examples/three-speed.json"
+
+test "after a tooth more or fewer, an arrow nudges the example back into mesh" {
+  (keys, distance) = each(("+ tab right", 73), ("- tab left", 71))
+  [a, b, _] = after(Design.from_json(three_speed), keys).design().shafts else panic("it has three")
+  expect a.center.distance_to(b.center) == Length(distance)
+  expect a.wheel(a.gears[0]).meshes_with(b.wheel(b.gears[0]))
+}
+
+// Returns where B goes from x, y. With 18 teeth on A.1, all three pairs mesh 72 mm from A.
+fn move_in_box(teeth: Teeth, x: Coordinate, y: Coordinate, arrows: Str) -> Point {
+  var design = Design.new()
+  samples.add_shaft(edit design, 60, 80, [teeth, 24, 31])
+  samples.add_shaft(edit design, x, y, [54, 48, 41])
+  center(after(design, "tab {arrows}"))
+}
+
+test move_in_box {
+  19, 132, 80, "right"      => Point { x: 133, y: 80 }
+  17, 132, 80, "left"       => Point { x: 131, y: 80 }
+  17, 132, 80, "left right" => Point { x: 132, y: 80 }
+  19, 132.5, 80, "right"    => Point { x: 133, y: 80 }
+  19, 60, 152, "up"         => Point { x: 60, y: 153 }
+  19, 140, 80, "left"       => Point { x: 132, y: 80 }
+  18, 132, 80, "right"      => Point { x: 140, y: 80 }
+  19, 132, 80, "f right"    => Point { x: 135, y: 80 }
 }
 
 test "m jumps back into mesh, or says that there's nowhere better" {
