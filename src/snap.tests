@@ -1,5 +1,7 @@
+import math { tau }
+import random
 import ./assembly { Assembly }
-import ./geometry { Teeth }
+import ./geometry { Teeth, ToothSize }
 import ./samples { add_shaft, gearbox }
 
 // The second shaft is at x, y, and meshes 61 mm from the first, which is at 0, 0.
@@ -98,4 +100,115 @@ test "the grid has no gap at zero, and ends with the coordinates" {
   expect step_on_grid(Point { x: -2, y: 1 }, :right, 5) == Point { x: 0, y: 1 }
   expect step_on_grid(Point { x: 2, y: -5 }, :down, 5) == Point { x: 2, y: -10 }
   expect step_with_snap(two_shafts(100_000, 0), 1, :right, 5) is none
+}
+
+// One press of an arrow, with the first shaft selected.
+data Press { design: Design, direction: Direction, step: Length }
+
+fn Press.from(self) -> Point { @design.shafts[0].center }
+
+fn Press.to(self) -> Point {
+  step_with_snap(@design, 0, @direction, @step) else panic("it's far from the end")
+}
+
+// Returns how much further `place` is than the shaft, the way that the arrow points.
+fn Press.lead(self, place: Point) -> Mm {
+  (place.x - @from().x) * @direction.x + (place.y - @from().y) * @direction.y
+}
+
+fn around(center: Point, distance: F64, angle: F64) -> Point {
+  point_near(F64(center.x) + distance * angle.cos(), F64(center.y) + distance * angle.sin())
+    else panic("it's far from the end")
+}
+
+const step_sizes: List<Length> = [0.01, 0.1, 0.5, 1, 2, 5, 10, 20, 50, 100, 1000]
+const tooth_sizes: List<ToothSize> = [0.05, 0.5, 2, 10]
+
+// Draws a shaft among partners whose rings pass through it or within a few steps of it. A partner's
+// gears share a ring, or are a tooth off.
+fn draw_press(edit rng: random.Rng) -> Press {
+  step = step_sizes[rng.below(step_sizes.size)]
+  tooth_size = tooth_sizes[rng.below(tooth_sizes.size)]
+  from = around(Point { x: 0, y: 0 }, F64(step) * rng.float() * 3.0, rng.float() * tau)
+  var design = Design.new()
+  design.add_shaft(from)
+  for plane in 1..=3 { design.add_gear(0, plane, 12, tooth_size) }
+
+  for partner in 1..=rng.between(1, 3) {
+    teeth = rng.between(4, 60)
+    gap = if rng.chance(0.4) { 0.0 } else { F64(step) * (rng.float() * 6.0 - 3.0) }
+    angle = tau * if rng.chance(0.3) { F64(rng.below(4)) / 4.0 } else { rng.float() }
+    design.add_shaft(around(from, F64(tooth_size * (12 + teeth)) / 2.0 + gap, angle))
+    for plane in 1..=rng.between(1, 3) {
+      design.add_gear(partner, plane, teeth + [0, 0, 1, -1][rng.below(4)], tooth_size)
+    }
+  }
+
+  Press { design, direction: Direction.all[rng.below(4)], step }
+}
+
+// Returns true if the pair comes into mesh on the straight way from `from` to `to`. That way leads
+// toward the partner and then away from it, and each leg crosses the ring at most once.
+fn comes_into_mesh(pair: Pair, from: Point, to: Point) -> Bool {
+  center = pair.other.center
+  closest = Point {
+    x: center.x.clamp(min(from.x, to.x), max(from.x, to.x)),
+    y: center.y.clamp(min(from.y, to.y), max(from.y, to.y)),
+  }
+
+  radius = pair.own.mesh_distance(pair.other)
+  [(from, closest), (closest, to)].any(((start, end)) => {
+    crosses = (center.distance_to(start) < radius) != (center.distance_to(end) < radius)
+    not pair.meshes_at(start) and (crosses or pair.meshes_at(end))
+  })
+}
+
+test "no press goes through a mesh and leaves the shaft out of mesh" (seed: u64) {
+  var rng = random.new(seed)
+  for _ in 0..100 {
+    press = draw_press(edit rng)
+    (from, to, pairs) = (press.from(), press.to(), pairs_of(press.design, 0))
+    expect press.lead(to) > 0
+    if pairs.any(pair => pair.meshes_at(to)) { continue }
+
+    expect from.x == to.x or from.y == to.y
+    expect not pairs.any(pair => comes_into_mesh(pair, from, to))
+  }
+}
+
+// Returns points along the part of the pair's ring that faces `target`, with the nearest first.
+fn ring_samples(pair: Pair, target: Point, step: Length) -> List<Point> {
+  center = pair.other.center
+  facing = F64(target.y - center.y).atan2(F64(target.x - center.x))
+  spread = min(2.0 * F64(step) / pair.radius(), tau / 2.0)
+  List.filled_by(61, at => {
+    turn = if at % 2 == 0 { at } else { -1 - at }
+    around(center, pair.radius(), facing + spread * F64(turn) / 60.0)
+  })
+}
+
+test "a press gains a mesh that's ahead and in reach, at the best place" (seed: u64) {
+  var rng = random.new(seed)
+  for _ in 0..20 {
+    press = draw_press(edit rng)
+    (from, to, pairs) = (press.from(), press.to(), pairs_of(press.design, 0))
+    target = step_on_grid(from, press.direction, press.step) else panic("it's far from the end")
+    unmeshed = pairs.filter(pair => not pair.meshes_at(from))
+    for pair in unmeshed {
+      on_ring = pairs.count(
+        other => other.other.center == pair.other.center and other.radius() == pair.radius()
+      )
+
+      for place in ring_samples(pair, target, press.step) {
+        // Points of a ring are rounded to the micrometer, so two can differ by this much.
+        distance = target.distance_to(place) + 0.002
+        if press.lead(place) <= 0.001 or distance > press.step { continue }
+
+        expect unmeshed.any(gained => gained.meshes_at(to))
+        expect target.distance_to(to) <= press.step
+        expect (-pairs.count(any_pair => any_pair.meshes_at(to)), target.distance_to(to))
+          <= (-on_ring, distance)
+      }
+    }
+  }
 }
