@@ -9,9 +9,10 @@
 1. **Every speed is exact.** It's the fraction that the tooth counts give, however long the train is, and each mesh reverses the direction.
 2. **Gears mesh exactly when** they share a plane and a tooth size, and sit at the right distance.
 3. **A loop that demands two speeds is shown as locked,** with all that's geared to it, and nothing that could turn is.
-4. **A shaft that snaps is in mesh** where it lands.
-5. **If no collision is shown, it fits.** No part overlaps another or crosses the housing's wall.
-6. **My sketch isn't lost.** It comes back as I left it, and a file that's damaged, or that someone else has changed, is never overwritten.
+4. **A shaft that snaps is in mesh** where it lands, and every press moves it the way that the arrow points.
+5. **An arrow doesn't jump over a mesh.** With snapping on, a press never carries a shaft through a place where one of its gears would come into mesh and then leaves it out of mesh.
+6. **If no collision is shown, it fits.** No part overlaps another or crosses the housing's wall.
+7. **My sketch isn't lost.** It comes back as I left it, and a file that's damaged, or that someone else has changed, is never overwritten.
 
 ## Other rules
 - Tooth size is the metric module. Tips stand one module above the pitch circle, and roots 1.25 below it. Parts may touch, and no clearance is added.
@@ -23,6 +24,10 @@
 - A shaft that nothing drives is "idle", and a setting whose output is idle is "neutral". A setting is "LOCKED" if its input or its output is.
 - A wanted ratio is compared by size alone, whichever way the output turns.
 - A new clutch is engaged only in the selected setting, and a new setting has every clutch released.
-- An arrow moves a shaft to the next line of a grid, or to a mesh within one step of that. It prefers the place where the most gears mesh, and then one in line with another stub. Only the selected shaft moves.
+- An arrow moves only the selected shaft. With snapping off, it goes to the next line of a grid. With snapping on, the first of these that applies decides:
+  - **It gains a mesh.** If there are places within one step of the next grid point, and ahead by however little, where it would gain a mesh that it doesn't have now, it goes to the best of them. The best is where the most gears mesh, then one in line with another stub, and then the nearest to that grid point.
+  - **It goes to the grid point,** if there's no mesh within one step of that.
+  - **It slides** to the best mesh within one step of the grid point, if that's at least a quarter of a step ahead.
+  - **It pulls free.** It skips that grid point, and tries the last two rules on the next one, and so on. So a press near a mesh, even one that's behind the shaft, can take it up to two grid lines further.
 - A run of arrow presses is one step of undo. Undo goes back as far as the start of the session.
 - Changes are saved about a quarter of a second after they're made, and again on the way out. If a save fails, or something else has changed the file, the screen says so, and on exit the design is printed and the exit code is 1.

@@ -100,23 +100,36 @@ fn places_in_line(design: Design, moving: Size) -> List<Point> {
     .map(other => other.center)
 }
 
-// Returns the place within `reach` of `target` where the most gears mesh, if any do. Of those, it
-// prefers one in line with another shaft, and then the nearest.
-pub fn snap(design: Design, moving: Size, target: Point, reach: Length) -> Point? {
-  claim if result is some(place) { is_in_mesh_at(place, design, moving) }
-
+// Returns the wanted place within `reach` of `target` where the most gears mesh, if any do. Of
+// those, it prefers one in line with another shaft, and then the nearest.
+fn best_place(
+  design: Design,
+  moving: Size,
+  target: Point,
+  reach: Length,
+  is_wanted: fn(Point) -> Bool,
+) -> Point? {
   near = pairs_of(design, moving).filter(pair => {
     (target.distance_to(pair.other.center) - pair.own.mesh_distance(pair.other)).abs() <= reach
   })
 
   in_line = places_in_line(design, moving)
   places = (in_line + proposals(near, target)).filter(place => {
-    target.distance_to(place) <= reach and near.any(pair => pair.meshes_at(place))
+    target.distance_to(place) <= reach
+      and near.any(pair => pair.meshes_at(place))
+      and is_wanted(place)
   })
 
   places.min_by(
     place => (-mesh_count(near, place), not in_line.has(place), target.distance_to(place))
   )
+}
+
+// Returns the best place within `reach` of `target`, whichever way it lies.
+pub fn snap(design: Design, moving: Size, target: Point, reach: Length) -> Point? {
+  claim if result is some(place) { is_in_mesh_at(place, design, moving) }
+
+  best_place(design, moving, target, reach, _ => true)
 }
 
 // Returns the nearest place, however far, where more of the shaft's gears mesh than do now.
@@ -137,6 +150,11 @@ pub table Direction | x: Int | y: Int {
   down              | 0      | -1
 }
 
+// Returns how much further that way `to` is than `from`.
+fn Direction.progress(self, from: Point, to: Point) -> Mm {
+  (to.x - from.x) * @x + (to.y - from.y) * @y
+}
+
 fn next_multiple(from: Coordinate, sign: Int, step: Length) -> Coordinate? {
   if sign == 0 { return from }
   Coordinate.of(step * sign * ((from.units * sign).floor_div(step.units) + 1))
@@ -150,17 +168,32 @@ pub fn step_on_grid(from: Point, direction: Direction, step: Length) -> Point? {
   }
 }
 
-// Returns where one press of an arrow takes the shaft. It stops at a mesh that's on its way, and
-// slides along the ring while that leads the right way. Then it pulls free.
+// Returns the best place ahead of `from`, and within a step of the next grid point, where the shaft
+// would gain a mesh.
+fn mesh_ahead(
+  design: Design,
+  moving: Size,
+  from: Point,
+  direction: Direction,
+  step: Length,
+) -> Point? {
+  target = try step_on_grid(from, direction, step)
+  unmeshed = pairs_of(design, moving).filter(pair => not pair.meshes_at(from))
+  best_place(design, moving, target, step, place => {
+    direction.progress(from, place) > 0 and unmeshed.any(pair => pair.meshes_at(place))
+  })
+}
+
+// Returns where one press of an arrow takes the shaft. It stops at a new mesh that's just ahead, or
+// else slides along the ring while that leads the right way. Then it pulls free.
 pub fn step_with_snap(design: Design, moving: Size, direction: Direction, step: Length) -> Point? {
   from = design.shafts[moving].center
-  pairs = pairs_of(design, moving)
+  if mesh_ahead(design, moving, from, direction, step) is some(place) { return place }
+
   var target = from
   loop {
     target = try step_on_grid(target, direction, step)
     place = snap(design, moving, target, step) else return target
-    progress = (place.x - from.x) * direction.x + (place.y - from.y) * direction.y
-    is_new = pairs.any(pair => pair.meshes_at(place) and not pair.meshes_at(from))
-    if progress * 4 >= step or (progress > 0 and is_new) { return place }
+    if direction.progress(from, place) * 4 >= step { return place }
   }
 }
