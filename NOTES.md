@@ -1,6 +1,7 @@
 # Notes
 
 ## Open questions
+- **Should a mesh that's only 0.001 mm ahead always win an arrow press?** An idler that's pulled from between two gears would then hop sideways from one to the other, 0.001 mm further each time, for hundreds of presses. So there's one exception, when a shaft that's in mesh would make such a hop and the next press would be another. It then looks at where that ring crosses the next grid line instead, and slides or pulls free if no new mesh is in reach.
 - **What is "the right distance"?** A shaft that sits at an angle to its neighbor has no exact decimal position. So positions are kept to 0.001 mm, and gears mesh within 0.01 mm of module × (teeth + teeth) / 2. There's no profile shift.
 - **Which kinds of gear and clutch?** Only external spur gears on fixed, parallel shafts, and clutches that lock a gear to its own shaft. So there are no ring gears, no planet carriers, and no direct drive between two shafts in line.
 - **What shape is the housing?** A rectangle, seen along the shafts. Planes have no thickness, so the length of the box isn't checked.
@@ -25,7 +26,7 @@
 - A wanted ratio is compared by size alone, whichever way the output turns.
 - A new clutch is engaged only in the selected setting, and a new setting has every clutch released.
 - An arrow moves only the selected shaft. With snapping off, it goes to the next line of a grid. With snapping on, the first of these that applies decides:
-  - **It gains a mesh.** If there are places within one step of the next grid point, and ahead by however little, where it would gain a mesh that it doesn't have now, it goes to the best of them. The best is where the most gears mesh, then one in line with another stub, and then the nearest to that grid point.
+  - **It gains a mesh.** If there are places within one step of the next grid point, and ahead by however little, where it would gain a mesh that it doesn't have now, it goes to the best of them. The best is where the most gears mesh, then one in line with another stub, and then the nearest to that grid point. A place is at a pair's exact center distance, and not anywhere in the 0.01 mm around it.
   - **It goes to the grid point,** if there's no mesh within one step of that.
   - **It slides** to the best mesh within one step of the grid point, if that's at least a quarter of a step ahead.
   - **It pulls free.** It skips that grid point, and tries the last two rules on the next one, and so on. So a press near a mesh, even one that's behind the shaft, can take it up to two grid lines further.

@@ -82,6 +82,22 @@ fn crossings(first: Pair, second: Pair) -> List<Point> {
   )
 }
 
+// Returns the points where the pair's ring crosses a level line through `point`, or an upright one.
+fn line_crossings(pair: Pair, point: Point, is_level: Bool) -> List<Point> {
+  center = pair.other.center
+  aside = F64(if is_level { point.y - center.y } else { point.x - center.x })
+  if aside.abs() > pair.radius() { return [] }
+
+  half_chord = (pair.radius().powi(2) - aside.powi(2)).sqrt()
+  [half_chord, -half_chord].filter_map(along => {
+    if is_level {
+      point_near(F64(center.x) + along, F64(point.y))
+    } else {
+      point_near(F64(point.x), F64(center.y) + along)
+    }
+  })
+}
+
 // Returns the places where these pairs might mesh, one or two at a time.
 fn proposals(pairs: [Pair], target: Point) -> List<Point> {
   var places = pairs.filter_map(pair => nearest_on_ring(pair, target))
@@ -101,12 +117,14 @@ fn places_in_line(design: Design, moving: Size) -> List<Point> {
 }
 
 // Returns the wanted place within `reach` of `target` where the most gears mesh, if any do. Of
-// those, it prefers one in line with another shaft, and then the nearest.
+// those, it prefers one in line with another shaft, and then the nearest. It tries `extra` along
+// with the usual places.
 fn best_place(
   design: Design,
   moving: Size,
   target: Point,
   reach: Length,
+  extra: [Point],
   is_wanted: fn(Point) -> Bool,
 ) -> Point? {
   near = pairs_of(design, moving).filter(pair => {
@@ -114,7 +132,7 @@ fn best_place(
   })
 
   in_line = places_in_line(design, moving)
-  places = (in_line + proposals(near, target)).filter(place => {
+  places = (in_line + proposals(near, target) + extra).filter(place => {
     target.distance_to(place) <= reach
       and near.any(pair => pair.meshes_at(place))
       and is_wanted(place)
@@ -129,7 +147,7 @@ fn best_place(
 pub fn snap(design: Design, moving: Size, target: Point, reach: Length) -> Point? {
   claim if result is some(place) { is_in_mesh_at(place, design, moving) }
 
-  best_place(design, moving, target, reach, _ => true)
+  best_place(design, moving, target, reach, [], _ => true)
 }
 
 // Returns the nearest place, however far, where more of the shaft's gears mesh than do now.
@@ -169,27 +187,52 @@ pub fn step_on_grid(from: Point, direction: Direction, step: Length) -> Point? {
 }
 
 // Returns the best place ahead of `from`, and within a step of the next grid point, where the shaft
-// would gain a mesh.
-fn mesh_ahead(
+// would gain a mesh. A ring's nearest point may not be ahead, so each is also tried where it
+// crosses the next line of a grid of `spacing`.
+fn best_gain(
   design: Design,
   moving: Size,
   from: Point,
   direction: Direction,
   step: Length,
+  spacing: Length,
 ) -> Point? {
   target = try step_on_grid(from, direction, step)
+  line = try step_on_grid(from, direction, spacing)
   unmeshed = pairs_of(design, moving).filter(pair => not pair.meshes_at(from))
-  best_place(design, moving, target, step, place => {
+  on_line = unmeshed.flat_map(pair => line_crossings(pair, line, is_level: direction.x == 0))
+  best_place(design, moving, target, step, on_line, place => {
     direction.progress(from, place) > 0 and unmeshed.any(pair => pair.meshes_at(place))
   })
+}
+
+// The least that a shaft can move.
+const hair: Length = 0.001
+
+// Returns the new mesh that's just ahead of the shaft, if there is one.
+fn mesh_ahead(design: Design, moving: Size, direction: Direction, step: Length) -> Point? {
+  from = design.shafts[moving].center
+  place = try best_gain(design, moving, from, direction, step, spacing: hair)
+
+  // Between two rings that spread apart, each would take the shaft back from the other, for
+  // hundreds of presses.
+  is_stuck = direction.progress(from, place) == hair
+    and mesh_count(pairs_of(design, moving), from) > 0
+    and best_gain(design, moving, place, direction, step, spacing: hair) is some(next)
+    and direction.progress(place, next) == hair
+  if is_stuck {
+    best_gain(design, moving, from, direction, step, spacing: step)
+  } else {
+    place
+  }
 }
 
 // Returns where one press of an arrow takes the shaft. It stops at a new mesh that's just ahead, or
 // else slides along the ring while that leads the right way. Then it pulls free.
 pub fn step_with_snap(design: Design, moving: Size, direction: Direction, step: Length) -> Point? {
-  from = design.shafts[moving].center
-  if mesh_ahead(design, moving, from, direction, step) is some(place) { return place }
+  if mesh_ahead(design, moving, direction, step) is some(place) { return place }
 
+  from = design.shafts[moving].center
   var target = from
   loop {
     target = try step_on_grid(target, direction, step)

@@ -39,6 +39,33 @@ test "a shaft in mesh slides around its partner" {
   expect path(two_shafts(61, 0), :up, 30)[29].y > 70
 }
 
+test "a ring counts if any of it is ahead and in reach, by however little" {
+  // The ring's nearest point to 45, 44 is behind the shaft.
+  expect path(two_shafts(44.5, 44), :right, 1) == [Point { x: 44.501, y: 41.721 }]
+  expect path(two_shafts(44, 44.5), :up, 1) == [Point { x: 41.721, y: 44.501 }]
+
+  // The ring comes level with the shaft, and no further.
+  expect path(two_shafts(61, 2), :right, 1) == [Point { x: 70, y: 2 }]
+}
+
+test "a shaft leaves its mesh for a new one that's only a hair ahead" {
+  var design = Design.new()
+  add_shaft(edit design, 0, 0, [20, 20])
+  add_shaft(edit design, 44.5, 43.171, [41, 42])
+  expect Assembly(design).meshes.size == 1
+  expect path(design, :right, 1) == [Point { x: 44.501, y: 41.721 }]
+}
+
+test "an idler that's pulled from between its neighbors doesn't hop from one to the other forever" {
+  var design = Design.new()
+  add_shaft(edit design, 0, 0, [20])
+  add_shaft(edit design, Mm.units(1000 * each(69..80)), 0, [20])
+  add_shaft(edit design, 37, 10, [20])
+  design.move_shaft(2, snap(design, 2, Point { x: 37, y: 10 }, 20) else panic("it snaps"))
+  expect Assembly(design).meshes.size == 2
+  expect path(design, :up, 16)[15].y > 40
+}
+
 test "only a gear of the same plane and tooth size attracts" {
   var design = two_shafts(65, 0)
   if each(true, false) { design.move_gear(1, 1, 2) } else { design.size_gear(1, 1, 82, 1) }
@@ -199,7 +226,12 @@ test "a press gains a mesh that's ahead and in reach, at the best place" (seed: 
         other => other.other.center == pair.other.center and other.radius() == pair.radius()
       )
 
-      for place in ring_samples(pair, target, press.step) {
+      // A shaft that's in mesh may pass up a ring that it's moving away from, so as not to get
+      // stuck. The tests of a hair ahead and of the idler cover that.
+      samples = ring_samples(pair, target, press.step)
+      if unmeshed.size < pairs.size and press.lead(samples[0]) <= 0 { continue }
+
+      for place in samples {
         // Points of a ring are rounded to the micrometer, so two can differ by this much.
         distance = target.distance_to(place) + 0.002
         if press.lead(place) <= 0.001 or distance > press.step { continue }
