@@ -66,6 +66,18 @@ test "an idler that's pulled from between its neighbors doesn't hop from one to 
   expect path(design, :up, 16)[15].y > 40
 }
 
+test "a long step that pulls a shaft through its partner stops at the ring's far side" {
+  expect step_with_snap(two_shafts(61, 0), 1, :left, 1000) == Point { x: -61, y: 0 }
+  expect step_with_snap(two_shafts(11, -60), 1, :left, 100) == Point { x: -11, y: -60 }
+}
+
+test "a shaft stops at a mesh on its way along the edge of the sketchpad" {
+  var design = Design.new()
+  add_shaft(edit design, 0, 99_990, [20])
+  add_shaft(edit design, -63, 100_000, [41])
+  expect path(design, :right, 1) == [Point { x: -60.175, y: 100_000 }]
+}
+
 test "only a gear of the same plane and tooth size attracts" {
   var design = two_shafts(65, 0)
   if each(true, false) { design.move_gear(1, 1, 2) } else { design.size_gear(1, 1, 82, 1) }
