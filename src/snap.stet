@@ -173,6 +173,10 @@ fn Direction.progress(self, from: Point, to: Point) -> Mm {
   (to.x - from.x) * @x + (to.y - from.y) * @y
 }
 
+fn Direction.is_between(self, from: Point, middle: Point, to: Point) -> Bool {
+  @progress(from, middle) > 0 and @progress(middle, to) > 0
+}
+
 fn next_multiple(from: Coordinate, sign: Int, step: Length) -> Coordinate? {
   if sign == 0 { return from }
   Coordinate.of(step * sign * ((from.units * sign).floor_div(step.units) + 1))
@@ -227,16 +231,39 @@ fn mesh_ahead(design: Design, moving: Size, direction: Direction, step: Length) 
   }
 }
 
+// Returns the first place on the straight way from `from` to `to` where a gear comes into mesh.
+fn mesh_on_the_way(pairs: [Pair], from: Point, to: Point, direction: Direction) -> Point? {
+  is_level = direction.y == 0
+  places = pairs.flat_map(pair => {
+    center = pair.other.center
+    abreast = if is_level { Point { ..from, x: center.x } } else { Point { ..from, y: center.y } }
+    (line_crossings(pair, from, is_level) + [abreast]).filter(place => {
+      // A pair that's in mesh now can part as it nears the partner, and meet again on the far side.
+      has_parted = direction.is_between(from, abreast, place) and not pair.meshes_at(abreast)
+      pair.meshes_at(place) and (has_parted or not pair.meshes_at(from))
+    })
+  })
+
+  places
+    .filter(place => direction.is_between(from, place, to))
+    .min_by(place => direction.progress(from, place))
+}
+
 // Returns where one press of an arrow takes the shaft. It stops at a new mesh that's just ahead, or
-// else slides along the ring while that leads the right way. Then it pulls free.
+// else slides along the ring while that leads the right way. Then it pulls free, but never through
+// a mesh.
 pub fn step_with_snap(design: Design, moving: Size, direction: Direction, step: Length) -> Point? {
   if mesh_ahead(design, moving, direction, step) is some(place) { return place }
 
   from = design.shafts[moving].center
+  pairs = pairs_of(design, moving)
   var target = from
   loop {
     target = try step_on_grid(target, direction, step)
-    place = snap(design, moving, target, step) else return target
-    if direction.progress(from, place) * 4 >= step { return place }
+    place = snap(design, moving, target, step)
+      else return mesh_on_the_way(pairs, from, target, direction) else target
+    progress = direction.progress(from, place)
+    is_new = pairs.any(pair => pair.meshes_at(place) and not pair.meshes_at(from))
+    if progress * 4 >= step or (progress > 0 and is_new) { return place }
   }
 }

@@ -68,7 +68,7 @@ test "an idler that's pulled from between its neighbors doesn't hop from one to 
 
 test "a long step that pulls a shaft through its partner stops at the ring's far side" {
   expect step_with_snap(two_shafts(61, 0), 1, :left, 1000) == Point { x: -61, y: 0 }
-  expect step_with_snap(two_shafts(11, -60), 1, :left, 100) == Point { x: -11, y: -60 }
+  expect step_with_snap(two_shafts(11, -60), 1, :left, 1000) == Point { x: -11, y: -60 }
 }
 
 test "a shaft stops at a mesh on its way along the edge of the sketchpad" {
