@@ -25,7 +25,7 @@ Gear B.2 is the one on shaft B and plane 2. A speed is in turns for each turn of
 - **Meshes.** Two gears are found in mesh exactly when they share a plane and a tooth size, and are within 0.01 mm of their center distance. A tooth more or less never meshes in the same place.
 - **Speeds.** The speeds that are worked out obey every mesh's tooth counts and every engaged clutch exactly, and a driven part could have no other speed.
 - **Locks.** A part is marked locked exactly when it can't turn, whether or not the input drives it.
-- **Snapping.** Any place that snapping picks is one where the shaft's gear meshes. That it finds such a place, and picks the best one, is only tested.
+- **Snapping.** Any place that snapping picks is one where the shaft's gear meshes. With snapping on, an arrow that moves a shaft moves it the way that it points, and ends in mesh or straight ahead on a grid line. That it finds a mesh, picks the best one and never jumps over one is only tested.
 - **Collisions.** If none is found, every gear and shaft is inside the housing, every gear has room for its own shaft, and nothing overlaps on a plane except the teeth of gears in mesh. Which planes a stub shaft reaches, and which parts a collision names, are only tested.
 - **The design stays consistent.** No edit or file can give a shaft two gears on one plane, repeat a shaft's or a setting's name, make two inputs or outputs, or engage a clutch in a setting that's gone.
 

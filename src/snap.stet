@@ -127,6 +127,8 @@ fn best_place(
   extra: [Point],
   is_wanted: fn(Point) -> Bool,
 ) -> Point? {
+  claim if result is some(place) { is_in_mesh_at(place, design, moving) }
+
   near = pairs_of(design, moving).filter(pair => {
     (target.distance_to(pair.other.center) - pair.own.mesh_distance(pair.other)).abs() <= reach
   })
@@ -177,6 +179,23 @@ fn Direction.is_between(self, from: Point, middle: Point, to: Point) -> Bool {
   @progress(from, middle) > 0 and @progress(middle, to) > 0
 }
 
+pub spec fn is_further(from: Point, to: Point, direction: Direction) -> Bool {
+  match direction {
+    :left => to.x < from.x
+    :right => to.x > from.x
+    :up => to.y > from.y
+    :down => to.y < from.y
+  }
+}
+
+// `to` is on a line of the grid, and to neither side of the arrow's way.
+pub spec fn is_on_grid(from: Point, to: Point, direction: Direction, step: Length) -> Bool {
+  match direction {
+    :left | :right => to.y == from.y and to.x.units % step.units == 0
+    :up | :down => to.x == from.x and to.y.units % step.units == 0
+  }
+}
+
 fn next_multiple(from: Coordinate, sign: Int, step: Length) -> Coordinate? {
   if sign == 0 { return from }
   Coordinate.of(step * sign * ((from.units * sign).floor_div(step.units) + 1))
@@ -184,6 +203,10 @@ fn next_multiple(from: Coordinate, sign: Int, step: Length) -> Coordinate? {
 
 // Returns the next point that way on a grid of `step`, or none at the end of the coordinates.
 pub fn step_on_grid(from: Point, direction: Direction, step: Length) -> Point? {
+  claim if result is some(to) {
+    is_further(from, to, direction) and is_on_grid(from, to, direction, step)
+  }
+
   Point {
     x: try next_multiple(from.x, direction.x, step),
     y: try next_multiple(from.y, direction.y, step),
@@ -201,6 +224,10 @@ fn best_gain(
   step: Length,
   spacing: Length,
 ) -> Point? {
+  claim if result is some(place) {
+    is_in_mesh_at(place, design, moving) and is_further(from, place, direction)
+  }
+
   target = try step_on_grid(from, direction, step)
   line = try step_on_grid(from, direction, spacing)
   unmeshed = pairs_of(design, moving).filter(pair => not pair.meshes_at(from))
@@ -215,6 +242,9 @@ const hair: Length = 0.001
 
 // Returns the new mesh that's just ahead of the shaft, if there is one.
 fn mesh_ahead(design: Design, moving: Size, direction: Direction, step: Length) -> Point? {
+  claim if result is some(place) { is_in_mesh_at(place, design, moving) }
+  claim if result is some(place) { is_further(design.shafts[moving].center, place, direction) }
+
   from = design.shafts[moving].center
   place = try best_gain(design, moving, from, direction, step, spacing: hair)
 
@@ -233,6 +263,10 @@ fn mesh_ahead(design: Design, moving: Size, direction: Direction, step: Length) 
 
 // Returns the first place on the straight way from `from` to `to` where a gear comes into mesh.
 fn mesh_on_the_way(pairs: [Pair], from: Point, to: Point, direction: Direction) -> Point? {
+  claim if result is some(place) {
+    is_further(from, place, direction) and pairs.any(pair => pair.meshes_at(place))
+  }
+
   is_level = direction.y == 0
   places = pairs.flat_map(pair => {
     center = pair.other.center
@@ -253,12 +287,21 @@ fn mesh_on_the_way(pairs: [Pair], from: Point, to: Point, direction: Direction) 
 // else slides along the ring while that leads the right way. Then it pulls free, but never through
 // a mesh.
 pub fn step_with_snap(design: Design, moving: Size, direction: Direction, step: Length) -> Point? {
+  claim if result is some(place) { is_further(design.shafts[moving].center, place, direction) }
+  claim if result is some(place) {
+    is_in_mesh_at(place, design, moving)
+      or is_on_grid(design.shafts[moving].center, place, direction, step)
+  }
+
   if mesh_ahead(design, moving, direction, step) is some(place) { return place }
 
   from = design.shafts[moving].center
   pairs = pairs_of(design, moving)
   var target = from
   loop {
+    invariant target == from
+      or (is_further(from, target, direction) and is_on_grid(from, target, direction, step))
+
     target = try step_on_grid(target, direction, step)
     place = snap(design, moving, target, step)
       else return mesh_on_the_way(pairs, from, target, direction) else target
