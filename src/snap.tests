@@ -108,6 +108,21 @@ test "a stub snaps into line with another" {
   expect snap(design, 2, Point { x: 0, y: 3 }, 5) == Point { x: 0, y: 0 }
 }
 
+test "of the new meshes ahead, an arrow prefers the most gears, and then a stub in line" {
+  var design = Design.new()
+  add_shaft(edit design, 0, 0, [20])
+  add_shaft(edit design, 60, 0, [40, 25])
+  add_shaft(edit design, -1, 3, [none, 35])
+  design.toggle_stub(0)
+  expect step_with_snap(design, 2, :right, 5) == Point { x: 0.075, y: 2.996 }
+  design.toggle_stub(2)
+  expect step_with_snap(design, 2, :right, 5) == Point { x: 0, y: 0 }
+
+  // A second partner's ring crosses the first one's a little further from the grid point.
+  add_shaft(edit design, -32.992, -45, [none, 20])
+  expect step_with_snap(design, 2, :right, 5) == Point { x: 0.008, y: -1 }
+}
+
 test "each jump makes more gears mesh" {
   var design = gearbox()
   design.move_shaft(2, Point { x: 20, y: 150 })
