@@ -181,8 +181,15 @@ pub fn Design.remove_gear(edit self, shaft: Size, plane: Plane) {
   @shafts[shaft].gears.remove(at)
 }
 
+// The gear is fixed, or its clutch is engaged in the setting of this name.
+pub spec fn is_held_in(gear: Gear, name: Name) -> Bool {
+  gear.clutch is none or gear.clutch is some(clutch) and clutch.engaged_in.has(name)
+}
+
 // Returns true if the gear has to turn with its shaft in this setting.
 pub fn Gear.is_held(self, setting: Setting) -> Bool {
+  claim result == is_held_in(self, setting.name)
+
   clutch = @clutch else return true
   clutch.engaged_in.has(setting.name)
 }
@@ -206,18 +213,52 @@ pub fn Design.toggle_engaged(edit self, shaft: Size, plane: Plane, setting: Size
   }
 }
 
-// The new setting has every clutch released.
+// The shafts and their gears are the same, apart from where the clutches are engaged.
+pub spec fn have_same_parts(was: [Shaft], now: [Shaft]) -> Bool {
+  now.size == was.size and every at, shaft in was {
+    now[at] == Shaft { ..shaft, gears: now[at].gears }
+      and now[at].gears.size == shaft.gears.size
+      and every number, gear in shaft.gears { is_same_gear(gear, now[at].gears[number]) }
+  }
+}
+
+pub spec fn is_same_gear(was: Gear, now: Gear) -> Bool {
+  now == Gear { ..was, clutch: now.clutch } and (now.clutch is none) == (was.clutch is none)
+}
+
+// The setting that's now called `name` holds exactly the gears that `old_name` did.
+pub spec fn holds_same_gears(was: [Shaft], old_name: Name, now: [Shaft], name: Name) -> Bool {
+  have_same_parts(was, now) and every at, shaft in was {
+    every number, gear in shaft.gears {
+      is_held_in(now[at].gears[number], name) == is_held_in(gear, old_name)
+    }
+  }
+}
+
 pub fn Design.add_setting(edit self, setting: Setting) {
+  claim fails == (old @settings).any(other => other.name == setting.name)
+  claim self
+    == if fails { old self } else { Design { ..old self, settings: old @settings + [setting] } }
+
+  // The new setting has every clutch released.
+  claim if succeeds {
+    every shaft in @shafts {
+      every gear in shaft.gears { is_held_in(gear, setting.name) == (gear.clutch is none) }
+    }
+  }
+
   if @settings.any(other => other.name == setting.name) { fail Refusal.name_taken }
   @settings.push(setting)
 }
 
 // Returns the gear with its clutch engaged in the setting `to`, if any, in place of `from`.
 fn Gear.with_setting_renamed(self, from: Name, to: Name?) -> Gear {
-  claim result.plane == @plane
-  claim if result.clutch is some(clutch) {
-    @clutch is some(was) and every name in clutch.engaged_in {
-      to == name or (name != from and was.engaged_in.has(name))
+  claim is_same_gear(self, result)
+  claim if @clutch is some(was) and result.clutch is some(now) {
+    every name: Name {
+      now.engaged_in.has(name)
+        == ((name != from and was.engaged_in.has(name))
+          or (to == name and was.engaged_in.has(from)))
     }
   }
 
@@ -231,8 +272,21 @@ fn Shaft.with_setting_renamed(self, from: Name, to: Name?) -> Shaft {
   Shaft { ..self, gears: @gears.map(gear => gear.with_setting_renamed(from, to)) }
 }
 
-// The setting keeps its clutches, even under a new name.
 pub fn Design.replace_setting(edit self, at: Size, setting: Setting) {
+  claim fails == any number, other in old @settings { number != at and other.name == setting.name }
+  claim if fails {
+    self == old self
+  } else {
+    @settings == (old @settings).with_item_at(at, setting)
+  }
+
+  claim @housing == old @housing and @input_rpm == old @input_rpm
+
+  // Every setting keeps its clutches, even the one with a new name.
+  claim every number, was in old @settings {
+    holds_same_gears(old @shafts, was.name, @shafts, @settings[number].name)
+  }
+
   name = @settings[at].name
   if setting.name != name and @settings.any(other => other.name == setting.name) {
     fail Refusal.name_taken
@@ -243,6 +297,13 @@ pub fn Design.replace_setting(edit self, at: Size, setting: Setting) {
 }
 
 pub fn Design.remove_setting(edit self, at: Size) {
+  claim fails == ((old @settings).size == 1)
+  claim if fails { self == old self } else { @settings == (old @settings).without(at) }
+  claim @housing == old @housing and @input_rpm == old @input_rpm
+
+  // The settings that are left keep their clutches.
+  claim every kept in @settings { holds_same_gears(old @shafts, kept.name, @shafts, kept.name) }
+
   if @settings.size == 1 { fail Refusal.last_setting }
   removed = @settings.remove(at)
   @shafts = @shafts.map(shaft => shaft.with_setting_renamed(removed.name, none))
