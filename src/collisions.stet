@@ -28,16 +28,39 @@ pub fn disc_of(shaft: Shaft) -> Disc {
   Disc { center: shaft.center, diameter: shaft.diameter }
 }
 
-// A stub with no gears yet is taken to pass through every plane.
+// A stub runs from its first gear to its last. One with no gears yet is taken to pass through every
+// plane, as other shafts do.
+pub spec fn should_reach(shaft: Shaft, plane: Plane) -> Bool {
+  planes = shaft.gears.map(gear => gear.plane)
+  if shaft.is_stub and planes.min() is some(first) and planes.max() is some(last) {
+    first <= plane <= last
+  } else {
+    true
+  }
+}
+
+pub spec fn should_share_a_plane(a: Shaft, b: Shaft) -> Bool {
+  any plane: Plane { should_reach(a, plane) and should_reach(b, plane) }
+}
+
 pub fn reaches(shaft: Shaft, plane: Plane) -> Bool {
+  claim result == should_reach(shaft, plane)
+
+  // No gear floats beyond the end of its shaft.
+  claim if shaft.gears.any(gear => gear.plane == plane) { result }
+
   if not shaft.is_stub or shaft.gears.is_empty() { return true }
   shaft.gears.any(gear => gear.plane <= plane) and shaft.gears.any(gear => gear.plane >= plane)
 }
 
 pub fn share_a_plane(a: Shaft, b: Shaft) -> Bool {
-  claim every plane: Plane {
-    if reaches(a, plane) and reaches(b, plane) { result }
-  }
+  claim result == should_share_a_plane(a, b)
+
+  // Every shaft reaches some plane.
+  prove should_reach(a, a.gears.first()?.plane else 1)
+  prove should_reach(b, b.gears.first()?.plane else 1)
+  prove every gear in a.gears { should_reach(a, gear.plane) }
+  prove every gear in b.gears { should_reach(b, gear.plane) }
 
   a.gears.is_empty()
     or b.gears.is_empty()
@@ -65,7 +88,7 @@ pub spec fn is_gear_clear(assembly: Assembly, at: Size) -> Bool {
   at < assembly.gears.size and {
     mounted = assembly.gears[at]
     tips = mounted.wheel.tips()
-    assembly.design.housing.holds(tips)
+    geometry.should_fit(tips, assembly.design.housing)
       and every other in assembly.gears[..at] {
         other.wheel.plane != mounted.wheel.plane
           or geometry.should_mesh(other.wheel, mounted.wheel)
@@ -75,7 +98,7 @@ pub spec fn is_gear_clear(assembly: Assembly, at: Size) -> Bool {
         if number == mounted.shaft {
           mounted.wheel.has_room_for_shaft(shaft.diameter)
         } else {
-          not reaches(shaft, mounted.wheel.plane)
+          not should_reach(shaft, mounted.wheel.plane)
             or not geometry.should_overlap(tips, disc_of(shaft))
         }
       }
@@ -86,9 +109,11 @@ pub spec fn is_gear_clear(assembly: Assembly, at: Size) -> Bool {
 pub spec fn is_shaft_clear(assembly: Assembly, at: Size) -> Bool {
   at < assembly.design.shafts.size and {
     shaft = assembly.design.shafts[at]
-    assembly.design.housing.holds(disc_of(shaft)) and every other in assembly.design.shafts[..at] {
-      not share_a_plane(other, shaft) or not geometry.should_overlap(disc_of(other), disc_of(shaft))
-    }
+    geometry.should_fit(disc_of(shaft), assembly.design.housing)
+      and every other in assembly.design.shafts[..at] {
+        not should_share_a_plane(other, shaft)
+          or not geometry.should_overlap(disc_of(other), disc_of(shaft))
+      }
   }
 }
 

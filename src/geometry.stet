@@ -140,7 +140,17 @@ proof fn triangle_inequality(p: Int, q: Int, a: Int, r: Int, s: Int, b: Int) {
   prove p * r + q * s < a * b
 }
 
+// The disc's left, right, lowest and highest points are inside the walls, or on them.
+pub spec fn should_fit(disc: Disc, housing: Housing) -> Bool {
+  (x, y, diameter) = (2 * disc.center.x.units, 2 * disc.center.y.units, disc.diameter.units)
+  0 <= x - diameter
+    and x + diameter <= 2 * housing.width.units
+    and 0 <= y - diameter
+    and y + diameter <= 2 * housing.height.units
+}
+
 pub fn Housing.holds(self, disc: Disc) -> Bool {
+  claim result == should_fit(disc, self)
   claim if result {
     every point: Point {
       if covers(disc, point) { 0 < point.x < @width and 0 < point.y < @height }
