@@ -14,7 +14,7 @@ pub type Assembly {
   pub readonly gears: List<Mounted>,
   pub readonly meshes: List<Mesh>,
 }
-  claim are_gears_of(@gears, @design.shafts)
+  claim are_gears_of(@gears, @design.shafts) and has_no_repeats(@gears)
   claim are_meshes_of(@meshes, @gears)
 
 pub spec fn is_mounted(mounted: Mounted, shafts: [Shaft]) -> Bool {
@@ -35,6 +35,14 @@ pub spec fn are_gears_of(gears: [Mounted], shafts: [Shaft]) -> Bool {
   }
 }
 
+pub spec fn has_no_repeats(gears: [Mounted]) -> Bool {
+  every b in 0..gears.size {
+    every a in 0..b {
+      gears[a].shaft != gears[b].shaft or gears[a].gear.plane != gears[b].gear.plane
+    }
+  }
+}
+
 // No mesh is made up, and none is left out.
 pub spec fn are_meshes_of(meshes: [Mesh], gears: [Mounted]) -> Bool {
   every mesh in meshes {
@@ -47,11 +55,11 @@ pub spec fn are_meshes_of(meshes: [Mesh], gears: [Mounted]) -> Bool {
     }
 }
 
-fn mount_gears(shafts: [Shaft]) -> List<Mounted> {
-  claim are_gears_of(result, shafts)
+fn mount_gears(design: Design) -> List<Mounted> {
+  claim are_gears_of(result, design.shafts) and has_no_repeats(result)
 
   var gears = List<Mounted>()
-  for at, shaft in shafts {
+  for at, shaft in design.shafts {
     gears += shaft.gears.map(gear => Mounted { shaft: at, gear, wheel: shaft.wheel(gear) })
   }
 
@@ -84,7 +92,7 @@ fn find_meshes(gears: [Mounted]) -> List<Mesh> {
 pub fn Assembly.new(take design: Design) -> Assembly {
   claim result.design == design
 
-  gears = mount_gears(design.shafts)
+  gears = mount_gears(design)
   Assembly { design, meshes: find_meshes(gears), gears }
 }
 

@@ -1,7 +1,9 @@
 // Finds the parts that are in each other's way, or that don't fit in the housing.
-import ./assembly { Assembly, Mounted, Part }
-import ./design { Shaft }
-import ./geometry { Disc, Plane }
+import ./assembly { Assembly, Part }
+import ./design { Design, Shaft }
+import ./geometry { Disc, Plane, Wheel, should_fit, should_mesh, should_overlap }
+
+part proofs/collisions
 
 // The numbers are those of the assembly's gears and of the design's shafts.
 pub type Collision =
@@ -69,57 +71,77 @@ pub fn share_a_plane(a: Shaft, b: Shaft) -> Bool {
 }
 
 // The tips of gears in mesh overlap too, but their teeth pass between each other.
-fn gears_collide(a: Mounted, b: Mounted) -> Bool {
-  a.gear.plane == b.gear.plane
-    and a.wheel.tips().overlaps(b.wheel.tips())
-    and not a.wheel.meshes_with(b.wheel)
+pub spec fn should_clash(a: Wheel, b: Wheel) -> Bool {
+  a.plane == b.plane and should_overlap(a.tips(), b.tips()) and not should_mesh(a, b)
 }
 
-fn gear_hits_shaft(mounted: Mounted, shaft: Shaft) -> Bool {
-  mounted.wheel.tips().overlaps(disc_of(shaft)) and reaches(shaft, mounted.gear.plane)
+pub spec fn should_hit(wheel: Wheel, shaft: Shaft) -> Bool {
+  should_reach(shaft, wheel.plane) and should_overlap(wheel.tips(), disc_of(shaft))
+}
+
+pub spec fn should_cross(a: Shaft, b: Shaft) -> Bool {
+  should_share_a_plane(a, b) and should_overlap(disc_of(a), disc_of(b))
+}
+
+fn gears_collide(a: Wheel, b: Wheel) -> Bool {
+  claim result == should_clash(a, b)
+
+  a.plane == b.plane and a.tips().overlaps(b.tips()) and not a.meshes_with(b)
+}
+
+fn gear_hits_shaft(wheel: Wheel, shaft: Shaft) -> Bool {
+  claim result == should_hit(wheel, shaft)
+
+  wheel.tips().overlaps(disc_of(shaft)) and reaches(shaft, wheel.plane)
 }
 
 fn shafts_collide(a: Shaft, b: Shaft) -> Bool {
+  claim result == should_cross(a, b)
+
   disc_of(a).overlaps(disc_of(b)) and share_a_plane(a, b)
 }
 
-// What it takes for a gear to be clear of the walls, the shafts and the gears before it.
-pub spec fn is_gear_clear(assembly: Assembly, at: Size) -> Bool {
-  at < assembly.gears.size and {
-    mounted = assembly.gears[at]
-    tips = mounted.wheel.tips()
-    geometry.should_fit(tips, assembly.design.housing)
-      and every other in assembly.gears[..at] {
-        other.wheel.plane != mounted.wheel.plane
-          or geometry.should_mesh(other.wheel, mounted.wheel)
-          or not geometry.should_overlap(other.wheel.tips(), tips)
-      }
-      and every number, shaft in assembly.design.shafts {
-        if number == mounted.shaft {
-          mounted.wheel.has_room_for_shaft(shaft.diameter)
-        } else {
-          not should_reach(shaft, mounted.wheel.plane)
-            or not geometry.should_overlap(tips, disc_of(shaft))
-        }
-      }
+// The parts that the collision names really are in each other's way.
+pub spec fn is_real(collision: Collision, assembly: Assembly) -> Bool {
+  (gears, shafts, housing) = (assembly.gears, assembly.design.shafts, assembly.design.housing)
+  match collision {
+    :gears(a, b) => a < b < gears.size and should_clash(gears[a].wheel, gears[b].wheel)
+    :gear_and_shaft(gear, shaft) => gear < gears.size
+      and shaft < shafts.size
+      and shaft != gears[gear].shaft
+      and should_hit(gears[gear].wheel, shafts[shaft])
+    :shafts(a, b) => a < b < shafts.size and should_cross(shafts[a], shafts[b])
+    :gear_and_wall(gear) => gear < gears.size and not should_fit(gears[gear].wheel.tips(), housing)
+    :shaft_and_wall(shaft) =>
+      shaft < shafts.size and not should_fit(disc_of(shafts[shaft]), housing)
+    :bore(gear) => gear < gears.size
+      and not gears[gear].wheel.has_room_for_shaft(shafts[gears[gear].shaft].diameter)
   }
 }
 
-// The same for a shaft, the walls and the shafts before it.
-pub spec fn is_shaft_clear(assembly: Assembly, at: Size) -> Bool {
-  at < assembly.design.shafts.size and {
-    shaft = assembly.design.shafts[at]
-    geometry.should_fit(disc_of(shaft), assembly.design.housing)
-      and every other in assembly.design.shafts[..at] {
-        not should_share_a_plane(other, shaft)
-          or not geometry.should_overlap(disc_of(other), disc_of(shaft))
+// The rule as the engineer sees it, with no list of gears in between.
+pub spec fn fits(design: Design) -> Bool {
+  every at, shaft in design.shafts {
+    should_fit(disc_of(shaft), design.housing)
+      and every gear in shaft.gears {
+        should_fit(shaft.wheel(gear).tips(), design.housing)
+          and shaft.wheel(gear).has_room_for_shaft(shaft.diameter)
       }
+      and every number, other in design.shafts { number == at or is_clear_of(shaft, other) }
+  }
+}
+
+pub spec fn is_clear_of(shaft: Shaft, other: Shaft) -> Bool {
+  not should_cross(shaft, other) and every gear in shaft.gears {
+    not should_hit(shaft.wheel(gear), other) and every other_gear in other.gears {
+      not should_clash(shaft.wheel(gear), other.wheel(other_gear))
+    }
   }
 }
 
 fn of_gear(assembly: Assembly, at: Size) -> List<Collision> {
   require at < assembly.gears.size
-  claim result.is_empty() == is_gear_clear(assembly, at)
+  claim are_real(result, assembly) and has_all_of(result, :gear(at), assembly)
 
   mounted = assembly.gears[at]
   shafts = assembly.design.shafts
@@ -127,11 +149,20 @@ fn of_gear(assembly: Assembly, at: Size) -> List<Collision> {
   if not assembly.design.housing.holds(mounted.wheel.tips()) { found.push(:gear_and_wall(at)) }
   if not mounted.wheel.has_room_for_shaft(shafts[mounted.shaft].diameter) { found.push(:bore(at)) }
   for other in 0..at {
-    if gears_collide(assembly.gears[other], mounted) { found.push(:gears(other, at)) }
+    invariant are_real(found, assembly)
+    invariant lists(found, :gear_and_wall(at), assembly) and lists(found, :bore(at), assembly)
+    invariant every done in 0..other { lists(found, :gears(done, at), assembly) }
+
+    if gears_collide(assembly.gears[other].wheel, mounted.wheel) { found.push(:gears(other, at)) }
   }
 
   for number, shaft in shafts {
-    if number != mounted.shaft and gear_hits_shaft(mounted, shaft) {
+    invariant are_real(found, assembly)
+    invariant lists(found, :gear_and_wall(at), assembly) and lists(found, :bore(at), assembly)
+    invariant every done in 0..at { lists(found, :gears(done, at), assembly) }
+    invariant every done in 0..number { lists(found, :gear_and_shaft(at, done), assembly) }
+
+    if number != mounted.shaft and gear_hits_shaft(mounted.wheel, shaft) {
       found.push(:gear_and_shaft(at, number))
     }
   }
@@ -141,12 +172,15 @@ fn of_gear(assembly: Assembly, at: Size) -> List<Collision> {
 
 fn of_shaft(assembly: Assembly, at: Size) -> List<Collision> {
   require at < assembly.design.shafts.size
-  claim result.is_empty() == is_shaft_clear(assembly, at)
+  claim are_real(result, assembly) and has_all_of(result, :shaft(at), assembly)
 
   shafts = assembly.design.shafts
   var found = List<Collision>()
   if not assembly.design.housing.holds(disc_of(shafts[at])) { found.push(:shaft_and_wall(at)) }
   for other in 0..at {
+    invariant are_real(found, assembly) and lists(found, :shaft_and_wall(at), assembly)
+    invariant every done in 0..other { lists(found, :shafts(done, at), assembly) }
+
     if shafts_collide(shafts[other], shafts[at]) { found.push(:shafts(other, at)) }
   }
 
@@ -154,12 +188,30 @@ fn of_shaft(assembly: Assembly, at: Size) -> List<Collision> {
 }
 
 pub fn find(assembly: Assembly) -> List<Collision> {
-  claim result.is_empty()
-    == (every gear in 0..assembly.gears.size { is_gear_clear(assembly, gear) }
-      and every shaft in 0..assembly.design.shafts.size { is_shaft_clear(assembly, shaft) })
+  claim every collision: Collision { result.has(collision) == is_real(collision, assembly) }
+  claim result.is_empty() == fits(assembly.design)
 
   var found = List<Collision>()
-  for gear in 0..assembly.gears.size { found += of_gear(assembly, gear) }
-  for shaft in 0..assembly.design.shafts.size { found += of_shaft(assembly, shaft) }
+  for gear in 0..assembly.gears.size {
+    invariant are_real(found, assembly) and has_all_below(found, gear, 0, assembly)
+
+    found += of_gear(assembly, gear)
+  }
+
+  for shaft in 0..assembly.design.shafts.size {
+    invariant are_real(found, assembly)
+    invariant has_all_below(found, assembly.gears.size, shaft, assembly)
+
+    found += of_shaft(assembly, shaft)
+  }
+
+  prove every collision: Collision { lists(found, collision, assembly) }
+
+  proof if found.first() is some(collision) {
+    real_means_no_fit(collision, assembly)
+  } else {
+    none_real_means_fit(assembly)
+  }
+
   found
 }
