@@ -147,6 +147,12 @@ pub spec fn is_true(motion: Motion, body: Int, assembly: Assembly, links: [Link]
   train.is_true(motion, body, links, count, assembly.design.find_role(:input))
 }
 
+// No shaft or gear is locked.
+pub spec fn is_free(running: Running) -> Bool {
+  every motion in running.shafts { motion is not :locked }
+    and every motion in running.gears { motion is not :locked }
+}
+
 pub fn Assembly.run(self, setting: Setting) -> Running {
   claim result.shafts.size == @design.shafts.size and result.gears.size == @gears.size
 
@@ -171,6 +177,15 @@ pub fn Assembly.run(self, setting: Setting) -> Running {
 
   claim every at, shaft in @design.shafts {
     if shaft.role == :input { train.is_input_motion(result.shafts[at]) }
+  }
+
+  // There's a conflict to show exactly when a part is locked, and each is a real one.
+  claim result.conflicts.is_empty() == is_free(result)
+  claim every conflict in result.conflicts { train.is_real(conflict, @links(setting)) }
+  claim every at, motion in result.gears {
+    if motion is :locked {
+      train.is_explained(@body_of(at, setting), result.conflicts, @links(setting))
+    }
   }
 
   shaft_count = @design.shafts.size

@@ -74,6 +74,53 @@ pub spec fn is_input_motion(motion: Motion) -> Bool {
   motion is :locked or motion is :driven(speed) and speed.top() == 1 and speed.bottom() == 1
 }
 
+// A chain of meshes, with the speed that it gives each body along it.
+pub spec data Route { bodies: List<Int>, speeds: List<Fraction> }
+
+pub spec fn is_hop(link: Link, from: Int, x: Fraction, to: Int, y: Fraction) -> Bool {
+  (link.a == from and link.b == to and rolls(link, x, y))
+    or (link.b == from and link.a == to and rolls(link, y, x))
+}
+
+pub spec fn leads_to(route: Route, links: [Link], start: Int, body: Int, speed: Fraction) -> Bool {
+  Route { bodies, speeds } = route
+  bodies.size == speeds.size
+    and bodies.size > 0
+    and bodies[0] == start
+    and speeds[0].top() == 1
+    and speeds[0].bottom() == 1
+    and bodies[bodies.size - 1] == body
+    and speeds[speeds.size - 1] == speed
+    and every at in 1..bodies.size {
+      any link in links {
+        is_hop(link, bodies[at - 1], speeds[at - 1], bodies[at], speeds[at])
+      }
+    }
+}
+
+// Some chain of meshes turns `body` at `speed` for each turn of `start`. `is_forced` can't say this
+// of a train that's locked, since any speed is a multiple of standing still.
+pub spec fn is_demanded(links: [Link], start: Int, body: Int, speed: Fraction) -> Bool {
+  opaque
+  any route: Route { leads_to(route, links, start, body, speed) }
+}
+
+// The two speeds differ, and the train really demands both.
+pub spec fn is_real(conflict: Conflict, links: [Link]) -> Bool {
+  Conflict { link, start, one, other } = conflict
+  links.has(link)
+    and is_demanded(links, start, link.b, one)
+    and is_demanded(links, start, link.b, other)
+    and one.top() * other.bottom() != other.top() * one.bottom()
+}
+
+// One of the conflicts is in a group that `body` is geared to.
+pub spec fn is_explained(body: Int, conflicts: [Conflict], links: [Link]) -> Bool {
+  any conflict in conflicts {
+    any speed: Fraction { is_demanded(links, conflict.start, body, speed) }
+  }
+}
+
 // Returns the speed of a gear that meshes with one of this speed.
 fn across(speed: Fraction, own_teeth: Positive, other_teeth: Positive) -> Fraction {
   claim speed.top() * own_teeth * result.bottom() + result.top() * other_teeth * speed.bottom() == 0
@@ -93,12 +140,14 @@ fn spread(links: [Link], count: Size, start: Size) -> List<Fraction?> {
   }
 
   claim every link in links { (result[link.a] is none) == (result[link.b] is none) }
-  claim are_forced(result, links, start)
+  claim are_forced(result, links, start) and are_demanded(result, links, start)
 
   var speeds = List<Fraction?>.filled(count, none), has_grown = true
-  speeds[start] = Fraction.whole(1)
+  one_turn = Fraction.whole(1)
+  proof starts_route(links, start, one_turn)
+  speeds[start] = one_turn
   while has_grown {
-    invariant are_forced(speeds, links, start)
+    invariant are_forced(speeds, links, start) and are_demanded(speeds, links, start)
 
     // A pass that adds nothing has found no link that leaves the group.
     invariant has_grown
@@ -112,11 +161,13 @@ fn spread(links: [Link], count: Size, start: Size) -> List<Fraction?> {
       if speeds[link.a] is some(speed) and speeds[link.b] is none {
         next = across(speed, link.a_teeth, link.b_teeth)
         proof forces_b(links, count, start, link, speed, next)
+        proof extends_route(links, start, link, link.a, speed, link.b, next)
         speeds[link.b] = next
         has_grown = true
       } else if speeds[link.b] is some(speed) and speeds[link.a] is none {
         next = across(speed, link.b_teeth, link.a_teeth)
         proof forces_a(links, count, start, link, next, speed)
+        proof extends_route(links, start, link, link.b, speed, link.a, next)
         speeds[link.a] = next
         has_grown = true
       }
@@ -128,7 +179,8 @@ fn spread(links: [Link], count: Size, start: Size) -> List<Fraction?> {
 
 fn find_conflict(links: [Link], speeds: [Fraction?], start: Size) -> Conflict? {
   proved require start < speeds.size, joins_bodies(links, speeds.size)
-  proved require are_forced(speeds, links, start)
+  proved require are_forced(speeds, links, start), are_demanded(speeds, links, start)
+  claim if result is some(conflict) { conflict.start == start and is_real(conflict, links) }
   claim if result is none {
     every link in links {
       if speeds[link.a] is some(a) and speeds[link.b] is some(b) { rolls(link, a, b) }
@@ -153,6 +205,7 @@ fn find_conflict(links: [Link], speeds: [Fraction?], start: Size) -> Conflict? {
         only_zero_has_two_speeds(spin.speeds[link.b], spin.speeds[start], one, other)
       }
 
+      proof extends_route(links, start, link, link.a, speed, link.b, other)
       return Conflict { link, start, one, other }
     }
   }
@@ -170,13 +223,14 @@ fn motion_in_group(speed: Fraction, is_locked: Bool, is_driven: Bool) -> Motion 
 // Gives a motion to `start` and to all that's geared to it.
 fn solve_group(edit draft: Draft, links: [Link], start: Size, input: Size?) {
   proved require start < draft.motions.size, are_sound(draft.motions, links, input)
+  proved require draft.motions[start] is none, explains_locks(draft, links)
   claim draft.motions.size == (old draft.motions).size
-  claim are_sound(draft.motions, links, input)
+  claim are_sound(draft.motions, links, input) and explains_locks(draft, links)
   claim every body, was in old draft.motions {
     if was is not none { draft.motions[body] == was }
   }
 
-  claim if input == start and (old draft.motions)[start] is none {
+  claim if input == start {
     draft.motions[start] is some(motion) and is_input_motion(motion)
   }
 
@@ -205,10 +259,24 @@ pub fn solve(links: [Link], count: Size, input: Size?) -> Solution {
   claim every body, motion in result.motions { is_true(motion, body, links, count, input) }
   claim if input is some(start) { is_input_motion(result.motions[start]) }
 
+  // No conflict is made up, and no lock goes without one.
+  claim result.conflicts.is_empty() == every motion in result.motions { motion is not :locked }
+  claim every conflict in result.conflicts {
+    is_real(conflict, links)
+      and conflict.start < count
+      and result.motions[conflict.start] is :locked
+      and result.motions[conflict.link.b] is :locked
+  }
+
+  claim every body, motion in result.motions {
+    if motion is :locked { is_explained(body, result.conflicts, links) }
+  }
+
   var draft = Draft { motions: List.filled(count, none) }
   if input is some(start) { solve_group(edit draft, links, start, input) }
   for start in 0..count {
     invariant draft.motions.size == count and are_sound(draft.motions, links, input)
+    invariant explains_locks(draft, links)
     invariant if input is some(body) {
       draft.motions[body] is some(motion) and is_input_motion(motion)
     }
@@ -217,5 +285,9 @@ pub fn solve(links: [Link], count: Size, input: Size?) -> Solution {
   }
 
   motions = draft.motions.map(motion => motion else panic("each body is in a group"))
+  prove every conflict in draft.conflicts { motions[conflict.link.b] is :locked } by {
+    lock_spreads(links, motions, conflict.start, conflict.link.b, conflict.one)
+  }
+
   Solution { motions, conflicts: draft.conflicts }
 }
