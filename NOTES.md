@@ -22,7 +22,7 @@
 - A collision is reported, but doesn't change any speed.
 - A shaft passes through every plane, unless it's a stub, which reaches only from its first gear to its last. A stub with no gears passes through them all.
 - There's at most one input, which turns clockwise, and one output. A new shaft becomes the input if there's none.
-- A shaft that nothing drives is "idle", and a setting whose output is idle is "neutral". A setting is "LOCKED" if its input or its output is.
+- A shaft that nothing drives is "idle", and a setting is "LOCKED" if its input or its output is. Otherwise it's "no input" or "no output" if it lacks one, and "neutral" if its output is idle.
 - A wanted ratio is compared by size alone, whichever way the output turns.
 - A new clutch is engaged only in the selected setting, and a new setting has every clutch released.
 - An arrow moves only the selected shaft. With snapping off, it goes to the next line of a grid. With snapping on, the first of these that applies decides:

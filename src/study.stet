@@ -45,8 +45,8 @@ pub type Ratio =
 // none.
 pub spec fn is_ratio_of(ratio: Ratio, input: Motion?, output: Motion?) -> Bool {
   match (input, output) {
-    (none, _) => ratio is :no_input
     (some(:locked), _) | (_, some(:locked)) => ratio is :locked
+    (none, _) => ratio is :no_input
     (_, none) => ratio is :no_output
     (_, some(:idle(_))) => ratio is :neutral
     (_, some(:driven(speed))) =>
@@ -89,7 +89,11 @@ pub fn Study.ratio(self, setting: Size) -> Ratio {
   }
 
   motions = @runs[setting].shafts
-  input = @design().find_role(:input) else return :no_input
+  input = @design().find_role(:input) else {
+    is_locked = @design().find_role(:output) is some(output) and motions[output] is :locked
+    return if is_locked { :locked } else { :no_input }
+  }
+
   if motions[input] is :locked { return :locked }
   output = @design().find_role(:output) else return :no_output
   match motions[output] {

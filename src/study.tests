@@ -26,6 +26,15 @@ test "there's no ratio without an input and an output" {
   expect ratios(design) == ["no output"]
 }
 
+test "a setting is locked if its input or its output is, even without the other" {
+  var design = gearbox()
+  design.toggle_engaged(1, 2, 0)
+  design.give_role(0, :output)
+  expect ratios(design) == ["LOCKED", "no input", "no input", "no input"]
+  design.give_role(0, :input)
+  expect ratios(design) == ["LOCKED", "no output", "no output", "no output"]
+}
+
 test "a ratio is compared with the one that's wanted, whichever way it turns" {
   var design = gearbox()
   design.replace_setting(0, Setting { name: "1st", wanted_ratio: 3 })
