@@ -45,7 +45,11 @@ pub fn App.design(self) -> read Design { @study().design() }
 
 pub fn App.setting(self) -> read Setting { @design().settings[@selected.setting] }
 
-pub fn App.running(self) -> read Running { @study().runs[@selected.setting] }
+pub fn App.running(self) -> read Running {
+  claim result == @study().assembly.run(@setting())
+
+  @study().runs[@selected.setting]
+}
 
 // This is none only while there are no shafts.
 pub fn App.shaft(self) -> read Shaft? { @design().shafts.get(@selected.shaft) }

@@ -58,13 +58,23 @@ pub fn Fraction.inverse(self) -> Fraction? {
   Fraction { numerator, denominator: @numerator.abs() }
 }
 
-pub fn Fraction.abs(self) -> Fraction { Fraction { ..self, numerator: @numerator.abs() } }
+pub fn Fraction.abs(self) -> Fraction {
+  claim result.top() == max(@top(), -@top()) and result.bottom() == @bottom()
+
+  Fraction { ..self, numerator: @numerator.abs() }
+}
 
 pub fn Fraction.plus(self, number: Int) -> Fraction {
+  claim result.top() == @top() + number * @bottom() and result.bottom() == @bottom()
+
   Fraction { ..self, numerator: @numerator.add(@denominator.mul_int(number)) }
 }
 
-pub fn Fraction.is_negative(self) -> Bool { @numerator.negative }
+pub fn Fraction.is_negative(self) -> Bool {
+  claim result == (@top() < 0)
+
+  @numerator.sign() < 0
+}
 
 // Returns "-3/2", or "4" for a whole number.
 pub fn Fraction.text(self) -> Text {

@@ -2,6 +2,7 @@
 import extra/term_ui as ui
 import extra/tui { Frame, Run, Style }
 import ./app { App }
+import ./assembly { is_free }
 import ./collisions
 import ./design { Gear, Setting }
 import ./dots { Ink }
@@ -165,8 +166,16 @@ pub fn shaft_table(app: App, max_rows: Size) {
   })
 }
 
+fn all_clear() {
+  ui.label("Nothing collides, and nothing is locked.", Ink.driven.style)
+}
+
 // Shows the first thing that's wrong in this setting, and how many more there are.
 pub fn problem(app: App) {
+  spec is_all_well =
+    collisions.fits(app.design()) and is_free(app.study().assembly.run(app.setting()))
+  claim all_clear.calls.size == if is_all_well { 1 } else { 0 }
+
   (conflicts, found) = (app.running().conflicts, app.study().collisions)
   count = conflicts.size + found.size
   more = if count > 1 { "[1 of {count}] " } else { "" }
@@ -175,6 +184,6 @@ pub fn problem(app: App) {
   } else if found.first() is some(collision) {
     ui.text("{more}Collision: {app.study().collision_text(collision)}", Ink.collision.style)
   } else {
-    ui.label("Nothing collides, and nothing is locked.", Ink.driven.style)
+    all_clear()
   }
 }

@@ -1,5 +1,8 @@
-import ./design { Setting }
-import ./samples { gearbox }
+import random
+import ./assembly { Assembly }
+import ./geometry { Mm, Teeth }
+import ./design { Design, Setting }
+import ./samples { add_shaft, gearbox }
 
 test "the table of a gearbox that works" {
   var design = gearbox()
@@ -48,4 +51,54 @@ test "a name can't send commands to the terminal" {
   design.replace_setting(0, Setting { name: "\x1b[2J" })
   design.toggle_stub(2)
   expect not text(Study(design)).contains("\x1b")
+}
+
+// Draws a row of shafts with three settings. Neighbors often mesh on several planes, which makes
+// loops that agree and loops that don't.
+fn draw_gearbox(edit rng: random.Rng) -> Design {
+  var design = Design.new()
+  for name in ["2nd", "3rd"] { design.add_setting(Setting { name }) }
+  count = rng.between(2, 5)
+  for shaft in 0..count {
+    teeth: List<Teeth?> = if shaft % 2 == 0 { [20, 30, 30] } else { [40, 30, 30] }
+    add_shaft(edit design, Mm(60 * shaft), 0, teeth)
+    for plane in 1..=3 {
+      if rng.chance(0.2) {
+        design.remove_gear(shaft, plane)
+      } else if rng.chance(0.5) {
+        design.toggle_clutch(shaft, plane, rng.below(3))
+        design.toggle_engaged(shaft, plane, rng.below(3))
+      }
+    }
+  }
+
+  design.give_role(rng.below(count), :output)
+  design.give_role(rng.below(count), :input)
+  design
+}
+
+// Returns the words of each line that's about this setting alone.
+fn lines_about(name: Str, design: Design) -> List<List<Text>> {
+  text(Study(design))
+    .lines()
+    .filter(line => line.starts_with(name) or line.starts_with("Locked in {name}:"))
+    .map(line => line.words().map(word => Text(word)))
+}
+
+test "a setting's lines are its own, and say so if any of its parts is locked" (seed: u64) {
+  var rng = random.new(seed)
+  design = draw_gearbox(edit rng)
+  for at, setting in design.settings {
+    var alone = copy design
+    for other in reverse 0..3 {
+      if other != at { alone.remove_setting(other) }
+    }
+
+    lines = lines_about(setting.name, design)
+    expect lines == lines_about(setting.name, alone)
+
+    running = Assembly(design).run(setting)
+    expect lines.count(words => words[0] == "Locked") == running.conflicts.size
+    expect lines.any(words => words[0] == "Locked") == (running.shafts + running.gears).has(:locked)
+  }
 }

@@ -13,7 +13,7 @@ pub type Study {
   pub readonly collisions: List<Collision>,
   pub readonly runs: List<Running>,
 }
-  claim @collisions == collisions.find(@assembly)
+  claim collisions.find(@assembly) returns _ and @collisions == collisions.find(@assembly)
 
   // Each setting has a run of its own, in the same order.
   claim @runs.size == @assembly.design.settings.size

@@ -48,6 +48,11 @@ test "three gears in a ring are locked, even if nothing drives them" {
   expect shown(ring, 4, 0) == "1 locked locked locked"
 }
 
+test "each group that's locked has one conflict, however many loops it has" {
+  links = [0, 2].flat_map(body => [20, 30, 40].map(teeth => link(body, 20, body + 1, teeth)))
+  expect solve(links, 5, 2).conflicts.map(conflict => conflict.start) == [2, 0]
+}
+
 test "a loop that's off by less than a float can tell is locked" {
   // One way round gives 1 - 2^-60, and the other gives 1.
   var links = List<Link>()

@@ -68,6 +68,12 @@ test "a lock comes before a collision, and the rest are counted" {
   expect screen_after(gearbox(), "\t\tt").contains("Collision: A.2 hits shaft C.")
 }
 
+test "the screen says that nothing is locked only in a setting where nothing is" {
+  expect screen_after(gearbox(), "\t \r").contains("Locked: A loop")
+  expect not screen_after(gearbox(), "\t \r").contains("nothing is locked")
+  expect screen_after(gearbox(), "\t \rb").contains("nothing is locked")
+}
+
 test "the selected shaft, plane and setting stay in sight" {
   var design = Design.new()
   for _ in 0..26 { add_shaft(edit design, 60, 80, []) }
