@@ -1,8 +1,8 @@
 // Where a shaft lands when it's moved. Floats propose the places, and the exact rule of meshing
 // decides among them.
 import ./collisions
-import ./design { Design }
-import ./geometry { Coordinate, Length, Mm, Point, Wheel }
+import ./design { Design, Gear, Shaft }
+import ./geometry { Coordinate, Length, Mm, Point, Wheel, should_mesh }
 
 // A gear on the moving shaft, and one on another shaft that it could mesh with. They mesh wherever
 // the moving shaft is on a ring around the other.
@@ -23,18 +23,58 @@ pub spec fn is_real(pair: Pair, design: Design, moving: Size) -> Bool {
 
 pub spec fn is_in_mesh_at(center: Point, design: Design, moving: Size) -> Bool {
   any pair: Pair {
-    is_real(pair, design, moving) and geometry.should_mesh(Wheel { ..pair.own, center }, pair.other)
+    is_real(pair, design, moving) and should_mesh(Wheel { ..pair.own, center }, pair.other)
   }
+}
+
+// How many gears of `other` would mesh with a gear of `shaft`, if that were at `center`.
+pub spec fn meshes_between(shaft: Shaft, center: Point, other: Shaft, gears: [Gear]) -> Int {
+  gears.count(
+    gear => shaft.gears.any(
+      own => should_mesh(Wheel { ..shaft.wheel(own), center }, other.wheel(gear))
+    )
+  )
+}
+
+// How many meshes the moving shaft would have at `center`, with the first `count` shafts.
+pub spec fn meshes_with_first(center: Point, design: Design, moving: Size, count: Int) -> Int {
+  if count <= 0 or count > design.shafts.size or moving >= design.shafts.size { return 0 }
+  other = design.shafts[count - 1]
+  meshes_with_first(center, design, moving, count - 1)
+    + if count - 1 == moving {
+      0
+    } else {
+      meshes_between(design.shafts[moving], center, other, other.gears)
+    }
+}
+
+pub spec fn meshes_at(center: Point, design: Design, moving: Size) -> Int {
+  meshes_with_first(center, design, moving, design.shafts.size)
 }
 
 pub fn pairs_of(design: Design, moving: Size) -> List<Pair> {
   claim every pair in result { is_real(pair, design, moving) }
 
+  // No pair is left out, or counted twice.
+  claim every center: Point {
+    pairs_in_mesh(result, center) == meshes_at(center, design, moving)
+  }
+
   shaft = design.shafts[moving]
   var pairs = List<Pair>()
   for at, other in design.shafts {
+    invariant every center: Point {
+      pairs_in_mesh(pairs, center) == meshes_with_first(center, design, moving, at)
+    }
+
     if at == moving { continue }
-    for gear in other.gears {
+    for number, gear in other.gears {
+      invariant every center: Point {
+        pairs_in_mesh(pairs, center)
+          == meshes_with_first(center, design, moving, at)
+            + meshes_between(shaft, center, other, other.gears[..number])
+      }
+
       own = shaft.gear_on(gear.plane) else continue
       pair = Pair { own: shaft.wheel(own), other: other.wheel(gear) }
       if pair.own.matches(pair.other) { pairs.push(pair) }
@@ -44,7 +84,15 @@ pub fn pairs_of(design: Design, moving: Size) -> List<Pair> {
   pairs
 }
 
-fn mesh_count(pairs: [Pair], center: Point) -> Size { pairs.count(pair => pair.meshes_at(center)) }
+pub spec fn pairs_in_mesh(pairs: [Pair], center: Point) -> Int {
+  pairs.count(pair => should_mesh(Wheel { ..pair.own, center }, pair.other))
+}
+
+fn mesh_count(pairs: [Pair], center: Point) -> Size {
+  claim result == pairs_in_mesh(pairs, center)
+
+  pairs.count(pair => pair.meshes_at(center))
+}
 
 // Returns none for a place beyond the range of coordinates.
 fn point_near(x: F64, y: F64) -> Point? {
@@ -155,6 +203,9 @@ pub fn snap(design: Design, moving: Size, target: Point, reach: Length) -> Point
 // Returns the nearest place, however far, where more of the shaft's gears mesh than do now.
 pub fn next_mesh(design: Design, moving: Size) -> Point? {
   claim if result is some(place) { is_in_mesh_at(place, design, moving) }
+  claim if result is some(place) {
+    meshes_at(place, design, moving) > meshes_at(design.shafts[moving].center, design, moving)
+  }
 
   from = design.shafts[moving].center
   pairs = pairs_of(design, moving)
