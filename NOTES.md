@@ -30,5 +30,6 @@
   - **It goes to the grid point,** if there's no mesh within one step of that.
   - **It slides** to the best mesh within one step of the grid point, if that's at least a quarter of a step ahead, or is ahead and new.
   - **It pulls free.** It skips that grid point, and tries the two rules above on the next one, and so on. So a press near a mesh, even one that's behind the shaft, can take it up to two grid lines further. But it stops at any mesh on its straight way, such as the far side of the ring that it has just left.
+- `m` goes to the nearest place where more of the shaft's gears mesh. If the rings' nearest points are off the sketchpad, it tries each ring's left, right, lowest and highest points.
 - A run of arrow presses is one step of undo. Undo goes back as far as the start of the session.
 - Changes are saved about a quarter of a second after they're made, and again on the way out. If a save fails, or something else has changed the file, the screen says so, and on exit the design is printed and the exit code is 1.

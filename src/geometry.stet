@@ -61,6 +61,8 @@ pub fn Wheel.matches(self, other: Wheel) -> Bool {
 
 // Returns the distance between centers at which the two mesh, to a micrometer.
 pub fn Wheel.mesh_distance(self, other: Wheel) -> Mm {
+  claim result.units == (@tooth_size.units * @teeth + other.tooth_size.units * other.teeth + 1) / 2
+
   (@pitch_diameter() + other.pitch_diameter()).div(2, :half_up)
 }
 

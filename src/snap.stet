@@ -4,6 +4,8 @@ import ./collisions
 import ./design { Design, Gear, Shaft }
 import ./geometry { Coordinate, Length, Mm, Point, Wheel, should_mesh }
 
+part proofs/snap
+
 // A gear on the moving shaft, and one on another shaft that it could mesh with. They mesh wherever
 // the moving shaft is on a ring around the other.
 pub data Pair { own: Wheel, other: Wheel }
@@ -19,6 +21,12 @@ pub spec fn is_real(pair: Pair, design: Design, moving: Size) -> Bool {
     and any at, other in design.shafts {
       at != moving and any gear in other.gears { pair.other == other.wheel(gear) }
     }
+}
+
+pub spec fn could_mesh(pair: Pair, design: Design, moving: Size) -> Bool {
+  is_real(pair, design, moving)
+    and pair.own.plane == pair.other.plane
+    and pair.own.tooth_size == pair.other.tooth_size
 }
 
 pub spec fn is_in_mesh_at(center: Point, design: Design, moving: Size) -> Bool {
@@ -56,6 +64,10 @@ pub fn pairs_of(design: Design, moving: Size) -> List<Pair> {
   claim every pair in result { is_real(pair, design, moving) }
 
   // No pair is left out, or counted twice.
+  claim every pair: Pair {
+    if could_mesh(pair, design, moving) { result.has(pair) }
+  }
+
   claim every center: Point {
     pairs_in_mesh(result, center) == meshes_at(center, design, moving)
   }
@@ -200,6 +212,31 @@ pub fn snap(design: Design, moving: Size, target: Point, reach: Length) -> Point
   best_place(design, moving, target, reach, [], _ => true)
 }
 
+// The two gears' center distance is at most 100 m, so some of their ring is on the sketchpad.
+pub spec fn is_in_range(pair: Pair) -> Bool {
+  pair.own.tooth_size.units * (pair.own.teeth + pair.other.teeth) <= 2 * 100_000_000
+}
+
+// Returns the ring's left, right, lowest and highest points, or those that are on the sketchpad.
+fn compass_points(pair: Pair) -> List<Point> {
+  claim if pair.own.matches(pair.other) and is_in_range(pair) {
+    result.any(place => pair.meshes_at(place))
+  }
+
+  (center, radius) = (pair.other.center, pair.own.mesh_distance(pair.other))
+  places = Direction.all.filter_map(direction => direction.moved(center, radius))
+
+  // There's room on the side that faces the middle of the sketchpad.
+  spec inward: Direction = if center.x < 0 { :right } else { :left }
+  prove if pair.own.matches(pair.other) and is_in_range(pair) {
+    inward.moved(center, radius) is some(place) and places.has(place) and pair.meshes_at(place)
+  } by {
+    if inward.moved(center, radius) is some(place) { is_on_ring(pair, place) }
+  }
+
+  places
+}
+
 // Returns the nearest place, however far, where more of the shaft's gears mesh than do now.
 pub fn next_mesh(design: Design, moving: Size) -> Point? {
   claim if result is some(place) { is_in_mesh_at(place, design, moving) }
@@ -207,11 +244,40 @@ pub fn next_mesh(design: Design, moving: Size) -> Point? {
     meshes_at(place, design, moving) > meshes_at(design.shafts[moving].center, design, moving)
   }
 
+  // A shaft that's out of mesh always finds one, if it has a partner.
+  claim if meshes_at(design.shafts[moving].center, design, moving) == 0 {
+    every pair: Pair {
+      if could_mesh(pair, design, moving) and is_in_range(pair) { result is not none }
+    }
+  }
+
   from = design.shafts[moving].center
   pairs = pairs_of(design, moving)
+
+  if nearest_gain(proposals(pairs, from), pairs, from) is some(place) { return place }
+
+  // A ring's nearest point may be off the sketchpad.
+  others = pairs.flat_map(pair => compass_points(pair))
+  prove every pair in pairs {
+    if pair.own.matches(pair.other) and is_in_range(pair) {
+      others.any(place => pair.meshes_at(place))
+    }
+  }
+
+  nearest_gain(others, pairs, from)
+}
+
+// Returns the nearest of these places where more pairs mesh than do at `from`.
+fn nearest_gain(places: [Point], pairs: [Pair], from: Point) -> Point? {
+  claim match result {
+    some(place) => pairs_in_mesh(pairs, place) > pairs_in_mesh(pairs, from)
+    none => every place in places { pairs_in_mesh(pairs, place) <= pairs_in_mesh(pairs, from) }
+  }
+
   count = mesh_count(pairs, from)
-  places = proposals(pairs, from).sorted_by(place => from.distance_to(place))
-  places.first_where(place => mesh_count(pairs, place) > count)
+  places
+    .sorted_by(place => from.distance_to(place))
+    .first_where(place => mesh_count(pairs, place) > count)
 }
 
 pub table Direction | x: Int | y: Int {
@@ -224,6 +290,11 @@ pub table Direction | x: Int | y: Int {
 // Returns how much further that way `to` is than `from`.
 fn Direction.progress(self, from: Point, to: Point) -> Mm {
   (to.x - from.x) * @x + (to.y - from.y) * @y
+}
+
+// Returns none for a place beyond the range of coordinates.
+fn Direction.moved(self, from: Point, by: Mm) -> Point? {
+  Point { x: try Coordinate.of(from.x + by * @x), y: try Coordinate.of(from.y + by * @y) }
 }
 
 fn Direction.is_between(self, from: Point, middle: Point, to: Point) -> Bool {

@@ -134,6 +134,13 @@ test "each jump makes more gears mesh" {
   expect next_mesh(design, 2) is none
 }
 
+test "a jump finds a ring whose nearest point is off the sketchpad" {
+  var design = Design.new()
+  add_shaft(edit design, 0, 99_990, [20])
+  add_shaft(edit design, 1, 100_000, [41])
+  expect next_mesh(design, 1) == Point { x: 61, y: 99_990 }
+}
+
 type Near = Mm where -500 <= it <= 500
 
 test "a jump always finds a ring, even from its center" (x: Near, y: Near, teeth: Teeth) {
