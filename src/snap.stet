@@ -176,6 +176,11 @@ fn places_in_line(design: Design, moving: Size) -> List<Point> {
     .map(other => other.center)
 }
 
+pub spec fn is_near(place: Point, target: Point, reach: Length) -> Bool {
+  (place.x.units - target.x.units).abs() <= reach.units
+    and (place.y.units - target.y.units).abs() <= reach.units
+}
+
 // Returns the wanted place within `reach` of `target` where the most gears mesh, if any do. Of
 // those, it prefers one in line with another shaft, and then the nearest. It tries `extra` along
 // with the usual places.
@@ -187,7 +192,9 @@ fn best_place(
   extra: [Point],
   is_wanted: fn(Point) -> Bool,
 ) -> Point? {
-  claim if result is some(place) { is_in_mesh_at(place, design, moving) }
+  claim if result is some(place) {
+    is_in_mesh_at(place, design, moving) and is_near(place, target, reach)
+  }
 
   near = pairs_of(design, moving).filter(pair => {
     (target.distance_to(pair.other.center) - pair.own.mesh_distance(pair.other)).abs() <= reach
@@ -207,7 +214,9 @@ fn best_place(
 
 // Returns the best place within `reach` of `target`, whichever way it lies.
 pub fn snap(design: Design, moving: Size, target: Point, reach: Length) -> Point? {
-  claim if result is some(place) { is_in_mesh_at(place, design, moving) }
+  claim if result is some(place) {
+    is_in_mesh_at(place, design, moving) and is_near(place, target, reach)
+  }
 
   best_place(design, moving, target, reach, [], _ => true)
 }
@@ -310,6 +319,31 @@ pub spec fn is_further(from: Point, to: Point, direction: Direction) -> Bool {
   }
 }
 
+// How far the point is from 0, 0 the way that the arrow points, in micrometers.
+pub spec fn along(point: Point, direction: Direction) -> Int {
+  match direction {
+    :left => -point.x.units
+    :right => point.x.units
+    :up => point.y.units
+    :down => -point.y.units
+  }
+}
+
+pub spec fn is_within_steps(
+  from: Point,
+  to: Point,
+  direction: Direction,
+  step: Length,
+  count: Int,
+) -> Bool {
+  along(to, direction) - along(from, direction) <= count * step.units
+}
+
+// The sketchpad ends less than so many steps ahead.
+pub spec fn is_near_edge(from: Point, direction: Direction, step: Length, count: Int) -> Bool {
+  along(from, direction) + count * step.units > 100_000_000
+}
+
 // `to` is on a line of the grid, and to neither side of the arrow's way.
 pub spec fn is_on_grid(from: Point, to: Point, direction: Direction, step: Length) -> Bool {
   match direction {
@@ -326,8 +360,12 @@ fn next_multiple(from: Coordinate, sign: Int, step: Length) -> Coordinate? {
 // Returns the next point that way on a grid of `step`, or none at the end of the coordinates.
 pub fn step_on_grid(from: Point, direction: Direction, step: Length) -> Point? {
   claim if result is some(to) {
-    is_further(from, to, direction) and is_on_grid(from, to, direction, step)
+    is_further(from, to, direction)
+      and is_on_grid(from, to, direction, step)
+      and is_within_steps(from, to, direction, step, 1)
   }
+
+  claim if result is none { is_near_edge(from, direction, step, 1) }
 
   Point {
     x: try next_multiple(from.x, direction.x, step),
@@ -347,7 +385,9 @@ fn best_gain(
   spacing: Length,
 ) -> Point? {
   claim if result is some(place) {
-    is_in_mesh_at(place, design, moving) and is_further(from, place, direction)
+    is_in_mesh_at(place, design, moving)
+      and is_further(from, place, direction)
+      and is_within_steps(from, place, direction, step, 2)
   }
 
   target = try step_on_grid(from, direction, step)
@@ -366,6 +406,9 @@ const hair: Length = 0.001
 fn mesh_ahead(design: Design, moving: Size, direction: Direction, step: Length) -> Point? {
   claim if result is some(place) { is_in_mesh_at(place, design, moving) }
   claim if result is some(place) { is_further(design.shafts[moving].center, place, direction) }
+  claim if result is some(place) {
+    is_within_steps(design.shafts[moving].center, place, direction, step, 2)
+  }
 
   from = design.shafts[moving].center
   place = try best_gain(design, moving, from, direction, step, spacing: hair)
@@ -386,7 +429,9 @@ fn mesh_ahead(design: Design, moving: Size, direction: Direction, step: Length) 
 // Returns the first place on the straight way from `from` to `to` where a gear comes into mesh.
 fn mesh_on_the_way(pairs: [Pair], from: Point, to: Point, direction: Direction) -> Point? {
   claim if result is some(place) {
-    is_further(from, place, direction) and pairs.any(pair => pair.meshes_at(place))
+    is_further(from, place, direction)
+      and is_further(place, to, direction)
+      and pairs.any(pair => pair.meshes_at(place))
   }
 
   is_level = direction.y == 0
@@ -409,10 +454,23 @@ fn mesh_on_the_way(pairs: [Pair], from: Point, to: Point, direction: Direction) 
 // else slides along the ring while that leads the right way. Then it pulls free, but never through
 // a mesh.
 pub fn step_with_snap(design: Design, moving: Size, direction: Direction, step: Length) -> Point? {
-  claim if result is some(place) { is_further(design.shafts[moving].center, place, direction) }
+  spec start = design.shafts[moving].center
+  claim if result is some(place) { is_further(start, place, direction) }
   claim if result is some(place) {
-    is_in_mesh_at(place, design, moving)
-      or is_on_grid(design.shafts[moving].center, place, direction, step)
+    is_in_mesh_at(place, design, moving) or is_on_grid(start, place, direction, step)
+  }
+
+  // Only the edge of the sketchpad refuses a press, and no press throws the shaft far.
+  claim terminates
+  claim match result {
+    none => is_near_edge(start, direction, step, 3)
+    some(place) => is_within_steps(
+      start,
+      place,
+      direction,
+      step,
+      if is_in_mesh_at(place, design, moving) { 4 } else { 3 },
+    )
   }
 
   if mesh_ahead(design, moving, direction, step) is some(place) { return place }
@@ -423,6 +481,10 @@ pub fn step_with_snap(design: Design, moving: Size, direction: Direction, step: 
   loop {
     invariant target == from
       or (is_further(from, target, direction) and is_on_grid(from, target, direction, step))
+
+    // A place near the third grid point is always far enough ahead.
+    invariant is_within_steps(from, target, direction, step, 2)
+    decreases 100_000_000 - along(target, direction)
 
     target = try step_on_grid(target, direction, step)
     place = snap(design, moving, target, step)
