@@ -14,6 +14,11 @@ pub fn Pair.meshes_at(self, center: Point) -> Bool { Wheel { ..@own, center }.me
 
 pub fn Pair.radius(self) -> F64 { F64(@own.mesh_distance(@other)) }
 
+// Twice the pair's center distance, in micrometers.
+pub spec fn span_of(pair: Pair) -> Int {
+  pair.own.tooth_size.units * (pair.own.teeth + pair.other.teeth)
+}
+
 // The pair is a gear of the moving shaft and a gear of another.
 pub spec fn is_real(pair: Pair, design: Design, moving: Size) -> Bool {
   moving < design.shafts.size
@@ -142,18 +147,43 @@ fn crossings(first: Pair, second: Pair) -> List<Point> {
   )
 }
 
+// Returns half the length of the pair's ring's chord, `aside` from its center. It's worked out in
+// whole micrometers, so that it's proved to end in mesh.
+fn half_chord(pair: Pair, aside: Mm) -> Mm? {
+  claim match result {
+    some(half) => half >= 0
+      and (not pair.own.matches(pair.other) or is_in_band(span_of(pair), half.units, aside.units))
+    none => not pair.own.matches(pair.other) or 2 * aside.units.abs() > span_of(pair)
+  }
+
+  radius = pair.own.mesh_distance(pair.other)
+  if aside.abs() > radius { return none }
+  root = (4 * (radius.units * radius.units - aside.units * aside.units)).isqrt()
+  proof if pair.own.matches(pair.other) {
+    chord_ends_in_band(span_of(pair), radius.units, aside.units, root)
+  }
+
+  Mm.units((root + 1) / 2)
+}
+
+// Returns how far the pair's ring's center is from a level line through `point`, or an upright one.
+fn offset(pair: Pair, point: Point, is_level: Bool) -> Mm {
+  if is_level { point.y - pair.other.center.y } else { point.x - pair.other.center.x }
+}
+
 // Returns the points where the pair's ring crosses a level line through `point`, or an upright one.
 fn line_crossings(pair: Pair, point: Point, is_level: Bool) -> List<Point> {
-  center = pair.other.center
-  aside = F64(if is_level { point.y - center.y } else { point.x - center.x })
-  if aside.abs() > pair.radius() { return [] }
+  claim if half_chord(pair, offset(pair, point, is_level)) is some(half) {
+    has_ends(result, pair, point, is_level, half)
+  }
 
-  half_chord = (pair.radius().powi(2) - aside.powi(2)).sqrt()
-  [half_chord, -half_chord].filter_map(along => {
+  center = pair.other.center
+  half = half_chord(pair, offset(pair, point, is_level)) else return []
+  [half, -half].filter_map(by => {
     if is_level {
-      point_near(F64(center.x) + along, F64(point.y))
+      Point { ..point, x: try Coordinate.of(center.x + by) }
     } else {
-      point_near(F64(point.x), F64(center.y) + along)
+      Point { ..point, y: try Coordinate.of(center.y + by) }
     }
   })
 }
@@ -222,9 +252,7 @@ pub fn snap(design: Design, moving: Size, target: Point, reach: Length) -> Point
 }
 
 // The two gears' center distance is at most 100 m, so some of their ring is on the sketchpad.
-pub spec fn is_in_range(pair: Pair) -> Bool {
-  pair.own.tooth_size.units * (pair.own.teeth + pair.other.teeth) <= 2 * 100_000_000
-}
+pub spec fn is_in_range(pair: Pair) -> Bool { span_of(pair) <= 2 * 100_000_000 }
 
 // Returns the ring's left, right, lowest and highest points, or those that are on the sketchpad.
 fn compass_points(pair: Pair) -> List<Point> {
@@ -426,6 +454,84 @@ fn mesh_ahead(design: Design, moving: Size, direction: Direction, step: Length) 
   }
 }
 
+// The two points are on one line, which runs the way that the arrow points.
+pub spec fn is_straight(from: Point, to: Point, direction: Direction) -> Bool {
+  if direction is :left | :right { to.y == from.y } else { to.x == from.x }
+}
+
+// Somewhere on the straight way from `from` to `to` the pair is out of mesh, and further on it's
+// in.
+pub spec fn comes_into_mesh(pair: Pair, from: Point, to: Point, direction: Direction) -> Bool {
+  opaque
+  any parted: Point {
+    any met: Point { is_entry(pair, from, parted, met, to, direction) }
+  }
+}
+
+pub spec fn is_entry(
+  pair: Pair,
+  from: Point,
+  parted: Point,
+  met: Point,
+  to: Point,
+  direction: Direction,
+) -> Bool {
+  is_straight(from, parted, direction)
+    and is_straight(from, met, direction)
+    and along(from, direction)
+      <= along(parted, direction)
+      < along(met, direction)
+      <= along(to, direction)
+    and not should_mesh(Wheel { ..pair.own, center: parted }, pair.other)
+    and should_mesh(Wheel { ..pair.own, center: met }, pair.other)
+}
+
+// Returns the places on the straight way from `from` to `to` where this pair comes into mesh.
+fn stops_for(pair: Pair, from: Point, to: Point, direction: Direction) -> List<Point> {
+  claim every place in result {
+    is_further(from, place, direction)
+      and is_further(place, to, direction)
+      and pair.meshes_at(place)
+  }
+
+  claim if is_straight(from, to, direction) and comes_into_mesh(pair, from, to, direction) {
+    pair.meshes_at(to) or not result.is_empty()
+  }
+
+  (center, is_level) = (pair.other.center, direction.y == 0)
+  abreast = if is_level { Point { ..from, x: center.x } } else { Point { ..from, y: center.y } }
+  places = line_crossings(pair, from, is_level) + [abreast]
+  prove every parted: Point {
+    every met: Point {
+      if is_straight(from, to, direction)
+          and is_entry(pair, from, parted, met, to, direction)
+          and not pair.meshes_at(to) {
+        any place in places { is_stop(pair, from, to, direction, abreast, place) }
+      }
+    }
+  } by {
+    has_a_stop(pair, from, parted, met, to, direction, abreast, places)
+  }
+
+  places.filter(place => is_stop(pair, from, to, direction, abreast, place))
+}
+
+// `abreast` is the point of the way that's nearest to the partner.
+fn is_stop(
+  pair: Pair,
+  from: Point,
+  to: Point,
+  direction: Direction,
+  abreast: Point,
+  place: Point,
+) -> Bool {
+  // A pair that's in mesh now can part as it nears the partner, and meet again on the far side.
+  has_parted = direction.is_between(from, abreast, place) and not pair.meshes_at(abreast)
+  direction.is_between(from, place, to)
+    and pair.meshes_at(place)
+    and (has_parted or not pair.meshes_at(from))
+}
+
 // Returns the first place on the straight way from `from` to `to` where a gear comes into mesh.
 fn mesh_on_the_way(pairs: [Pair], from: Point, to: Point, direction: Direction) -> Point? {
   claim if result is some(place) {
@@ -434,19 +540,14 @@ fn mesh_on_the_way(pairs: [Pair], from: Point, to: Point, direction: Direction) 
       and pairs.any(pair => pair.meshes_at(place))
   }
 
-  is_level = direction.y == 0
-  places = pairs.flat_map(pair => {
-    center = pair.other.center
-    abreast = if is_level { Point { ..from, x: center.x } } else { Point { ..from, y: center.y } }
-    (line_crossings(pair, from, is_level) + [abreast]).filter(place => {
-      // A pair that's in mesh now can part as it nears the partner, and meet again on the far side.
-      has_parted = direction.is_between(from, abreast, place) and not pair.meshes_at(abreast)
-      pair.meshes_at(place) and (has_parted or not pair.meshes_at(from))
-    })
-  })
+  claim if result is none and is_straight(from, to, direction) {
+    every pair in pairs {
+      pair.meshes_at(to) or not comes_into_mesh(pair, from, to, direction)
+    }
+  }
 
-  places
-    .filter(place => direction.is_between(from, place, to))
+  pairs
+    .flat_map(pair => stops_for(pair, from, to, direction))
     .min_by(place => direction.progress(from, place))
 }
 
@@ -458,6 +559,13 @@ pub fn step_with_snap(design: Design, moving: Size, direction: Direction, step: 
   claim if result is some(place) { is_further(start, place, direction) }
   claim if result is some(place) {
     is_in_mesh_at(place, design, moving) or is_on_grid(start, place, direction, step)
+  }
+
+  // A press that ends out of mesh hasn't jumped over one.
+  claim if result is some(place) and not is_in_mesh_at(place, design, moving) {
+    every pair: Pair {
+      if is_real(pair, design, moving) { not comes_into_mesh(pair, start, place, direction) }
+    }
   }
 
   // Only the edge of the sketchpad refuses a press, and no press throws the shaft far.

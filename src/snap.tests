@@ -210,7 +210,7 @@ fn draw_press(edit rng: random.Rng) -> Press {
 
 // Returns true if the pair comes into mesh on the straight way from `from` to `to`. That way leads
 // toward the partner and then away from it, and each leg crosses the ring at most once.
-fn comes_into_mesh(pair: Pair, from: Point, to: Point) -> Bool {
+fn passes_mesh(pair: Pair, from: Point, to: Point) -> Bool {
   center = pair.other.center
   closest = Point {
     x: center.x.clamp(min(from.x, to.x), max(from.x, to.x)),
@@ -233,7 +233,7 @@ test "no press goes through a mesh and leaves the shaft out of mesh" (seed: u64)
     if pairs.any(pair => pair.meshes_at(to)) { continue }
 
     expect from.x == to.x or from.y == to.y
-    expect not pairs.any(pair => comes_into_mesh(pair, from, to))
+    expect not pairs.any(pair => passes_mesh(pair, from, to))
   }
 }
 
