@@ -137,12 +137,19 @@ fn crossings(first: Pair, second: Pair) -> List<Point> {
 
   (dx, dy) = (F64(b.x - a.x), F64(b.y - a.y))
   apart = dx.hypot(dy)
-  along = (apart.powi(2) + first.radius().powi(2) - second.radius().powi(2)) / (2.0 * apart)
-  aside = max(first.radius().powi(2) - along.powi(2), 0.0).sqrt()
+  (a_radius, b_radius) = (first.radius(), second.radius())
+  is_nested = apart < (a_radius - b_radius).abs()
+  ahead = if is_nested {
+    (apart + (a_radius + b_radius) * if a_radius > b_radius { 1.0 } else { -1.0 }) / 2.0
+  } else {
+    (apart.powi(2) + a_radius.powi(2) - b_radius.powi(2)) / (2.0 * apart)
+  }
+
+  aside = if is_nested { 0.0 } else { max(a_radius.powi(2) - ahead.powi(2), 0.0).sqrt() }
   [aside, -aside].filter_map(
     side => point_near(
-      F64(a.x) + (along * dx - side * dy) / apart,
-      F64(a.y) + (along * dy + side * dx) / apart,
+      F64(a.x) + (ahead * dx - side * dy) / apart,
+      F64(a.y) + (ahead * dy + side * dx) / apart,
     )
   )
 }

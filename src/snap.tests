@@ -97,6 +97,21 @@ test "an idler that only just spans the gap snaps between its neighbors" {
   expect Assembly(design).meshes.size == 2
 }
 
+test "a shaft snaps to two rings that all but touch, when one is inside the other" {
+  // The rings' radii are 61 and 62 mm, and they miss each other by 0.004 mm.
+  var design = Design.new()
+  (inner, outer) = each((1, 2), (2, 1))
+  add_shaft(edit design, 0, 70, [20, 20])
+  for _ in 0..2 { add_shaft(edit design, 0, 0, []) }
+  design.add_gear(inner, 1, 41, 2)
+  design.add_gear(outer, 2, 42, 2)
+  design.move_shaft(inner, Point { x: 0.598, y: 0.797 })
+  for meshes in [1, 2] {
+    design.move_shaft(0, next_mesh(design, 0) else panic("there's a place"))
+    expect Assembly(design).meshes.size == meshes
+  }
+}
+
 test "a stub snaps into line with another" {
   var design = Design.new()
   add_shaft(edit design, 0, 0, [20])
@@ -274,6 +289,22 @@ test "a press gains a mesh that's ahead and in reach, at the best place" (seed: 
         expect target.distance_to(to) <= press.step
         expect (-pairs.count(any_pair => any_pair.meshes_at(to)), target.distance_to(to))
           <= (-on_ring, distance)
+      }
+    }
+  }
+}
+
+test "a jump finds a place whenever a ring has one where more gears mesh" (seed: u64) {
+  var rng = random.new(seed)
+  for _ in 0..10 {
+    press = draw_press(edit rng)
+    (from, pairs) = (press.from(), pairs_of(press.design, 0))
+    count = pairs.count(pair => pair.meshes_at(from))
+    found = next_mesh(press.design, 0)
+    for pair in pairs {
+      for degrees in 0..360 by 5 {
+        place = around(pair.other.center, pair.radius(), F64(degrees).to_radians())
+        if pairs.count(other => other.meshes_at(place)) > count { expect found is not none }
       }
     }
   }
