@@ -263,35 +263,110 @@ fn ring_samples(pair: Pair, target: Point, step: Length) -> List<Point> {
   })
 }
 
-test "a press gains a mesh that's ahead and in reach, at the best place" (seed: u64) {
-  var rng = random.new(seed)
-  for _ in 0..20 {
-    press = draw_press(edit rng)
-    (from, to, pairs) = (press.from(), press.to(), pairs_of(press.design, 0))
-    target = step_on_grid(from, press.direction, press.step) else panic("it's far from the end")
-    unmeshed = pairs.filter(pair => not pair.meshes_at(from))
-    for pair in unmeshed {
-      on_ring = pairs.count(
-        other => other.other.center == pair.other.center and other.radius() == pair.radius()
-      )
+fn Press.target(self) -> Point {
+  step_on_grid(@from(), @direction, @step) else panic("it's far from the end")
+}
 
-      // A shaft that's in mesh may pass up a ring that it's moving away from, so as not to get
-      // stuck. The tests of a hair ahead and of the idler cover that.
-      samples = ring_samples(pair, target, press.step)
-      if unmeshed.size < pairs.size and press.lead(samples[0]) <= 0 { continue }
+fn Press.pairs(self) -> List<Pair> { pairs_of(@design, 0) }
 
-      for place in samples {
-        // Points of a ring are rounded to the micrometer, so two can differ by this much.
-        distance = target.distance_to(place) + 0.002
-        if press.lead(place) <= 0.001 or distance > press.step { continue }
+fn Press.unmeshed(self) -> List<Pair> { @pairs().filter(pair => not pair.meshes_at(@from())) }
 
-        expect unmeshed.any(gained => gained.meshes_at(to))
-        expect target.distance_to(to) <= press.step
-        expect (-pairs.count(any_pair => any_pair.meshes_at(to)), target.distance_to(to))
-          <= (-on_ring, distance)
-      }
+// The same press, with the shaft somewhere else.
+fn Press.starting_at(take self, place: Point) -> Press {
+  @design.move_shaft(0, place)
+  self
+}
+
+// Returns the two points of the pair's ring whose angle from `heading` has this cosine, if any do.
+fn either_side(pair: Pair, heading: F64, cosine: F64) -> List<Point> {
+  if cosine.abs() > 1.0 { return [] }
+  [cosine.acos(), -cosine.acos()].map(
+    turn => around(pair.other.center, pair.radius(), heading + turn)
+  )
+}
+
+// Returns the points of the pair's ring that are `lead` ahead of the shaft.
+fn Press.ring_at(self, pair: Pair, lead: Mm) -> List<Point> {
+  heading = F64(@direction.y).atan2(F64(@direction.x))
+  either_side(pair, heading, F64(lead - @lead(pair.other.center)) / pair.radius())
+}
+
+// Points of a ring are rounded to the micrometer, so two can differ by this much.
+const rounding: Mm = 0.002
+
+// The lower, the better: first the most gears in mesh, and then the nearest to the grid point.
+type Rank = (Int, Mm)
+
+fn Press.rank(self, place: Point) -> Rank {
+  (-@pairs().count(pair => pair.meshes_at(place)), @target().distance_to(place))
+}
+
+fn is_same_ring(a: Pair, b: Pair) -> Bool {
+  a.other.center == b.other.center and a.radius() == b.radius()
+}
+
+// Returns the rank that the press has to match, for each of these places that's ahead and in reach.
+// They all lie on each of `rings`.
+fn Press.ranks_on(self, rings: [Pair], places: [Point]) -> List<Rank> {
+  target = @target()
+  count = @pairs().count(pair => rings.any(ring => is_same_ring(pair, ring)))
+  places
+    .filter(place => @lead(place) > 0.001)
+    .map(place => (-count, target.distance_to(place) + rounding))
+    .filter(rank => rank.1 <= @step)
+}
+
+// The same, for the places where the pair's ring crosses another.
+fn Press.ranks_at_crossings(self, pair: Pair) -> List<Rank> {
+  (center, radius) = (pair.other.center, pair.radius())
+  @pairs().filter(ring => ring.other.center != center).flat_map(ring => {
+    (dx, dy) = (F64(ring.other.center.x - center.x), F64(ring.other.center.y - center.y))
+    apart = dx.hypot(dy)
+    cosine = (apart.powi(2) + radius.powi(2) - ring.radius().powi(2)) / (2.0 * apart * radius)
+    @ranks_on([pair, ring], either_side(pair, dy.atan2(dx), cosine))
+  })
+}
+
+// Returns the places only 0.001 mm ahead that could be the best gain.
+fn Press.hops(self) -> List<Point> {
+  (target, unmeshed) = (@target(), @unmeshed())
+  rivals = unmeshed.flat_map(
+    pair => @ranks_on([pair], ring_samples(pair, target, @step)) + @ranks_at_crossings(pair)
+  )
+  unmeshed
+    .flat_map(pair => @ring_at(pair, 0.001) + ring_samples(pair, target, @step)[..1])
+    .filter(place => @lead(place) == 0.001 and target.distance_to(place) <= @step)
+    .filter(place => rivals.all(rival => @rank(place) <= rival))
+}
+
+// The one exception in NOTES.md: a shaft in mesh would hop, and the next press would hop again.
+fn Press.is_excused(self) -> Bool {
+  @unmeshed().size < @pairs().size and @hops().any(hop => not @starting_at(hop).hops().is_empty())
+}
+
+fn expect_best_gain(press: Press) {
+  (to, target, unmeshed) = (press.to(), press.target(), press.unmeshed())
+  is_excused = press.is_excused()
+  for pair in unmeshed {
+    // Under the exception, a ring that the shaft is leaving counts only at the next grid line.
+    samples = ring_samples(pair, target, press.step)
+    places = if is_excused and press.lead(samples[0]) <= 0 {
+      press.ring_at(pair, press.lead(target))
+    } else {
+      samples + press.ring_at(pair, 0.002)
+    }
+
+    if (press.ranks_on([pair], places) + press.ranks_at_crossings(pair)).min() is some(rank) {
+      expect unmeshed.any(gained => gained.meshes_at(to))
+      expect target.distance_to(to) <= press.step
+      expect press.rank(to) <= rank
     }
   }
+}
+
+test "a press gains a mesh that's ahead and in reach, at the best place" (seed: u64) {
+  var rng = random.new(seed)
+  for _ in 0..20 { expect_best_gain(draw_press(edit rng)) }
 }
 
 test "a jump finds a place whenever a ring has one where more gears mesh" (seed: u64) {
