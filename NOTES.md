@@ -2,6 +2,7 @@
 
 ## Open questions
 - **Should a mesh that's only 0.001 mm ahead always win an arrow press?** An idler that's pulled from between two gears would then hop sideways from one to the other, 0.001 mm further each time, for hundreds of presses. So there's one exception, when a shaft that's in mesh would make such a hop and the next press would be another. It then looks at where that ring crosses the next grid line instead, and slides or pulls free if no new mesh is in reach.
+- **Should that exception be wider?** Where two rings run side by side, as they do around two shafts that are almost in line, each press gains the other's mesh, a little more than 0.001 mm on. That follows the rule, so it's been left, but a held arrow then crawls. One layout in snap.tests takes 112 presses to go 12 steps.
 - **What is "the right distance"?** A shaft that sits at an angle to its neighbor has no exact decimal position. So positions are kept to 0.001 mm, and gears mesh within 0.01 mm of module × (teeth + teeth) / 2. There's no profile shift.
 - **Which kinds of gear and clutch?** Only external spur gears on fixed, parallel shafts, and clutches that lock a gear to its own shaft. So there are no ring gears, no planet carriers, and no direct drive between two shafts in line.
 - **What shape is the housing?** A rectangle, seen along the shafts. Planes have no thickness, so the length of the box isn't checked.

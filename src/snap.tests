@@ -384,3 +384,84 @@ test "a jump finds a place whenever a ring has one where more gears mesh" (seed:
     }
   }
 }
+
+// Holds the arrow until the shaft is `distance` further on, and returns how many presses that took.
+fn hold(first: Press, distance: Mm) -> Size {
+  var press = copy first, count = 0, hops = 0
+  while first.lead(press.from()) < distance {
+    to = press.to()
+
+    // Only the grid point, a new mesh or the far side of a ring cuts a press short.
+    is_direct = to.x == press.from().x or to.y == press.from().y
+    expect press.lead(to) * 4 >= press.step
+      or to == press.target()
+      or press.unmeshed().any(pair => pair.meshes_at(to))
+      or (is_direct and press.pairs().any(pair => passes_mesh(pair, press.from(), to)))
+
+    // A shaft may hop into mesh, onto a grid line and off it, but it never keeps hopping.
+    hops = if press.lead(to) == 0.001 { hops + 1 } else { 0 }
+    expect hops <= 4
+
+    press = press.starting_at(to)
+    count += 1
+  }
+
+  count
+}
+
+// Returns how far the shaft has to go to be past every ring.
+fn Press.clearance(self) -> Mm {
+  ends = @pairs().map(pair => @lead(pair.other.center) + pair.own.mesh_distance(pair.other))
+  (ends.max() else panic("there's a ring")) + 0.011
+}
+
+test "a held arrow doesn't keep hopping among any rings" (seed: u64) {
+  var rng = random.new(seed)
+  for _ in 0..20 {
+    press = draw_press(edit rng)
+    expect hold(press, press.step * 4) > 0
+  }
+}
+
+// Draws an idler that meshes with two neighbors, at any angles.
+fn draw_idler(edit rng: random.Rng) -> Press {
+  step = step_sizes[rng.below(step_sizes.size)]
+  from = around(Point { x: 0, y: 0 }, F64(step) * rng.float() * 3.0, rng.float() * tau)
+
+  // The gears are in scale with the step, so that sliding round one is soon done.
+  tooth_size = ToothSize(step.div(2, :down).clamp(0.05, 100))
+  var design = Design.new()
+  design.add_shaft(from)
+  design.add_gear(0, 1, 12, tooth_size)
+  for neighbor in 1..=2 {
+    teeth = rng.between(4, 60)
+    design.add_shaft(around(from, F64(tooth_size * (12 + teeth)) / 2.0, rng.float() * tau))
+    design.add_gear(neighbor, 1, teeth, tooth_size)
+  }
+
+  Press { design, direction: Direction.all[rng.below(4)], step }
+}
+
+test "a held arrow gets an idler clear of both its neighbors" (seed: u64) {
+  var rng = random.new(seed)
+  press = draw_idler(edit rng)
+  expect press.unmeshed().is_empty()
+  presses = hold(press, press.clearance())
+
+  // Sliding may take four presses for a step. Neighbors that overlap each other can have rings that
+  // run side by side, and the next test has those.
+  [a, b] = press.pairs() else panic("it has two neighbors")
+  if not a.other.tips().overlaps(b.other.tips()) {
+    expect presses <= 4 * press.clearance().units.ceil_div(press.step.units) + 10
+  }
+}
+
+test "between two rings that run side by side, a held arrow is slow, but gets free" {
+  var design = Design.new()
+  design.add_shaft(Point { x: -2.396, y: 2.592 })
+  design.add_shaft(Point { x: 0.239, y: -53.596 })
+  design.add_shaft(Point { x: 0.17, y: -53.599 })
+  for shaft, teeth in [12, 33, 33] { design.add_gear(shaft, 1, teeth, 2.5) }
+  press = Press { design, direction: :right, step: 5 }
+  expect hold(press, press.clearance()) == 112
+}
