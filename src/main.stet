@@ -13,6 +13,9 @@ import ./storage { SketchFile }
 import ./study { Study }
 import ./view
 
+// Nothing writes a file except by the save that first checks whose it is.
+claim never uses files except [files.read, SketchFile.save]
+
 // Sketches a gearbox, and keeps it in FILE.
 data Options {
   file: cli.File,

@@ -2,6 +2,7 @@
 import json
 import sockets { FakeSignals }
 import system { FakeDisk, FakeEnv, FakeLog, FakeStdin, FakeStdout }
+import tasks
 import unix { FakeTerminal }
 import ./samples { gearbox }
 
@@ -94,4 +95,36 @@ test "a design that can't be saved is printed at the end" {
   Stdin.after(2s, "q")
   expect main() == 1
   expect Stdout.out.contains("Not saved") and Stdout.out.contains(`"name": "A"`)
+}
+
+// Runs the program, and calls `meanwhile` when this much time has passed.
+fn main_with(delay: Duration, meanwhile: fn()) -> u8 {
+  (code, _) = tasks.all(
+    () => main(),
+    () => {
+      _ = tasks.sleep(delay)
+      meanwhile()
+    },
+  )
+
+  code
+}
+
+test "a change is saved soon after it's made, without waiting for another key" {
+  run_as_written()
+  Stdin.after(1s, "s")
+  Stdin.after(1100ms, "s")
+  Stdin.after(9s, "q")
+  expect main_with(1400ms, () => { expect shafts_in_file() == 2 }) == 0
+}
+
+test "a file that's changed or damaged during a session is left alone, and the design is printed" {
+  run_as_written()
+  theirs: Text = each(gearbox().to_json(), "shopping list", "")
+  Stdin.after(1s, "s")
+  Stdin.after(3s, "sq")
+  expect main_with(2s, () => io.save("box.json", theirs)) == 1
+  expect io.read_text("box.json") == theirs
+  expect Stdout.out.contains(`"name": "B"`)
+  expect Log.lines.any(line => line.contains("something else has changed the file"))
 }

@@ -32,6 +32,12 @@ pub fn open(path: Path) -> (SketchFile, Design) {
 pub fn SketchFile.holds(self, design: Design) -> Bool { @saved is some(saved) and saved == design }
 
 pub fn SketchFile.save(edit self, design: Design) {
+  claim never uses files except [io.update]
+
+  // A design counts as saved only once it has been written.
+  claim if succeeds { @holds(design) } else { @saved is none }
+  claim if succeeds and not (old self).holds(design) { io.update returned _ }
+
   if @holds(design) { return }
 
   bytes = design.to_json().into_bytes()
