@@ -153,12 +153,40 @@ pub spec fn should_fit(disc: Disc, housing: Housing) -> Bool {
     and y + diameter <= 2 * housing.height.units
 }
 
+spec fn is_in_square(point: Point, disc: Disc) -> Bool {
+  (2 * disc.center.x.units - 2 * point.x.units).abs() < disc.diameter.units
+    and (2 * disc.center.y.units - 2 * point.y.units).abs() < disc.diameter.units
+}
+
+proof fn lies_in_square(point: Point, disc: Disc) {
+  require covers(disc, point)
+  claim is_in_square(point, disc)
+
+  sides_are_shorter(
+    2 * disc.center.x.units - 2 * point.x.units,
+    2 * disc.center.y.units - 2 * point.y.units,
+    disc.diameter.units,
+  )
+}
+
+// If (p, q) is shorter than a, so are p and q.
+proof fn sides_are_shorter(p: Int, q: Int, a: Int) {
+  require a > 0, p * p + q * q < a * a
+  claim p.abs() < a and q.abs() < a
+}
+
 pub fn Housing.holds(self, disc: Disc) -> Bool {
   claim result == should_fit(disc, self)
   claim if result {
     every point: Point {
       if covers(disc, point) { 0 < point.x < @width and 0 < point.y < @height }
     }
+  }
+
+  prove every point: Point {
+    if covers(disc, point) { is_in_square(point, disc) }
+  } by {
+    lies_in_square(point, disc)
   }
 
   Point { x, y } = disc.center
