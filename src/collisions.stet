@@ -58,11 +58,8 @@ pub fn reaches(shaft: Shaft, plane: Plane) -> Bool {
 pub fn share_a_plane(a: Shaft, b: Shaft) -> Bool {
   claim result == should_share_a_plane(a, b)
 
-  // Every shaft reaches some plane.
+  // If `b` reaches every plane, this is one that they share.
   prove should_reach(a, a.gears.first()?.plane else 1)
-  prove should_reach(b, b.gears.first()?.plane else 1)
-  prove every gear in a.gears { should_reach(a, gear.plane) }
-  prove every gear in b.gears { should_reach(b, gear.plane) }
 
   a.gears.is_empty()
     or b.gears.is_empty()
@@ -149,15 +146,12 @@ fn of_gear(assembly: Assembly, at: Size) -> List<Collision> {
   if not assembly.design.housing.holds(mounted.wheel.tips()) { found.push(:gear_and_wall(at)) }
   if not mounted.wheel.has_room_for_shaft(shafts[mounted.shaft].diameter) { found.push(:bore(at)) }
   for other in 0..at {
-    invariant are_real(found, assembly)
-    invariant lists(found, :gear_and_wall(at), assembly) and lists(found, :bore(at), assembly)
     invariant every done in 0..other { lists(found, :gears(done, at), assembly) }
 
     if gears_collide(assembly.gears[other].wheel, mounted.wheel) { found.push(:gears(other, at)) }
   }
 
   for number, shaft in shafts {
-    invariant are_real(found, assembly)
     invariant lists(found, :gear_and_wall(at), assembly) and lists(found, :bore(at), assembly)
     invariant every done in 0..at { lists(found, :gears(done, at), assembly) }
     invariant every done in 0..number { lists(found, :gear_and_shaft(at, done), assembly) }
@@ -178,7 +172,6 @@ fn of_shaft(assembly: Assembly, at: Size) -> List<Collision> {
   var found = List<Collision>()
   if not assembly.design.housing.holds(disc_of(shafts[at])) { found.push(:shaft_and_wall(at)) }
   for other in 0..at {
-    invariant are_real(found, assembly) and lists(found, :shaft_and_wall(at), assembly)
     invariant every done in 0..other { lists(found, :shafts(done, at), assembly) }
 
     if shafts_collide(shafts[other], shafts[at]) { found.push(:shafts(other, at)) }
@@ -204,8 +197,6 @@ pub fn find(assembly: Assembly) -> List<Collision> {
 
     found += of_shaft(assembly, shaft)
   }
-
-  prove every collision: Collision { lists(found, collision, assembly) }
 
   proof if found.first() is some(collision) {
     real_means_no_fit(collision, assembly)

@@ -158,23 +158,6 @@ spec fn is_in_square(point: Point, disc: Disc) -> Bool {
     and (2 * disc.center.y.units - 2 * point.y.units).abs() < disc.diameter.units
 }
 
-proof fn lies_in_square(point: Point, disc: Disc) {
-  require covers(disc, point)
-  claim is_in_square(point, disc)
-
-  sides_are_shorter(
-    2 * disc.center.x.units - 2 * point.x.units,
-    2 * disc.center.y.units - 2 * point.y.units,
-    disc.diameter.units,
-  )
-}
-
-// If (p, q) is shorter than a, so are p and q.
-proof fn sides_are_shorter(p: Int, q: Int, a: Int) {
-  require a > 0, p * p + q * q < a * a
-  claim p.abs() < a and q.abs() < a
-}
-
 pub fn Housing.holds(self, disc: Disc) -> Bool {
   claim result == should_fit(disc, self)
   claim if result {
@@ -183,10 +166,9 @@ pub fn Housing.holds(self, disc: Disc) -> Bool {
     }
   }
 
+  // A disc lies inside the square around it.
   prove every point: Point {
     if covers(disc, point) { is_in_square(point, disc) }
-  } by {
-    lies_in_square(point, disc)
   }
 
   Point { x, y } = disc.center

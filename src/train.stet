@@ -202,6 +202,7 @@ fn find_conflict(links: [Link], speeds: [Fraction?], start: Size) -> Conflict? {
       prove every spin: Spin {
         if is_possible(spin, links, speeds.size) { spin.speeds[start] == 0 }
       } by {
+        // Two different multiples of a speed are equal only if it's zero.
         only_zero_has_two_speeds(spin.speeds[link.b], spin.speeds[start], one, other)
       }
 

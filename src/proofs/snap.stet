@@ -28,13 +28,7 @@ proof fn chord_ends_in_band(span: Int, radius: Int, aside: Int, root: Int) {
   require root * root <= 4 * (radius * radius - aside * aside) < (root + 1) * (root + 1)
   claim is_in_band(span, (root + 1) / 2, aside)
 
-  half = (root + 1) / 2
-  prove aside * aside >= 0
   squares_keep_order(root, 2 * radius)
-  squares_keep_order(span, 2 * radius)
-  squares_keep_order(2 * radius, span + 1)
-  prove root <= span + 1
-  prove root * root <= 4 * half * half <= (root + 1) * (root + 1) by { cases root % 2 == 0 }
 }
 
 // Along one line, a pair meshes in one stretch around 0, or in two that hold -half and half. So a
@@ -60,20 +54,6 @@ proof fn passes_a_stop(
   } else {
     from < half < to and (from < 0 < half or not is_in_band(span, from, aside))
   }
-
-  squares_keep_order(0, met)
-  squares_keep_order(0, parted)
-  squares_keep_order(0, to)
-  squares_keep_order(parted, from)
-  squares_keep_order(from, parted)
-  squares_keep_order(parted, met)
-  squares_keep_order(met, parted)
-  squares_keep_order(met, to)
-  squares_keep_order(to, met)
-  squares_keep_order(parted, half)
-  squares_keep_order(half, parted)
-  squares_keep_order(to, half)
-  squares_keep_order(half, to)
 }
 
 // `places` has each point of the line that's `half` from abreast of the partner.
@@ -97,19 +77,12 @@ proof fn meshes_in_band(pair: Pair, from: Point, place: Point, direction: Direct
   require pair.own.matches(pair.other), is_straight(from, place, direction)
 
   claim pair.meshes_at(place) == is_in_band(span_of(pair), ahead, aside)
-
-  prove geometry.span_squared(place, pair.other.center) == 4 * (ahead * ahead + aside * aside) by {
-    cases direction
-  }
 }
 
 // A line that misses the exact ring, but meshes somewhere, meshes where it's nearest.
 proof fn grazes(span: Int, ahead: Int, aside: Int) {
   require span >= 300, 2 * aside.abs() > span, is_in_band(span, ahead, aside)
   claim is_in_band(span, 0, aside)
-
-  squares_keep_order(0, ahead)
-  squares_keep_order(span - 20, 2 * aside)
 }
 
 proof fn has_a_stop(
@@ -153,14 +126,11 @@ proof fn has_a_stop(
 
   if not pair.meshes_at(abreast) and chord is some(half) {
     by = if along(met, direction) < middle { -half } else { half }
-    prove direction.moved(abreast, by) is not none
     if direction.moved(abreast, by) is some(end) {
       meshes_in_band(pair, from, end, direction)
       prove along(end, direction) == middle + by.units
       prove places.has(end)
       prove is_stop(pair, from, to, direction, abreast, end)
     }
-  } else {
-    prove is_stop(pair, from, to, direction, abreast, abreast)
   }
 }

@@ -18,20 +18,4 @@ proof fn inverts_speed(
   require turns.top() * speed.top() == turns.bottom() * speed.bottom()
 
   claim is_forced_ratio(turns, assembly, links)
-
-  prove every spin: Spin {
-    if train.is_possible(spin, links, count) {
-      train.is_multiple(spin.speeds[input], turns, spin.speeds[output])
-    }
-  } by {
-    inverts_multiple(spin.speeds[input], spin.speeds[output], speed, turns)
-  }
-}
-
-proof fn inverts_multiple(input: Int, output: Int, speed: Fraction, turns: Fraction) {
-  require train.is_multiple(output, speed, input)
-  require turns.top() * speed.top() == turns.bottom() * speed.bottom()
-  claim train.is_multiple(input, turns, output)
-
-  prove input * turns.bottom() * speed.bottom() == output * turns.top() * speed.bottom()
 }
