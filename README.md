@@ -22,12 +22,21 @@ Press `?` for all the keys. These make a two-speed gearbox in a new file:
 Gear B.2 is the one on shaft B and plane 2. A speed is in turns for each turn of the input, and a minus sign means the other way round. If a fraction is too long for its column, `r` has all of it.
 
 ## What's proved
+The proofs are about the calls that return, so they don't rule out a panic. They stop at the numbers: the words and the drawing that show those are only tested.
+
 - **Meshes.** Two gears are found in mesh exactly when they share a plane and a tooth size, and are within 0.01 mm of their center distance. A tooth more or less never meshes in the same place.
 - **Speeds.** The speeds that are worked out obey every mesh's tooth counts and every engaged clutch exactly, and a driven part could have no other speed.
-- **Locks.** A part is marked locked exactly when it can't turn, whether or not the input drives it.
-- **Snapping.** Any place that snapping picks is one where the shaft's gear meshes. With snapping on, an arrow that moves a shaft moves it the way that it points, and ends in mesh or straight ahead on a grid line. That it finds a mesh, picks the best one and never jumps over one is only tested.
-- **Collisions.** If none is found, every gear and shaft is inside the housing, every gear has room for its own shaft, and nothing overlaps on a plane except the teeth of gears in mesh. Which planes a stub shaft reaches, and which parts a collision names, are only tested.
-- **The design stays consistent.** No edit or file can give a shaft two gears on one plane, repeat a shaft's or a setting's name, make two inputs or outputs, or engage a clutch in a setting that's gone.
+- **Ratios.** A setting's ratio is worked out from that setting's own speeds, and holds however the real gearbox turns. It's locked exactly when the input or the output is, and otherwise neutral exactly when there's an input and the output is idle.
+- **Locks.** A part is marked locked exactly when it can't turn, whether or not the input drives it. A setting has a loop to report exactly when one of its parts is locked, and every locked gear is geared to a reported loop. The two speeds that a loop is said to demand differ, and a chain of meshes really gives each. That a locked group is reported just once is only tested.
+- **Collisions.** None is found exactly when every gear and shaft is inside the housing, every gear has room for its own shaft, and nothing overlaps on a plane except the teeth of gears in mesh. A stub counts from its first gear to its last. The collisions that are found name exactly the parts that break one of those rules.
+- **The all-clear.** The screen's line of problems gives the all-clear exactly when the design fits and no part is locked in the selected setting.
+- **Arrows.** With snapping on, a press moves the shaft the way that the arrow points, by at most four steps that way, and ends in mesh or straight ahead on a grid line. If it ends out of mesh, no gear came into mesh on the way. It's refused only within three steps of the sketchpad's edge. That it gains a mesh that's in reach, picks the best place, slides, and gets free when the arrow is held is only tested.
+- **Jumps.** `m` only goes where more of the shaft's gears mesh than did. For a shaft that's out of mesh it always finds a place, if another shaft has a matching gear with a center distance of up to 100 m. That the place is the nearest, and that it finds one for a shaft that's already in mesh, are only tested.
+- **The design stays consistent.** No edit or file can give a shaft two gears on one plane, repeat a shaft's or a setting's name, make two inputs or outputs, or engage a clutch in a setting that's gone. A file is checked for these as it's read.
+- **Settings keep their clutches.** Renaming or removing a setting leaves each remaining one with exactly the clutches that it had, and a new setting has them all released.
+- **Saving.** Only one function writes files, and it counts a change as saved only after a write has succeeded. That it leaves someone else's file alone, and that a design reads back as it was written, are only tested.
 
 ## What's only tested
-The keys, the forms, undo, the drawing, and turning speeds into the ratios and words on the screen and in the table. So is reducing a fraction to its lowest terms, though each division that this takes is checked to be exact as it runs. Saving is tested with disk faults, crashes and two copies at once, and a 300-shaft train is compared with Python's fractions.
+The keys, the forms, undo, the other edits, the drawing, and turning speeds, ratios, locks and collisions into the words, rpm and percentages on the screen and in the table. So is reducing a fraction to its lowest terms, though each division that this takes is checked to be exact as it runs.
+
+Arrows and jumps are tested on drawn layouts, in every direction and at every step size. Saving is tested with disk faults, crashes, two copies at once and a file that's changed during a session. A 300-shaft train is compared with Python's fractions.
