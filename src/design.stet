@@ -105,10 +105,16 @@ pub fn Shaft.title(self) -> Text {
 }
 
 pub fn Shaft.wheel(self, gear: Gear) -> Wheel {
+  claim result.center == @center and result.plane == gear.plane
+  claim result.teeth == gear.teeth and result.tooth_size == gear.tooth_size
+
   Wheel { center: @center, plane: gear.plane, teeth: gear.teeth, tooth_size: gear.tooth_size }
 }
 
 pub fn Design.find_role(self, role: Role) -> Size? {
+  claim if result is some(at) { at < @shafts.size }
+  claim every at, shaft in @shafts { (result == at) == (shaft.role == role) }
+
   @shafts.find_where(shaft => shaft.role == role)
 }
 
