@@ -128,3 +128,19 @@ test "a file that's changed or damaged during a session is left alone, and the d
   expect Stdout.out.contains(`"name": "B"`)
   expect Log.lines.any(line => line.contains("something else has changed the file"))
 }
+
+test "a sketch whose file is replaced after its last save is printed at the end" {
+  run_as_written()
+  Stdin.after(1s, "s")
+  Stdin.after(3s, "q")
+  expect main_with(2s, () => io.save("box.json", "shopping list")) == 1
+  expect io.read_text("box.json") == "shopping list" and Stdout.out.contains(`"name": "A"`)
+}
+
+test "a sketch whose file is removed after its last save is saved again at the end" {
+  run_as_written()
+  Stdin.after(1s, "s")
+  Stdin.after(3s, "q")
+  expect main_with(2s, () => io.remove("box.json")) == 0
+  expect shafts_in_file() == 1
+}
