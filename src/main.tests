@@ -4,6 +4,7 @@ import sockets { FakeSignals }
 import system { FakeDisk, FakeEnv, FakeLog, FakeStdin, FakeStdout }
 import tasks
 import unix { FakeTerminal }
+import ./commands { Command }
 import ./samples { gearbox }
 
 with Env = FakeEnv { vars: Map(), arguments: ["box.json"] },
@@ -143,4 +144,46 @@ test "a sketch whose file is removed after its last save is saved again at the e
   Stdin.after(3s, "q")
   expect main_with(2s, () => io.remove("box.json")) == 0
   expect shafts_in_file() == 1
+}
+
+// Something that happens in a session. The last two are another program's doing.
+type Incident = add_shaft | undo | replace_file | remove_file
+
+test "whatever happens to its file, a sketch ends up there or is printed" (drawn: List<Incident>) {
+  run_as_written()
+  incidents = drawn.first_items(6)
+  var model = App(Design.new()), is_theirs = false
+  for at, incident in incidents {
+    match incident {
+      :add_shaft | :undo => {
+        command: Command = if incident is :undo { :undo } else { :add_shaft }
+        Stdin.after(1s * (at + 1), command.key)
+        commands.press(edit model, command)
+      }
+      :replace_file | :remove_file => is_theirs = incident is :replace_file
+    }
+  }
+
+  Stdin.after(9s, "q")
+  code = main_with(
+    1s,
+    () => for incident in incidents {
+      if incident is :replace_file { io.save("box.json", "shopping list") }
+      if incident is :remove_file { io.remove("box.json") }
+      _ = tasks.sleep(1s)
+    },
+  )
+
+  has_sketched = incidents.has(:add_shaft)
+  if is_theirs {
+    expect io.read_text("box.json") == "shopping list"
+  } else if has_sketched {
+    expect Design.from_json(io.read("box.json")) == model.design()
+  } else {
+    expect not Fs.files.has("box.json")
+  }
+
+  is_unsaved = has_sketched and is_theirs
+  expect Stdout.out.contains(model.design().to_json()) == is_unsaved
+  expect code == if is_unsaved { 1 } else { 0 }
 }
