@@ -33,4 +33,4 @@
   - **It pulls free.** It skips that grid point, and tries the two rules above on the next one, and so on. So a press near a mesh, even one that's behind the shaft, can take it up to two grid lines further. But it stops at any mesh on its straight way, such as the far side of the ring that it has just left.
 - `m` goes to the nearest place where more of the shaft's gears mesh. If the rings' nearest points are off the sketchpad, it tries each ring's left, right, lowest and highest points.
 - A run of arrow presses is one step of undo. Undo goes back as far as the start of the session.
-- Changes are saved about a quarter of a second after they're made, and again on the way out. If a save fails, or something else has changed the file, the screen says so, and on exit the design is printed and the exit code is 1.
+- Changes are saved about a quarter of a second after they're made, and the screen says so if that fails or finds that something else has changed the file. On the way out, a session that changed anything checks the file once more, and makes it again if it's gone. If it can't save, it prints the design and exits with 1, or by the signal that stopped it.

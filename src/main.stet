@@ -71,7 +71,8 @@ fn sketch(path: Path) -> u8 {
     io.report(1, "geartrain: can't use the terminal: {e}")
   }
 
-  // The work is saved however the screen ended.
+  // The work is saved however the screen ended, and whatever has become of the last save.
+  state.file.recheck()
   state.file.save(state.app.design()) catch e {
     Console.print(state.app.design().to_json())
     return io.report(1, "geartrain: can't save the design, so it's printed above: {e}")

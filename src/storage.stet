@@ -7,10 +7,13 @@ const wait_for_turn = 2s
 
 pub type SketchFile {
   path: Path,
-  // What the file is known to hold. It's none after a save that failed, which may have landed.
+  // What the file held when it was last seen. It's none if that's in doubt, as after a save that
+  // failed, which may have landed.
   saved: Design?,
   // The contents that are ours to replace. Anything else was written by someone else.
   ours: List<List<u8>>,
+  // This session has saved work of its own, and hasn't only looked.
+  has_written: Bool = false,
 }
 
 pub data ChangedElsewhere {}
@@ -50,5 +53,16 @@ pub fn SketchFile.save(edit self, design: Design) {
     bytes
   })
 
-  (@saved, @ours) = (design, [bytes])
+  (@saved, @ours, @has_written) = (design, [bytes], true)
+}
+
+// Looks at the file again. If this session's work is no longer there, it counts as unsaved.
+pub fn SketchFile.recheck(edit self) {
+  claim @saved is none or @saved == old @saved
+
+  if not @has_written { return }
+
+  // If the file can't be read, the next save makes it again or says what's wrong.
+  is_intact = @ours.has(io.read(@path)) catch _ { false }
+  if not is_intact { @saved = none }
 }
