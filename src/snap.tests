@@ -112,6 +112,43 @@ test "a shaft snaps to two rings that all but touch, when one is inside the othe
   }
 }
 
+test "an idler snaps between a large gear and a small one that it only just spans" {
+  // The rings' radii are 112 and 24 mm, and they miss each other by 0.014 mm.
+  var design = Design.new()
+  add_shaft(edit design, 100, 50, [12])
+  add_shaft(edit design, 0, 0, [100])
+  add_shaft(edit design, 136.014, 0, [12])
+  expect snap(design, 0, Point { x: 112, y: 3 }, 5) == Point { x: 112.007, y: 0 }
+}
+
+test "a shaft snaps to two gears of one partner whose center distances all but agree" {
+  // These are inch gears of 24 and 20 pitch, which mesh at 38.088 and 38.1 mm.
+  var design = Design.new()
+  for x in [Mm(45), 0] {
+    design.add_shaft(Point { x, y: 0 })
+    design.add_gear(design.shafts.size - 1, 1, 36, 1.058)
+    design.add_gear(design.shafts.size - 1, 2, 30, 1.27)
+  }
+
+  expect step_with_snap(design, 0, :left, 5) == Point { x: 38.094, y: 0 }
+  design.move_shaft(0, Point { x: 38.1, y: 0 })
+  expect next_mesh(design, 0) == Point { x: 38.094, y: 0 }
+}
+
+test "a jump finds where three gears mesh, though no two of their rings cross there" {
+  // At 0, 0 each partner is 0.008 mm too far away.
+  var design = Design.new()
+  for (x, y) in [(Mm(0), Mm(0)), (0, 40.008), (-34.648, -20.004), (34.648, -20.004)] {
+    add_shaft(edit design, x, y, [20])
+  }
+
+  expect Assembly(design).meshes.size == 3
+  design.move_shaft(0, Point { x: 0, y: -0.016 })
+  expect Assembly(design).meshes.size == 2
+  if next_mesh(design, 0) is some(center) { design.move_shaft(0, center) }
+  expect Assembly(design).meshes.size == 3
+}
+
 test "a stub snaps into line with another" {
   var design = Design.new()
   add_shaft(edit design, 0, 0, [20])
