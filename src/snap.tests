@@ -422,6 +422,47 @@ test "a jump finds a place whenever a ring has one where more gears mesh" (seed:
   }
 }
 
+// Draws a shaft with `count` gears that would all mesh at 0, 0, each up to 0.008 mm from its center
+// distance. A partner is often in line with that place and the one before, or on the same center.
+fn draw_tight_fit(edit rng: random.Rng, count: Size) -> Design {
+  origin = Point { x: 0, y: 0 }
+  var design = Design.new(), angle = 0.0, distance = Mm(56.007)
+  design.add_shaft(around(origin, 100.0 * rng.float(), tau * rng.float()))
+  for partner in 1..=count {
+    if rng.chance(0.7) {
+      angle += if rng.chance(0.5) { tau * rng.float() } else { tau / 2.0 * F64(rng.below(2)) }
+      distance = Mm.units(7 * rng.between(1000, 20_000))
+    }
+
+    // A pair's center distance is 14 modules, so it's this distance, or 0.007 mm to either side.
+    tooth_size = ToothSize(distance.div(14, if rng.chance(0.5) { :up } else { :down }))
+    design.add_shaft(around(origin, F64(distance), angle))
+    design.add_gear(0, partner, 12, tooth_size)
+    design.add_gear(partner, partner, 16, tooth_size)
+  }
+
+  expect pairs_of(design, 0).count(pair => pair.meshes_at(origin)) == count
+  design
+}
+
+test "jumps end with every gear in mesh, if there's a place for that" (seed: u64) {
+  var rng = random.new(seed)
+  for count in [2, 2, 3, 3, 4, 5] {
+    var design = draw_tight_fit(edit rng, count)
+    while next_mesh(design, 0) is some(center) { design.move_shaft(0, center) }
+    expect Assembly(design).meshes.size == count
+  }
+}
+
+test "a shaft snaps to two gears at once, if there's a place for that" (seed: u64) {
+  var rng = random.new(seed)
+  for _ in 0..20 {
+    var design = draw_tight_fit(edit rng, 2)
+    design.move_shaft(0, snap(design, 0, design.shafts[0].center, 1000) else panic("it's in reach"))
+    expect Assembly(design).meshes.size == 2
+  }
+}
+
 // Holds the arrow until the shaft is `distance` further on, and returns how many presses that took.
 fn hold(first: Press, distance: Mm) -> Size {
   var press = copy first, count = 0, hops = 0
