@@ -119,33 +119,35 @@ fn point_near(x: F64, y: F64) -> Point? {
   }
 }
 
-// Returns the point of the pair's ring that's nearest to `target`.
-fn nearest_on_ring(pair: Pair, target: Point) -> Point? {
-  center = pair.other.center
-  angle = F64(target.y - center.y).atan2(F64(target.x - center.x))
-  point_near(
-    F64(center.x) + pair.radius() * angle.cos(),
-    F64(center.y) + pair.radius() * angle.sin(),
-  )
+data Ring { center: Point, radius: F64 }
+
+fn Pair.ring(self, wider_by: F64 = 0.0) -> Ring {
+  Ring { center: @other.center, radius: @radius() + wider_by }
 }
 
-// Returns the points where two rings cross. Rings that miss each other by a hair still mesh within
-// the tolerance, so for any that miss, this gives a point between them.
-fn crossings(first: Pair, second: Pair) -> List<Point> {
-  (a, b) = (first.other.center, second.other.center)
-  if a == b { return [] }
+fn Ring.nearest_to(self, target: Point) -> Point? {
+  angle = F64(target.y - @center.y).atan2(F64(target.x - @center.x))
+  point_near(F64(@center.x) + @radius * angle.cos(), F64(@center.y) + @radius * angle.sin())
+}
 
+// Returns the points where two rings cross. Rings that only just miss each other still both mesh
+// halfway between them, so for those it gives that point. If they share a center, it's the one
+// that's nearest to `target`.
+fn crossings(first: Ring, second: Ring, target: Point) -> List<Point> {
+  (a, b) = (first.center, second.center)
   (dx, dy) = (F64(b.x - a.x), F64(b.y - a.y))
   apart = dx.hypot(dy)
-  (a_radius, b_radius) = (first.radius(), second.radius())
-  is_nested = apart < (a_radius - b_radius).abs()
-  ahead = if is_nested {
-    (apart + (a_radius + b_radius) * if a_radius > b_radius { 1.0 } else { -1.0 }) / 2.0
-  } else {
-    (apart.powi(2) + a_radius.powi(2) - b_radius.powi(2)) / (2.0 * apart)
+  (small, large) = if first.radius < second.radius { (first, second) } else { (second, first) }
+  gap = (apart - large.radius).abs() - small.radius
+  if gap > F64(geometry.mesh_tolerance * 2 + hair) { return [] }
+  if gap >= 0.0 {
+    radius = large.radius + if apart < large.radius { -gap / 2.0 } else { gap / 2.0 }
+    toward = if a == b { target } else { small.center }
+    return [Ring { ..large, radius }.nearest_to(toward) else return []]
   }
 
-  aside = if is_nested { 0.0 } else { max(a_radius.powi(2) - ahead.powi(2), 0.0).sqrt() }
+  ahead = (apart.powi(2) + first.radius.powi(2) - second.radius.powi(2)) / (2.0 * apart)
+  aside = max(first.radius.powi(2) - ahead.powi(2), 0.0).sqrt()
   [aside, -aside].filter_map(
     side => point_near(
       F64(a.x) + (ahead * dx - side * dy) / apart,
@@ -195,11 +197,11 @@ fn line_crossings(pair: Pair, point: Point, is_level: Bool) -> List<Point> {
   })
 }
 
-// Returns the places where these pairs might mesh, one or two at a time.
-fn proposals(pairs: [Pair], target: Point) -> List<Point> {
-  var places = pairs.filter_map(pair => nearest_on_ring(pair, target))
-  for at, second in pairs {
-    for first in pairs[..at] { places += crossings(first, second) }
+// Returns each ring's nearest point to `target`, and the points where any two of them cross.
+fn proposals(rings: [Ring], target: Point) -> List<Point> {
+  var places = rings.filter_map(ring => ring.nearest_to(target))
+  for at, second in rings {
+    for first in rings[..at] { places += crossings(first, second, target) }
   }
 
   places
@@ -238,7 +240,8 @@ fn best_place(
   })
 
   in_line = places_in_line(design, moving)
-  places = (in_line + proposals(near, target) + extra).filter(place => {
+  rings = near.map(pair => pair.ring())
+  places = (in_line + proposals(rings, target) + extra).filter(place => {
     target.distance_to(place) <= reach
       and near.any(pair => pair.meshes_at(place))
       and is_wanted(place)
@@ -281,6 +284,9 @@ fn compass_points(pair: Pair) -> List<Point> {
   places
 }
 
+// How far from a ring a point can be, and still be in mesh when both it and the radius are rounded.
+const leeway = F64(geometry.mesh_tolerance) - 0.0013
+
 // Returns the nearest place, however far, where more of the shaft's gears mesh than do now.
 pub fn next_mesh(design: Design, moving: Size) -> Point? {
   claim if result is some(place) { is_in_mesh_at(place, design, moving) }
@@ -298,7 +304,13 @@ pub fn next_mesh(design: Design, moving: Size) -> Point? {
   from = design.shafts[moving].center
   pairs = pairs_of(design, moving)
 
-  if nearest_gain(proposals(pairs, from), pairs, from) is some(place) { return place }
+  rings = pairs.map(pair => pair.ring())
+  if nearest_gain(proposals(rings, from), pairs, from) is some(place) { return place }
+
+  // A pair meshes in a band around its ring. Three bands can share a patch that holds no crossing
+  // of their rings, but its corners are crossings of their edges.
+  edges = pairs.map(pair => pair.ring(-leeway)) + pairs.map(pair => pair.ring(leeway))
+  if nearest_gain(proposals(edges, from), pairs, from) is some(place) { return place }
 
   // A ring's nearest point may be off the sketchpad.
   others = pairs.flat_map(pair => compass_points(pair))
