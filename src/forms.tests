@@ -46,6 +46,12 @@ test "a number that's out of range, or that would be rounded, is refused" {
   expect problem(answered(app, for_housing(app), ["", "", "-5"])).starts_with("Input rpm")
 }
 
+test "a wanted ratio with four decimals is told that three is the most" {
+  app = App(gearbox())
+  expect problem(answered(app, for_setting(app), ["", "3.3333"]))
+    == "Wanted ratio has to be from 0.001 to 1000000, with up to 3 decimals, or none."
+}
+
 test "a gear can go to a free plane, and stays selected" {
   app = App(gearbox())
   expect problem(answered(app, for_gear(app), ["", "", "2"])).contains("already has a gear")
