@@ -52,6 +52,35 @@ test "a wanted ratio with four decimals is told that three is the most" {
     == "Wanted ratio has to be from 0.001 to 1000000, with up to 3 decimals, or none."
 }
 
+// Reads the field's hint as a user would, and returns true if it allows this number.
+fn Field.allows(self, typed: Str) -> Bool {
+  number = typed.to_float() else panic("it's a number")
+  (range, decimals) = @hint.cut_text("with up to 3 decimals")
+  limits = range.words().filter_map(word => word.trim_suffix(",").to_float())
+  places = typed.cut('.').1?.size else 0
+  number >= limits[0]
+    and limits[1..].all(high => number <= high)
+    and (places <= 3 or decimals is none)
+    and (places == 0 or not range.contains("whole"))
+}
+
+test "every field takes exactly the numbers that its hint allows" {
+  numbers = "-100000.001 -100000 0 0.001 0.049 0.05 4 4.125 4.0625 100 100.001 10000 10001 100000 "
+    + "100000.001 1000000 1000000.001"
+  app = App(gearbox())
+  for form in [for_shaft(app), for_gear(app), for_setting(app), for_housing(app)] {
+    for at, entry in form.entries {
+      if entry.field is :name { continue }
+      for typed in numbers.words() {
+        var answers = List<Str>.filled(at, "")
+        answers.push(typed)
+        is_taken = answered(app, form, answers).form is none
+        expect (entry.field, typed, is_taken) == (entry.field, typed, entry.field.allows(typed))
+      }
+    }
+  }
+}
+
 test "a gear can go to a free plane, and stays selected" {
   app = App(gearbox())
   expect problem(answered(app, for_gear(app), ["", "", "2"])).contains("already has a gear")
