@@ -10,14 +10,14 @@ pub table Field | label: Str      | hint: Str {
   name          | "Name"          | "some text"
   x             | "x (mm)"        | "from -100000 to 100000, with up to 3 decimals"
   y             | "y (mm)"        | "from -100000 to 100000, with up to 3 decimals"
-  diameter      | "Diameter (mm)" | "from 0.001 to 100000"
+  diameter      | "Diameter (mm)" | "from 0.001 to 100000, with up to 3 decimals"
   teeth         | "Teeth"         | "a whole number from 3 to 10000"
   tooth_size    | "Module (mm)"   | "from 0.05 to 100, with up to 3 decimals"
   plane         | "Plane"         | "a whole number from 1 up"
-  width         | "Width (mm)"    | "from 0.001 to 100000"
-  height        | "Height (mm)"   | "from 0.001 to 100000"
-  rpm           | "Input rpm"     | "from 0.001 to 1000000"
-  wanted_ratio  | "Wanted ratio"  | "from 0.001 to 1000000, or none"
+  width         | "Width (mm)"    | "from 0.001 to 100000, with up to 3 decimals"
+  height        | "Height (mm)"   | "from 0.001 to 100000, with up to 3 decimals"
+  rpm           | "Input rpm"     | "from 0.001 to 1000000, with up to 3 decimals"
+  wanted_ratio  | "Wanted ratio"  | "from 0.001 to 1000000, with up to 3 decimals, or none"
 }
 
 // A field that nothing is typed in keeps the value that it offers.
