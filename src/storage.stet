@@ -38,8 +38,8 @@ pub fn SketchFile.save(edit self, design: Design) {
   claim never uses files except [io.update]
 
   // A design counts as saved only once it has been written.
-  claim if succeeds { @holds(design) } else { @saved is none }
-  claim if succeeds and not (old self).holds(design) { io.update returned _ }
+  claim if succeeds { @saved == design } else { @saved is none }
+  claim if succeeds and old @saved != design { io.update returned _ }
 
   if @holds(design) { return }
 
