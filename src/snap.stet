@@ -376,6 +376,7 @@ pub spec fn along(point: Point, direction: Direction) -> Int {
   }
 }
 
+// `to` is at most so many steps ahead, and at most one to either side.
 pub spec fn is_within_steps(
   from: Point,
   to: Point,
@@ -383,7 +384,9 @@ pub spec fn is_within_steps(
   step: Length,
   count: Int,
 ) -> Bool {
+  side: Direction = if direction is :left | :right { :up } else { :right }
   along(to, direction) - along(from, direction) <= count * step.units
+    and (along(to, side) - along(from, side)).abs() <= step.units
 }
 
 // The sketchpad ends less than so many steps ahead.
@@ -510,6 +513,7 @@ fn stops_for(pair: Pair, from: Point, to: Point, direction: Direction) -> List<P
   claim every place in result {
     is_further(from, place, direction)
       and is_further(place, to, direction)
+      and is_straight(from, place, direction)
       and pair.meshes_at(place)
   }
 
@@ -556,6 +560,7 @@ fn mesh_on_the_way(pairs: [Pair], from: Point, to: Point, direction: Direction) 
   claim if result is some(place) {
     is_further(from, place, direction)
       and is_further(place, to, direction)
+      and is_straight(from, place, direction)
       and pairs.any(pair => pair.meshes_at(place))
   }
 
