@@ -2,7 +2,8 @@
 
 ## Open questions
 - **Should a mesh that's only 0.001 mm ahead always win an arrow press?** An idler that's pulled from between two gears would then hop sideways from one to the other, 0.001 mm further each time, for hundreds of presses. So there's one exception, when a shaft that's in mesh would make such a hop and the next press would be another. It then looks at where that ring crosses the next grid line instead, and slides or pulls free if no new mesh is in reach.
-- **Should that exception be wider?** Where two rings run side by side, as they do around two shafts that are almost in line, each press gains the other's mesh, a little more than 0.001 mm on. That follows the rule, so it's been left, but a held arrow then crawls. One layout in snap.tests takes 112 presses to go 12 steps.
+- **Should that exception be wider?** Where two rings run side by side, as they do when one of two pairs is a tooth off, each press gains the other's mesh a little further on. That follows the rule, so it's been left, but a held arrow then crawls. In README.md's two-speed box, with a tooth more on B.1 and 20 mm steps, ← first takes B 12 mm up and 0.001 mm left, and needs 45 presses for 145 mm. The alternative is to count a ring only where it's nearest to the grid point, or on the shaft's straight way.
+- **Should a design that can't be saved go to a second file?** It's only printed on the way out, so it's lost if the terminal is closed while the screen says "Not saved". A rescue file would keep it, but the program may now write only the file that it was given.
 - **What is "the right distance"?** A shaft that sits at an angle to its neighbor has no exact decimal position. So positions are kept to 0.001 mm, and gears mesh within 0.01 mm of module × (teeth + teeth) / 2. There's no profile shift.
 - **Which kinds of gear and clutch?** Only external spur gears on fixed, parallel shafts, and clutches that lock a gear to its own shaft. So there are no ring gears, no planet carriers, and no direct drive between two shafts in line.
 - **What shape is the housing?** A rectangle, seen along the shafts. Planes have no thickness, so the length of the box isn't checked.
@@ -25,6 +26,7 @@
 - There's at most one input, which turns clockwise, and one output. A new shaft becomes the input if there's none.
 - A shaft that nothing drives is "idle", and a setting is "LOCKED" if its input or its output is. Otherwise it's "no input" or "no output" if it lacks one, and "neutral" if its output is idle.
 - A wanted ratio is compared by size alone, whichever way the output turns.
+- A new gear is offered the teeth that would mesh with the nearest gear on its plane, or else 20.
 - A new clutch is engaged only in the selected setting, and a new setting has every clutch released.
 - An arrow moves only the selected shaft. With snapping off, it goes to the next line of a grid. With snapping on, the first of these that applies decides:
   - **It gains a mesh.** If there are places within one step of the next grid point, and ahead by however little, where it would gain a mesh that it doesn't have now, it goes to the best of them. The best is where the most gears mesh, then one in line with another stub, and then the nearest to that grid point. A place is at a pair's exact center distance, or halfway between two rings that only just miss each other, and not anywhere else in the 0.01 mm around it.

@@ -19,7 +19,7 @@ Press `?` for all the keys. These make a two-speed gearbox in a new file:
 | `[` Enter | Engage both clutches, and see the box lock. `u` undoes that. |
 | Space, `r`, `q` | Change the setting, read the ratio table, and quit. |
 
-Gear B.2 is the one on shaft B and plane 2. A speed is in turns for each turn of the input, and a minus sign means the other way round. If a fraction is too long for its column, `r` has all of it.
+Gear B.2 is the one on shaft B and plane 2. A speed is in turns for each turn of the input, and a minus sign means the other way round. If a ratio or a shaft's speed is too long for its column, `r` has all of it.
 
 ## What's proved
 The proofs are about the calls that return, so they don't rule out a panic. They stop at the numbers: the words and the drawing that show those are only tested.
@@ -34,9 +34,9 @@ The proofs are about the calls that return, so they don't rule out a panic. They
 - **Jumps.** `m` only goes where more of the shaft's gears mesh than did. For a shaft that's out of mesh it always finds a place, if another shaft has a matching gear with a center distance of up to 100 m. That the place is the nearest, and that it finds one for a shaft that's already in mesh, are only tested.
 - **The design stays consistent.** No edit or file can give a shaft two gears on one plane, repeat a shaft's or a setting's name, make two inputs or outputs, or engage a clutch in a setting that's gone. A file is checked for these as it's read.
 - **Settings keep their clutches.** Renaming or removing a setting leaves each remaining one with exactly the clutches that it had, and a new setting has them all released.
-- **Saving.** Only one function writes files, and it counts a change as saved only after a write has succeeded. That it leaves someone else's file alone, and that a design reads back as it was written, are only tested.
+- **Saving.** Only one function writes files, and it counts a change as saved only after a write has succeeded. That it leaves someone else's file alone, that the file is checked again on the way out, and that a design reads back as it was written, are only tested.
 
 ## What's only tested
 The keys, the forms, undo, the other edits, the drawing, and turning speeds, ratios, locks and collisions into the words, rpm and percentages on the screen and in the table. So is reducing a fraction to its lowest terms, though each division that this takes is checked to be exact as it runs.
 
-Arrows and jumps are tested on drawn layouts, in every direction and at every step size. Saving is tested with disk faults, crashes, two copies at once and a file that's changed during a session. A 300-shaft train is compared with Python's fractions.
+Arrows and jumps are tested on drawn layouts, in every direction and at every step size, and where several gears only just mesh at once. Saving is tested with disk faults, crashes, two copies at once and a file that's replaced or removed at any point in a session. A 300-shaft train is compared with Python's fractions.

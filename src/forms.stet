@@ -49,7 +49,7 @@ fn partner_for(other: Wheel, center: Point) -> Wheel? {
   if wheel.meshes_with(other) { wheel } else { none }
 }
 
-// Suggests a gear that meshes where the shaft is, or else one of the nearest gear's tooth size.
+// Suggests a gear that meshes with the nearest one, or else one that has its tooth size.
 fn suggested_gear(app: App, shaft: Shaft) -> (Teeth, ToothSize) {
   plane = app.selected.plane
   wheels = app.study().assembly.gears

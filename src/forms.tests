@@ -93,7 +93,7 @@ test "the housing and the input's speed can be changed" {
     == ["200", "150.5", "1450"]
 }
 
-test "a new gear is offered the teeth that would mesh, if any would" {
+test "a new gear is offered the teeth that would mesh with the nearest, if any would" {
   (x, teeth) = each((Mm(60), "55"), (59.995, "55"), (60.4, "20"))
   var design = Design.new()
   add_shaft(edit design, x, 0, [])
