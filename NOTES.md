@@ -3,10 +3,6 @@
 ## Open questions
 - **Should a mesh that's only 0.001 mm ahead always win an arrow press?** An idler that's pulled from between two gears would then hop sideways from one to the other, 0.001 mm further each time, for hundreds of presses. So there's one exception, when a shaft that's in mesh would make such a hop and the next press would be another. It then looks at where that ring crosses the next grid line instead, and slides or pulls free if no new mesh is in reach.
 - **Should that exception be wider?** Where two rings run side by side, as they do when one of two pairs is a tooth off, each press gains the other's mesh a little further on. That follows the rule, so it's been left, but a held arrow then crawls. In README.md's two-speed box, with a tooth more on B.1 and 20 mm steps, ← first takes B 12 mm up and 0.001 mm left, and needs 45 presses for 145 mm. The alternative is to count a ring only where it's nearest to the grid point, or on the shaft's straight way.
-- **Should a design that can't be saved go to a second file?** It's only printed on the way out, so it's lost if the terminal is closed while the screen says "Not saved". A rescue file would keep it, but the program may now write only the file that it was given.
-- **What is "the right distance"?** A shaft that sits at an angle to its neighbor has no exact decimal position. So positions are kept to 0.001 mm, and gears mesh within 0.01 mm of module × (teeth + teeth) / 2. There's no profile shift.
-- **Which kinds of gear and clutch?** Only external spur gears on fixed, parallel shafts, and clutches that lock a gear to its own shaft. So there are no ring gears, no planet carriers, and no direct drive between two shafts in line.
-- **What shape is the housing?** A rectangle, seen along the shafts. Planes have no thickness, so the length of the box isn't checked.
 
 ## Rules that must always hold
 1. **Every speed is exact.** It's the fraction that the tooth counts give, however long the train is, and each mesh reverses the direction.
@@ -18,9 +14,11 @@
 7. **My sketch isn't lost.** It comes back as I left it, and a file that's damaged, or that someone else has changed, is never overwritten.
 
 ## Other rules
+- Positions are kept to 0.001 mm, and gears mesh within 0.01 mm of module × (teeth + teeth) / 2. There's no profile shift.
+- There are only external spur gears on fixed, parallel shafts, and clutches that lock a gear to its own shaft. So there are no ring gears, no planet carriers, and no direct drive between two shafts in line.
 - Tooth size is the metric module. Tips stand one module above the pitch circle, and roots 1.25 below it. Parts may touch, and no clearance is added.
 - Numbers have up to three decimals, and one that's out of range or has more is refused. Coordinates and lengths go up to 100 m, modules from 0.05 to 100 mm, teeth from 3 to 10,000, and rpm and wanted ratios up to a million. Nothing limits how many shafts, planes or settings there are.
-- The housing's lower left corner is at 0, 0. A part may be moved outside it, which is a collision.
+- The housing is a rectangle, seen along the shafts, and has no length. Its lower left corner is at 0, 0. A part may be moved outside it, which is a collision.
 - A collision is reported, but doesn't change any speed.
 - A shaft passes through every plane, unless it's a stub, which reaches only from its first gear to its last. A stub with no gears passes through them all.
 - There's at most one input, which turns clockwise, and one output. A new shaft becomes the input if there's none.
@@ -36,3 +34,4 @@
 - `m` goes to the nearest place where more of the shaft's gears mesh. If there's none at the exact center distances, it takes one within the tolerance, though it may miss one that needs more than 0.008 mm of that. If the rings' nearest points are off the sketchpad, it tries each ring's left, right, lowest and highest points.
 - A run of arrow presses is one step of undo. Undo goes back as far as the start of the session.
 - Changes are saved about a quarter of a second after they're made, and the screen says so if that fails or finds that something else has changed the file. On the way out, a session that changed anything checks the file once more, and makes it again if it's gone. If it can't save, it prints the design and exits with 1, or by the signal that stopped it.
+- There's no rescue file: the program writes only the file that it was given.
