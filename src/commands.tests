@@ -72,6 +72,55 @@ test move_in_box {
   19, 132, 80, "f right"    => Point { x: 135, y: 80 }
 }
 
+// Returns where B is after each arrow. A is at 60, 80, and `keys` are pressed first.
+fn path_of_b(a: [Teeth?], b: [Teeth?], from: Point, keys: Str, arrows: Str) -> List<Point> {
+  var design = Design.new(), pressed = "tab {keys}"
+  samples.add_shaft(edit design, 60, 80, a)
+  samples.add_shaft(edit design, from.x, from.y, b)
+  arrows.words().map(arrow => {
+    pressed += " {arrow}"
+    center(after(design, pressed))
+  })
+}
+
+// The same, in README.md's two-speed box with a tooth more on B.1.
+fn path_in_box(keys: Str, arrows: Str) -> List<Point> {
+  path_of_b([18, 31], [55, 41], Point { x: 132, y: 80 }, keys, arrows)
+}
+
+test "a held arrow goes straight through a box whose pairs are a tooth apart" {
+  path = path_in_box(". .", "left ".repeat(8))
+  expect path.map(place => place.x) == [100, 80, 60, 40, 20, -12, -13, -40]
+  expect path.all(place => place.y == 80)
+}
+
+test "a shaft slides on, and doesn't trade its mesh for one that's barely ahead" {
+  expect path_in_box(". .", "up up")
+    == [Point { x: 130.337, y: 99.538 }, Point { x: 123.456, y: 116.087 }]
+}
+
+test "a short press may give up a mesh if it goes straight" {
+  expect path_in_box("", "right") == [Point { x: 133, y: 80 }]
+  expect center(after(Design.from_json(three_speed), "+ tab right")) == Point { x: 133, y: 80 }
+}
+
+test "a ring offers no place just for being a hair ahead" {
+  expect path_of_b([18], [54], Point { x: 131, y: 80 }, ". .", "left") == [Point { x: 100, y: 80 }]
+}
+
+test "a short press may go aside if it gains a mesh and gives none up" {
+  expect path_of_b([18], [54], Point { x: 124, y: 112 }, "", "right")
+    == [Point { x: 124.596, y: 111.801 }]
+}
+
+test "an idler pulls straight out from between its neighbors" {
+  var design = Design.new()
+  for x in [Coordinate(60), 200] { samples.add_shaft(edit design, x, 80, [18]) }
+  samples.add_shaft(edit design, 130, 96.852, [54])
+  expect center(after(design, "shift+tab left")) == Point { x: 120, y: 96.852 }
+  expect center(after(design, "shift+tab left left")) == Point { x: 115, y: 96.852 }
+}
+
 test "m jumps back into mesh, or says that there's nowhere better" {
   expect center(after(gearbox(), "shift+tab X right right right m")).x == 132
   expect after(gearbox(), "m").notice.contains("no place")
