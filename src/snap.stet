@@ -575,6 +575,22 @@ fn mesh_on_the_way(pairs: [Pair], from: Point, to: Point, direction: Direction) 
     .min_by(place => direction.progress(from, place))
 }
 
+// `to` is less than a quarter of a step ahead.
+pub spec fn is_short(from: Point, to: Point, direction: Direction, step: Length) -> Bool {
+  4 * (along(to, direction) - along(from, direction)) < step.units
+}
+
+// At `to` the shaft has every mesh that it has at `from`, and another.
+pub spec fn only_gains(from: Point, to: Point, design: Design, moving: Size) -> Bool {
+  gains = any pair: Pair {
+    is_real(pair, design, moving) and pair.meshes_at(to) and not pair.meshes_at(from)
+  }
+
+  gains and every pair: Pair {
+    if is_real(pair, design, moving) and pair.meshes_at(from) { pair.meshes_at(to) }
+  }
+}
+
 // Returns where one press of an arrow takes the shaft. It stops at a new mesh that's just ahead, or
 // else slides along the ring while that leads the right way. Then it pulls free, but never through
 // a mesh.
@@ -590,6 +606,11 @@ pub fn step_with_snap(design: Design, moving: Size, direction: Direction, step: 
     every pair: Pair {
       if is_real(pair, design, moving) { not comes_into_mesh(pair, start, place, direction) }
     }
+  }
+
+  // A held arrow can't zigzag from one mesh to another.
+  claim if result is some(place) and is_short(start, place, direction, step) {
+    is_straight(start, place, direction) or only_gains(start, place, design, moving)
   }
 
   // Only the edge of the sketchpad refuses a press, and no press throws the shaft far.

@@ -314,6 +314,15 @@ fn Press.starting_at(take self, place: Point) -> Press {
   self
 }
 
+fn Press.gains(self, place: Point) -> Bool { @unmeshed().any(pair => pair.meshes_at(place)) }
+
+// The rule for a short press, from NOTES.md.
+fn Press.allows(self, place: Point) -> Bool {
+  aside = if @direction is :left | :right { place.y - @from().y } else { place.x - @from().x }
+  gives_up = @pairs().any(pair => pair.meshes_at(@from()) and not pair.meshes_at(place))
+  @lead(place) * 4 >= @step or aside == 0 or (@gains(place) and not gives_up)
+}
+
 // Returns the two points of the pair's ring whose angle from `heading` has this cosine, if any do.
 fn either_side(pair: Pair, heading: F64, cosine: F64) -> List<Point> {
   if cosine.abs() > 1.0 { return [] }
@@ -469,6 +478,8 @@ fn hold(first: Press, distance: Mm) -> Size {
   while first.lead(press.from()) < distance {
     to = press.to()
 
+    expect press.allows(to)
+
     // Only the grid point, a new mesh or the far side of a ring cuts a press short.
     is_direct = to.x == press.from().x or to.y == press.from().y
     expect press.lead(to) * 4 >= press.step
@@ -492,6 +503,9 @@ fn Press.clearance(self) -> Mm {
   ends = @pairs().map(pair => @lead(pair.other.center) + pair.own.mesh_distance(pair.other))
   (ends.max() else panic("there's a ring")) + 0.011
 }
+
+// Sliding may take four presses for a step, and a few more stop at meshes.
+fn Press.most_presses(self) -> Int { 4 * @clearance().units.ceil_div(@step.units) + 10 }
 
 test "a held arrow doesn't keep hopping among any rings" (seed: u64) {
   var rng = random.new(seed)
@@ -524,14 +538,15 @@ test "a held arrow gets an idler clear of both its neighbors" (seed: u64) {
   var rng = random.new(seed)
   press = draw_idler(edit rng)
   expect press.unmeshed().is_empty()
-  presses = hold(press, press.clearance())
+  expect hold(press, press.clearance()) <= press.most_presses()
+}
 
-  // Sliding may take four presses for a step. Neighbors that overlap each other can have rings that
-  // run side by side, and the next test has those.
-  [a, b] = press.pairs() else panic("it has two neighbors")
-  if not a.other.tips().overlaps(b.other.tips()) {
-    expect presses <= 4 * press.clearance().units.ceil_div(press.step.units) + 10
-  }
+test "a held arrow gets a shaft past a partner whose pairs are a tooth apart" (seed: u64) {
+  var rng = random.new(seed), press = draw_idler(edit rng)
+  gear = press.design.shafts[1].gears[0]
+  press.design.add_gear(0, 2, 12, gear.tooth_size)
+  press.design.add_gear(1, 2, gear.teeth + if rng.chance(0.5) { 1 } else { -1 }, gear.tooth_size)
+  expect hold(press, press.clearance()) <= press.most_presses()
 }
 
 test "between two rings that run side by side, a held arrow is slow, but gets free" {
