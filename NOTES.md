@@ -1,8 +1,7 @@
 # Notes
 
 ## Open questions
-- **Should a mesh that's only 0.001 mm ahead always win an arrow press?** An idler that's pulled from between two gears would then hop sideways from one to the other, 0.001 mm further each time, for hundreds of presses. So there's one exception, when a shaft that's in mesh would make such a hop and the next press would be another. It then looks at where that ring crosses the next grid line instead, and slides or pulls free if no new mesh is in reach.
-- **Should that exception be wider?** Where two rings run side by side, as they do when one of two pairs is a tooth off, each press gains the other's mesh a little further on. That follows the rule, so it's been left, but a held arrow then crawls. In README.md's two-speed box, with a tooth more on B.1 and 20 mm steps, ← first takes B 12 mm up and 0.001 mm left, and needs 45 presses for 145 mm. The alternative is to count a ring only where it's nearest to the grid point, or on the shaft's straight way.
+- **Does a place that's passed over still count as a mesh near the grid point?** It doesn't, since it's "as if it weren't there", and that goes for a place behind the shaft too. So it never makes a press skip a grid point.
 
 ## Rules that must always hold
 1. **Every speed is exact.** It's the fraction that the tooth counts give, however long the train is, and each mesh reverses the direction.
@@ -10,8 +9,9 @@
 3. **A loop that demands two speeds is shown as locked,** with all that's geared to it, and nothing that could turn is.
 4. **A shaft that snaps is in mesh** where it lands, and every press moves it the way that the arrow points.
 5. **An arrow doesn't jump over a mesh.** With snapping on, a press never carries a shaft through a place where one of its gears would come into mesh and then leaves it out of mesh.
-6. **If no collision is shown, it fits.** No part overlaps another or crosses the housing's wall.
-7. **My sketch isn't lost.** It comes back as I left it, and a file that's damaged, or that someone else has changed, is never overwritten.
+6. **A held arrow doesn't crawl.** With snapping on, a press that takes the shaft less than a quarter of a step the arrow's way either goes straight, or gains a mesh and gives none up.
+7. **If no collision is shown, it fits.** No part overlaps another or crosses the housing's wall.
+8. **My sketch isn't lost.** It comes back as I left it, and a file that's damaged, or that someone else has changed, is never overwritten.
 
 ## Other rules
 - Positions are kept to 0.001 mm, and gears mesh within 0.01 mm of module × (teeth + teeth) / 2. There's no profile shift.
@@ -26,8 +26,9 @@
 - A wanted ratio is compared by size alone, whichever way the output turns.
 - A new gear is offered the teeth that would mesh with the nearest gear on its plane, or else 20.
 - A new clutch is engaged only in the selected setting, and a new setting has every clutch released.
-- An arrow moves only the selected shaft. With snapping off, it goes to the next line of a grid. With snapping on, the first of these that applies decides:
-  - **It gains a mesh.** If there are places within one step of the next grid point, and ahead by however little, where it would gain a mesh that it doesn't have now, it goes to the best of them. The best is where the most gears mesh, then one in line with another stub, and then the nearest to that grid point. A place is at a pair's exact center distance, or halfway between two rings that only just miss each other, and not anywhere else in the 0.01 mm around it.
+- An arrow moves only the selected shaft. With snapping off, it goes to the next line of a grid.
+- With snapping on, a ring offers its nearest point to the grid point, the places where it meets another ring or is in line with a stub, and the places where it crosses the shaft's straight way, ahead or behind. A place is at a pair's exact center distance, or halfway between two rings that only just miss each other, and not anywhere else in the 0.01 mm around it. One that would break rule 6 is passed over, as if it weren't there. Then the first of these that applies decides:
+  - **It gains a mesh.** If there are places ahead, and within one step of the next grid point, where it would gain a mesh that it doesn't have now, it goes to the best of them. The best is where the most gears mesh, then one in line with another stub, and then the nearest to that grid point.
   - **It goes to the grid point,** if there's no mesh within one step of that.
   - **It slides** to the best mesh within one step of the grid point, if that's at least a quarter of a step ahead, or is ahead and new.
   - **It pulls free.** It skips that grid point, and tries the two rules above on the next one, and so on. So a press near a mesh, even one that's behind the shaft, can take it up to two grid lines further. But it stops at any mesh on its straight way, such as the far side of the ring that it has just left.

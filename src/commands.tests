@@ -121,6 +121,14 @@ test "an idler pulls straight out from between its neighbors" {
   expect center(after(design, "shift+tab left left")) == Point { x: 115, y: 96.852 }
 }
 
+test "a short place that isn't allowed doesn't make a press skip its grid point" {
+  // Two gears would mesh at 116.759, 124.3, but the shaft would give up the third.
+  expect move_in_box(19, 116, 126.829, "right") == Point { x: 117.547, y: 124.915 }
+
+  // The only place within 50 mm of the second grid point is a slide of 8.4 mm.
+  expect move_in_box(18, 1, 121.267, ". . . left") == Point { x: -50, y: 121.267 }
+}
+
 test "m jumps back into mesh, or says that there's nowhere better" {
   expect center(after(gearbox(), "shift+tab X right right right m")).x == 132
   expect after(gearbox(), "m").notice.contains("no place")

@@ -130,6 +130,9 @@ fn Ring.nearest_to(self, target: Point) -> Point? {
   point_near(F64(@center.x) + @radius * angle.cos(), F64(@center.y) + @radius * angle.sin())
 }
 
+// The least that a shaft can move.
+const hair: Length = 0.001
+
 // Returns the points where two rings cross. Rings that only just miss each other still both mesh
 // halfway between them, so for those it gives that point. If they share a center, it's the one
 // that's nearest to `target`.
@@ -250,15 +253,6 @@ fn best_place(
   places.min_by(
     place => (-mesh_count(near, place), not in_line.has(place), target.distance_to(place))
   )
-}
-
-// Returns the best place within `reach` of `target`, whichever way it lies.
-pub fn snap(design: Design, moving: Size, target: Point, reach: Length) -> Point? {
-  claim if result is some(place) {
-    is_in_mesh_at(place, design, moving) and is_near(place, target, reach)
-  }
-
-  best_place(design, moving, target, reach, [], _ => true)
 }
 
 // The two gears' center distance is at most 100 m, so some of their ring is on the sketchpad.
@@ -423,59 +417,6 @@ pub fn step_on_grid(from: Point, direction: Direction, step: Length) -> Point? {
   }
 }
 
-// Returns the best place ahead of `from`, and within a step of the next grid point, where the shaft
-// would gain a mesh. A ring's nearest point may not be ahead, so each is also tried where it
-// crosses the next line of a grid of `spacing`.
-fn best_gain(
-  design: Design,
-  moving: Size,
-  from: Point,
-  direction: Direction,
-  step: Length,
-  spacing: Length,
-) -> Point? {
-  claim if result is some(place) {
-    is_in_mesh_at(place, design, moving)
-      and is_further(from, place, direction)
-      and is_within_steps(from, place, direction, step, 2)
-  }
-
-  target = try step_on_grid(from, direction, step)
-  line = try step_on_grid(from, direction, spacing)
-  unmeshed = pairs_of(design, moving).filter(pair => not pair.meshes_at(from))
-  on_line = unmeshed.flat_map(pair => line_crossings(pair, line, is_level: direction.x == 0))
-  best_place(design, moving, target, step, on_line, place => {
-    direction.progress(from, place) > 0 and unmeshed.any(pair => pair.meshes_at(place))
-  })
-}
-
-// The least that a shaft can move.
-const hair: Length = 0.001
-
-// Returns the new mesh that's just ahead of the shaft, if there is one.
-fn mesh_ahead(design: Design, moving: Size, direction: Direction, step: Length) -> Point? {
-  claim if result is some(place) { is_in_mesh_at(place, design, moving) }
-  claim if result is some(place) { is_further(design.shafts[moving].center, place, direction) }
-  claim if result is some(place) {
-    is_within_steps(design.shafts[moving].center, place, direction, step, 2)
-  }
-
-  from = design.shafts[moving].center
-  place = try best_gain(design, moving, from, direction, step, spacing: hair)
-
-  // Between two rings that spread apart, each would take the shaft back from the other, for
-  // hundreds of presses.
-  is_stuck = direction.progress(from, place) == hair
-    and mesh_count(pairs_of(design, moving), from) > 0
-    and best_gain(design, moving, place, direction, step, spacing: hair) is some(next)
-    and direction.progress(place, next) == hair
-  if is_stuck {
-    best_gain(design, moving, from, direction, step, spacing: step)
-  } else {
-    place
-  }
-}
-
 // The two points are on one line, which runs the way that the arrow points.
 pub spec fn is_straight(from: Point, to: Point, direction: Direction) -> Bool {
   if direction is :left | :right { to.y == from.y } else { to.x == from.x }
@@ -582,6 +523,7 @@ pub spec fn is_short(from: Point, to: Point, direction: Direction, step: Length)
 
 // At `to` the shaft has every mesh that it has at `from`, and another.
 pub spec fn only_gains(from: Point, to: Point, design: Design, moving: Size) -> Bool {
+  opaque
   gains = any pair: Pair {
     is_real(pair, design, moving) and pair.meshes_at(to) and not pair.meshes_at(from)
   }
@@ -589,6 +531,51 @@ pub spec fn only_gains(from: Point, to: Point, design: Design, moving: Size) -> 
   gains and every pair: Pair {
     if is_real(pair, design, moving) and pair.meshes_at(from) { pair.meshes_at(to) }
   }
+}
+
+fn gains_mesh(pairs: [Pair], from: Point, to: Point) -> Bool {
+  pairs.any(pair => pair.meshes_at(to) and not pair.meshes_at(from))
+}
+
+fn is_new_ahead(pairs: [Pair], from: Point, to: Point, direction: Direction) -> Bool {
+  direction.progress(from, to) > 0 and gains_mesh(pairs, from, to)
+}
+
+// A press of less than a quarter of a step has to go straight, or gain a mesh and give none up.
+fn is_allowed(pairs: [Pair], from: Point, to: Point, direction: Direction, step: Length) -> Bool {
+  direction.progress(from, to) * 4 >= step
+    or (if direction.y == 0 { to.y == from.y } else { to.x == from.x })
+    or (gains_mesh(pairs, from, to) and not gains_mesh(pairs, to, from))
+}
+
+// Returns the best wanted place within a step of the grid point `target`, of those that are allowed
+// for this press. Each ring also offers the places where it crosses the shaft's straight way.
+fn best_landing(
+  design: Design,
+  moving: Size,
+  direction: Direction,
+  step: Length,
+  target: Point,
+  is_wanted: fn(Point) -> Bool,
+) -> Point? {
+  spec start = design.shafts[moving].center
+  claim if result is some(place) {
+    is_in_mesh_at(place, design, moving) and is_near(place, target, step)
+  }
+
+  claim if result is some(place) and is_short(start, place, direction, step) {
+    is_straight(start, place, direction) or only_gains(start, place, design, moving)
+  }
+
+  from = design.shafts[moving].center
+  pairs = pairs_of(design, moving)
+  straight = pairs.flat_map(pair => line_crossings(pair, from, is_level: direction.y == 0))
+  best = try best_place(design, moving, target, step, straight, place => {
+    is_wanted(place) and is_allowed(pairs, from, place, direction, step)
+  })
+
+  proof gains_in_design(pairs, from, best, design, moving)
+  best
 }
 
 // Returns where one press of an arrow takes the shaft. It stops at a new mesh that's just ahead, or
@@ -626,10 +613,19 @@ pub fn step_with_snap(design: Design, moving: Size, direction: Direction, step: 
     )
   }
 
-  if mesh_ahead(design, moving, direction, step) is some(place) { return place }
-
   from = design.shafts[moving].center
   pairs = pairs_of(design, moving)
+  first = try step_on_grid(from, direction, step)
+  gain = best_landing(
+    design,
+    moving,
+    direction,
+    step,
+    first,
+    place => is_new_ahead(pairs, from, place, direction),
+  )
+  if gain is not none { return gain }
+
   var target = from
   loop {
     invariant target == from
@@ -640,10 +636,10 @@ pub fn step_with_snap(design: Design, moving: Size, direction: Direction, step: 
     decreases 100_000_000 - along(target, direction)
 
     target = try step_on_grid(target, direction, step)
-    place = snap(design, moving, target, step)
+    place = best_landing(design, moving, direction, step, target, _ => true)
       else return mesh_on_the_way(pairs, from, target, direction) else target
-    progress = direction.progress(from, place)
-    is_new = pairs.any(pair => pair.meshes_at(place) and not pair.meshes_at(from))
-    if progress * 4 >= step or (progress > 0 and is_new) { return place }
+    if direction.progress(from, place) * 4 >= step or is_new_ahead(pairs, from, place, direction) {
+      return place
+    }
   }
 }

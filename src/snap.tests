@@ -25,6 +25,11 @@ fn path(take design: Design, direction: Direction, presses: Size) -> List<Point>
   centers
 }
 
+// Returns the best place within `reach` of `target`, whichever way it lies.
+fn snap(design: Design, moving: Size, target: Point, reach: Length) -> Point? {
+  best_place(design, moving, target, reach, [], _ => true)
+}
+
 test "a shaft stops at the mesh on its way, and the next press pulls it free" {
   expect path(two_shafts(80, 0), :left, 4).map(center => center.x) == [75, 70, 61, 55]
   expect path(two_shafts(60.9, 0), :right, 2).map(center => center.x) == [61, 70]
@@ -39,21 +44,21 @@ test "a shaft in mesh slides around its partner" {
   expect path(two_shafts(61, 0), :up, 30)[29].y > 70
 }
 
-test "a ring counts if any of it is ahead and in reach, by however little" {
-  // The ring's nearest point to 45, 44 is behind the shaft.
-  expect path(two_shafts(44.5, 44), :right, 1) == [Point { x: 44.501, y: 41.721 }]
-  expect path(two_shafts(44, 44.5), :up, 1) == [Point { x: 41.721, y: 44.501 }]
+test "a ring doesn't count if the places that it offers are behind the shaft" {
+  // Some of the ring is ahead and in reach, but not its nearest point to 45, 44.
+  expect path(two_shafts(44.5, 44), :right, 1) == [Point { x: 50, y: 44 }]
+  expect path(two_shafts(44, 44.5), :up, 1) == [Point { x: 44, y: 50 }]
 
   // The ring comes level with the shaft, and no further.
   expect path(two_shafts(61, 2), :right, 1) == [Point { x: 70, y: 2 }]
 }
 
-test "a shaft leaves its mesh for a new one that's only a hair ahead" {
+test "a shaft slides on, and doesn't leave its mesh for one that's only a hair ahead" {
   var design = Design.new()
   add_shaft(edit design, 0, 0, [20, 20])
   add_shaft(edit design, 44.5, 43.171, [41, 42])
   expect Assembly(design).meshes.size == 1
-  expect path(design, :right, 1) == [Point { x: 44.501, y: 41.721 }]
+  expect path(design, :right, 1) == [Point { x: 46.928, y: 40.519 }]
 }
 
 test "an idler that's pulled from between its neighbors doesn't hop from one to the other forever" {
@@ -289,15 +294,9 @@ test "no press goes through a mesh and leaves the shaft out of mesh" (seed: u64)
   }
 }
 
-// Returns points along the part of the pair's ring that faces `target`, with the nearest first.
-fn ring_samples(pair: Pair, target: Point, step: Length) -> List<Point> {
+fn nearest_on_ring(pair: Pair, target: Point) -> Point {
   center = pair.other.center
-  facing = F64(target.y - center.y).atan2(F64(target.x - center.x))
-  spread = min(2.0 * F64(step) / pair.radius(), tau / 2.0)
-  List.filled_by(61, at => {
-    turn = if at % 2 == 0 { at } else { -1 - at }
-    around(center, pair.radius(), facing + spread * F64(turn) / 60.0)
-  })
+  around(center, pair.radius(), F64(target.y - center.y).atan2(F64(target.x - center.x)))
 }
 
 fn Press.target(self) -> Point {
@@ -331,10 +330,14 @@ fn either_side(pair: Pair, heading: F64, cosine: F64) -> List<Point> {
   )
 }
 
-// Returns the points of the pair's ring that are `lead` ahead of the shaft.
-fn Press.ring_at(self, pair: Pair, lead: Mm) -> List<Point> {
-  heading = F64(@direction.y).atan2(F64(@direction.x))
-  either_side(pair, heading, F64(lead - @lead(pair.other.center)) / pair.radius())
+// Returns the points where the pair's ring crosses the shaft's straight way.
+fn Press.on_the_way(self, pair: Pair) -> List<Point> {
+  (from, center) = (@from(), pair.other.center)
+  if @direction is :left | :right {
+    either_side(pair, tau / 4.0, F64(from.y - center.y) / pair.radius())
+  } else {
+    either_side(pair, 0.0, F64(from.x - center.x) / pair.radius())
+  }
 }
 
 // Points of a ring are rounded to the micrometer, so two can differ by this much.
@@ -349,6 +352,12 @@ fn Press.rank(self, place: Point) -> Rank {
 
 fn is_same_ring(a: Pair, b: Pair) -> Bool {
   a.other.center == b.other.center and a.radius() == b.radius()
+}
+
+// Returns true if the press may end at `place`, whichever way that's rounded.
+fn Press.surely_allows(self, place: Point) -> Bool {
+  nudges: List<Mm> = [-0.001, 0, 0.001]
+  nudges.all(x => nudges.all(y => @allows(Point { x: place.x + x, y: place.y + y })))
 }
 
 // Returns the rank that the press has to match, for each of these places that's ahead and in reach.
@@ -369,39 +378,17 @@ fn Press.ranks_at_crossings(self, pair: Pair) -> List<Rank> {
     (dx, dy) = (F64(ring.other.center.x - center.x), F64(ring.other.center.y - center.y))
     apart = dx.hypot(dy)
     cosine = (apart.powi(2) + radius.powi(2) - ring.radius().powi(2)) / (2.0 * apart * radius)
-    @ranks_on([pair, ring], either_side(pair, dy.atan2(dx), cosine))
+    places = either_side(pair, dy.atan2(dx), cosine)
+    @ranks_on([pair, ring], places.filter(place => @surely_allows(place)))
   })
-}
-
-// Returns the places only 0.001 mm ahead that could be the best gain.
-fn Press.hops(self) -> List<Point> {
-  (target, unmeshed) = (@target(), @unmeshed())
-  rivals = unmeshed.flat_map(
-    pair => @ranks_on([pair], ring_samples(pair, target, @step)) + @ranks_at_crossings(pair)
-  )
-  unmeshed
-    .flat_map(pair => @ring_at(pair, 0.001) + ring_samples(pair, target, @step)[..1])
-    .filter(place => @lead(place) == 0.001 and target.distance_to(place) <= @step)
-    .filter(place => rivals.all(rival => @rank(place) <= rival))
-}
-
-// The one exception in NOTES.md: a shaft in mesh would hop, and the next press would hop again.
-fn Press.is_excused(self) -> Bool {
-  @unmeshed().size < @pairs().size and @hops().any(hop => not @starting_at(hop).hops().is_empty())
 }
 
 fn expect_best_gain(press: Press) {
   (to, target, unmeshed) = (press.to(), press.target(), press.unmeshed())
-  is_excused = press.is_excused()
   for pair in unmeshed {
-    // Under the exception, a ring that the shaft is leaving counts only at the next grid line.
-    samples = ring_samples(pair, target, press.step)
-    places = if is_excused and press.lead(samples[0]) <= 0 {
-      press.ring_at(pair, press.lead(target))
-    } else {
-      samples + press.ring_at(pair, 0.002)
-    }
-
+    places = (press.on_the_way(pair) + [nearest_on_ring(pair, target)]).filter(
+      place => press.allows(place)
+    )
     if (press.ranks_on([pair], places) + press.ranks_at_crossings(pair)).min() is some(rank) {
       expect unmeshed.any(gained => gained.meshes_at(to))
       expect target.distance_to(to) <= press.step
@@ -413,6 +400,26 @@ fn expect_best_gain(press: Press) {
 test "a press gains a mesh that's ahead and in reach, at the best place" (seed: u64) {
   var rng = random.new(seed)
   for _ in 0..20 { expect_best_gain(draw_press(edit rng)) }
+}
+
+test "a press goes aside only to a ring's nearest point, or to where two rings meet" (seed: u64) {
+  var rng = random.new(seed)
+  for _ in 0..100 {
+    press = draw_press(edit rng)
+    (from, to) = (press.from(), press.to())
+    if from.x == to.x or from.y == to.y { continue }
+
+    meshed = press.pairs().filter(pair => pair.meshes_at(to))
+    if meshed.any(pair => not is_same_ring(pair, meshed[0])) { continue }
+
+    var target = from, offered = List<Point>()
+    for _ in 0..3 {
+      target = press.starting_at(target).target()
+      offered.push(nearest_on_ring(meshed[0], target))
+    }
+
+    expect offered.has(to)
+  }
 }
 
 test "a jump finds a place whenever a ring has one where more gears mesh" (seed: u64) {
@@ -549,12 +556,12 @@ test "a held arrow gets a shaft past a partner whose pairs are a tooth apart" (s
   expect hold(press, press.clearance()) <= press.most_presses()
 }
 
-test "between two rings that run side by side, a held arrow is slow, but gets free" {
+test "between two rings that run side by side, a held arrow soon gets free" {
   var design = Design.new()
   design.add_shaft(Point { x: -2.396, y: 2.592 })
   design.add_shaft(Point { x: 0.239, y: -53.596 })
   design.add_shaft(Point { x: 0.17, y: -53.599 })
   for shaft, teeth in [12, 33, 33] { design.add_gear(shaft, 1, teeth, 2.5) }
   press = Press { design, direction: :right, step: 5 }
-  expect hold(press, press.clearance()) == 112
+  expect hold(press, press.clearance()) == 19
 }
