@@ -134,6 +134,23 @@ test "m jumps back into mesh, or says that there's nowhere better" {
   expect after(gearbox(), "m").notice.contains("no place")
 }
 
+// Returns where `m` takes C, the output of a layshaft gearbox whose input is a stub at 60, 80.
+fn jump_of_output(teeth: Teeth, is_stub: Bool) -> Point {
+  var design = Design.new()
+  samples.add_shaft(edit design, 60, 80, [20])
+  samples.add_shaft(edit design, 120, 80, [40, 24])
+  samples.add_shaft(edit design, 200, 80, [none, teeth])
+  design.toggle_stub(0)
+  if is_stub { design.toggle_stub(2) }
+  center(after(design, "shift+tab m"))
+}
+
+test jump_of_output {
+  36, true  => Point { x: 60, y: 80 }
+  37, true  => Point { x: 181, y: 80 }
+  36, false => Point { x: 180, y: 80 }
+}
+
 test "a run of moves is undone as one" {
   app = after(gearbox(), "tab t right right up u")
   expect center(app) == Point { x: 132, y: 80 } and app.design().shafts[1].is_stub
