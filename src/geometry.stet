@@ -37,6 +37,8 @@ fn squared_distance(a: Point, b: Point) -> Int {
 // This is rounded to a micrometer, so it's for showing and not for deciding.
 pub fn Point.distance_to(self, other: Point) -> Mm {
   claim (other.x - @x).abs() <= result and (other.y - @y).abs() <= result
+  claim span_squared(self, other) < (2 * result.units + 1) * (2 * result.units + 1)
+  claim result == 0 or (2 * result.units - 1) * (2 * result.units - 1) <= span_squared(self, other)
 
   Mm.units(((4 * squared_distance(self, other)).isqrt() + 1) / 2)
 }

@@ -281,6 +281,15 @@ fn compass_points(pair: Pair) -> List<Point> {
 // How far from a ring a point can be, and still be in mesh when both it and the radius are rounded.
 const leeway = F64(geometry.mesh_tolerance) - 0.0013
 
+// `other` is a stub that the moving shaft could be in line with, and more of its gears would mesh
+// there than do now.
+pub spec fn gains_in_line(other: Shaft, design: Design, moving: Size) -> Bool {
+  moving < design.shafts.size
+    and not collisions.should_share_a_plane(design.shafts[moving], other)
+    and meshes_at(other.center, design, moving)
+      > meshes_at(design.shafts[moving].center, design, moving)
+}
+
 // Returns the nearest place, however far, where more of the shaft's gears mesh than do now.
 pub fn next_mesh(design: Design, moving: Size) -> Point? {
   claim if result is some(place) { is_in_mesh_at(place, design, moving) }
@@ -292,6 +301,18 @@ pub fn next_mesh(design: Design, moving: Size) -> Point? {
   claim if meshes_at(design.shafts[moving].center, design, moving) == 0 {
     every pair: Pair {
       if could_mesh(pair, design, moving) and is_in_range(pair) { result is not none }
+    }
+  }
+
+  // If a place in line with a stub would do, it goes to one, and no other such place is nearer.
+  spec start = design.shafts[moving].center
+  claim every stub in design.shafts {
+    if gains_in_line(stub, design, moving) {
+      result is some(place)
+        and start.distance_to(place) <= start.distance_to(stub.center)
+        and any other in design.shafts {
+          other.center == place and gains_in_line(other, design, moving)
+        }
     }
   }
 

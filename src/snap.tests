@@ -180,6 +180,29 @@ test "of the new meshes ahead, an arrow prefers the most gears, and then a stub 
   expect step_with_snap(design, 2, :right, 5) == Point { x: 0.008, y: -1 }
 }
 
+test "a jump goes to the nearest stub in line where more gears mesh" (x: Near, y: Near) {
+  // The output meshes with the layshaft at the first three stubs, and is too far away at the last.
+  stubs = [
+    Point { x: -60, y: 0 },
+    Point { x: 36, y: 48 },
+    Point { x: 0, y: -60 },
+    Point { x: 70, y: 0 },
+  ]
+  var design = Design.new()
+  add_shaft(edit design, x, y, [none, 36])
+  add_shaft(edit design, 0, 0, [40, 24])
+  design.toggle_stub(0)
+  for stub in stubs {
+    add_shaft(edit design, stub.x, stub.y, [20])
+    design.toggle_stub(design.shafts.size - 1)
+  }
+
+  from = Point { x, y }
+  is_in_mesh = pairs_of(design, 0)[0].meshes_at(from)
+  nearest = stubs[..3].min_by(stub => from.distance_to(stub))
+  expect next_mesh(design, 0) == if is_in_mesh { none } else { nearest }
+}
+
 test "each jump makes more gears mesh" {
   var design = gearbox()
   design.move_shaft(2, Point { x: 20, y: 150 })
