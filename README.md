@@ -31,7 +31,7 @@ The proofs are about the calls that return, so they don't rule out a panic. They
 - **Collisions.** None is found exactly when every gear and shaft is inside the housing, every gear has room for its own shaft, and nothing overlaps on a plane except the teeth of gears in mesh. A stub counts from its first gear to its last. The collisions that are found name exactly the parts that break one of those rules.
 - **The all-clear.** The screen's line of problems gives the all-clear exactly when the design fits and no part is locked in the selected setting.
 - **Arrows.** With snapping on, a press moves the shaft the way that the arrow points, by at most four steps that way and one to either side, and ends in mesh or straight ahead on a grid line. If it ends out of mesh, no gear came into mesh on the way. If it goes less than a quarter of a step that way, it goes straight, or gains a mesh and gives none up. It's refused only within three steps of the sketchpad's edge. That it gains a mesh that's in reach, picks the best place, slides, and gets free when the arrow is held is only tested.
-- **Jumps.** `m` only goes where more of the shaft's gears mesh than did. For a shaft that's out of mesh it always finds a place, if another shaft has a matching gear with a center distance of up to 100 m. That the place is the nearest, and that it finds one for a shaft that's already in mesh, are only tested.
+- **Jumps.** `m` only goes where more of the shaft's gears mesh than did. For a shaft that's out of mesh it always finds a place, if another shaft has a matching gear with a center distance of up to 100 m. If more would mesh in line with another stub, it goes to the nearest such place, to within 0.001 mm. Otherwise, that the place is the nearest, and that it finds one for a shaft that's already in mesh, are only tested.
 - **The design stays consistent.** No edit or file can give a shaft two gears on one plane, repeat a shaft's or a setting's name, make two inputs or outputs, or engage a clutch in a setting that's gone. A file is checked for these as it's read.
 - **Settings keep their clutches.** Renaming or removing a setting leaves each remaining one with exactly the clutches that it had, and a new setting has them all released.
 - **Saving.** Only one function writes files, and it counts a change as saved only after a write has succeeded. That it leaves someone else's file alone, that the file is checked again on the way out, and that a design reads back as it was written, are only tested.

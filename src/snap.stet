@@ -290,7 +290,8 @@ pub spec fn gains_in_line(other: Shaft, design: Design, moving: Size) -> Bool {
       > meshes_at(design.shafts[moving].center, design, moving)
 }
 
-// Returns the nearest place, however far, where more of the shaft's gears mesh than do now.
+// Returns the nearest place, however far, where more of the shaft's gears mesh than do now. One
+// that's in line with another stub comes before any other.
 pub fn next_mesh(design: Design, moving: Size) -> Point? {
   claim if result is some(place) { is_in_mesh_at(place, design, moving) }
   claim if result is some(place) {
@@ -318,6 +319,7 @@ pub fn next_mesh(design: Design, moving: Size) -> Point? {
 
   from = design.shafts[moving].center
   pairs = pairs_of(design, moving)
+  if nearest_gain(places_in_line(design, moving), pairs, from) is some(place) { return place }
 
   rings = pairs.map(pair => pair.ring())
   if nearest_gain(proposals(rings, from), pairs, from) is some(place) { return place }
@@ -343,6 +345,14 @@ fn nearest_gain(places: [Point], pairs: [Pair], from: Point) -> Point? {
   claim match result {
     some(place) => pairs_in_mesh(pairs, place) > pairs_in_mesh(pairs, from)
     none => every place in places { pairs_in_mesh(pairs, place) <= pairs_in_mesh(pairs, from) }
+  }
+
+  claim if result is some(nearest) {
+    places.has(nearest) and every place in places {
+      if pairs_in_mesh(pairs, place) > pairs_in_mesh(pairs, from) {
+        from.distance_to(nearest) <= from.distance_to(place)
+      }
+    }
   }
 
   count = mesh_count(pairs, from)
