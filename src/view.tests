@@ -2,12 +2,13 @@
 import ./design { Design }
 import ./samples { add_shaft, gearbox }
 
+const left = "\x1b[D"
 const right = "\x1b[C"
 const shift_tab = "\x1b[Z"
 
 // Returns the text on the screen after these keys are typed.
-fn screen_after(take design: Design, keys: Str) -> Text {
-  var app = App(design), session = ui.Session.new((80, 24))
+fn screen_after(take design: Design, keys: Str, columns: Int = 80) -> Text {
+  var app = App(design), session = ui.Session.new((columns, 24))
   session.send_keys(keys, uses_alt: false)
   frame = session.render((edit provider) => with ui.View = edit provider { show(edit app) })
   frame.text()
@@ -103,6 +104,19 @@ test "r shows the ratio table, which scrolls both ways, until Esc" {
   expect not screen_after(gearbox(), "r{right}").contains("│2nd")
   expect screen_after(gearbox(), "r\x1b[F").contains("it all fits in 240 × 160 mm")
   expect screen_after(gearbox(), "rX{right}\x1b") == screen_after(gearbox(), "")
+}
+
+const three_speed: [u8] = embed "../examples/three-speed.json"
+
+test "a page that fits doesn't scroll sideways" {
+  (design, key) = (Design.from_json(three_speed), each("r", "?"))
+  expect screen_after(design, key + right.repeat(30), 120) == screen_after(design, key, 120)
+}
+
+test "a wide page stops at its end, and one press moves it back" {
+  (design, keys) = (Design.from_json(three_speed), "r" + right.repeat(30))
+  expect screen_after(design, keys, 60).contains("at 1000 rpm.")
+  expect screen_after(design, keys + left, 60) != screen_after(design, keys, 60)
 }
 
 test "? lists every key, in full, on a standard terminal" {
