@@ -1,17 +1,20 @@
 // A Session runs the view with no terminal.
-import ./design { Design }
+import ./design { Design, Setting }
 import ./samples { add_shaft, gearbox }
 
 const left = "\x1b[D"
 const right = "\x1b[C"
 const shift_tab = "\x1b[Z"
 
+fn render(edit session: ui.Session, edit app: App) -> Text {
+  session.render((edit provider) => with ui.View = edit provider { show(edit app) }).text()
+}
+
 // Returns the text on the screen after these keys are typed.
 fn screen_after(take design: Design, keys: Str, columns: Int = 80) -> Text {
   var app = App(design), session = ui.Session.new((columns, 24))
   session.send_keys(keys, uses_alt: false)
-  frame = session.render((edit provider) => with ui.View = edit provider { show(edit app) })
-  frame.text()
+  render(edit session, edit app)
 }
 
 test "an empty sketch says how to begin" {
@@ -117,6 +120,44 @@ test "a wide page stops at its end, and one press moves it back" {
   (design, keys) = (Design.from_json(three_speed), "r" + right.repeat(30))
   expect screen_after(design, keys, 60).contains("at 1000 rpm.")
   expect screen_after(design, keys + left, 60) != screen_after(design, keys, 60)
+}
+
+type PageEvent = left | right | hold_right | resize(columns: u8)
+
+test "a page scrolls each way just while something is hidden there" (
+  is_help: Bool,
+  name_size: u8,
+  events: List<PageEvent>,
+) {
+  // This name takes more columns than it has characters, and fewer than it has bytes.
+  var design = gearbox()
+  design.add_setting(Setting { name: "x" + "歯≈".repeat(name_size % 16) })
+  var app = App(design), session = ui.Session.new((50, 30))
+  session.send_keys(if is_help { "?" } else { "r" })
+  var screen = render(edit session, edit app)
+  start = if is_help { "│q quits." } else { "│Ratios," }
+
+  for event in events.first_items(12) {
+    match event {
+      :left => session.send_keys(left)
+      :right => session.send_keys(right)
+      :hold_right => session.send_keys(right.repeat(20))
+      :resize(columns) => session.resize((24 + columns % 120, 30))
+    }
+
+    // Every row is in view, and one that's cut off ends in an ellipsis.
+    before = replace(edit screen, render(edit session, edit app))
+    match event {
+      :left => { expect (screen != before) == not before.contains(start) }
+      :right => { expect (screen != before) == before.contains("…") }
+      :hold_right => { expect not screen.contains("…") }
+      :resize(_) => {}
+    }
+
+    // If the start is hidden, some row reaches the column before the scrollbar.
+    expect screen.contains(start)
+      or screen.lines().any(line => line.ends_with(" │") and not line.ends_with("  │"))
+  }
 }
 
 test "? lists every key, in full, on a standard terminal" {
