@@ -34,6 +34,7 @@
   - **It pulls free.** It skips that grid point, and tries the two rules above on the next one, and so on. So a press near a mesh, even one that's behind the shaft, can take it up to two grid lines further. But it stops at any mesh on its straight way, such as the far side of the ring that it has just left.
 - `m` goes to the nearest place in line with another stub where more of the shaft's gears mesh than do now, even if another place is nearer or more would mesh there. Two stubs can be in line if they reach no plane in common.
 - Failing that, `m` goes to the nearest place where more of the shaft's gears mesh. If there's none at the exact center distances, it takes one within the tolerance, though it may miss one that needs more than 0.008 mm of that. If the rings' nearest points are off the sketchpad, it tries each ring's left, right, lowest and highest points.
+- On the ratio table and the keys page, → stops once the end of the longest line is in view, so a page that fits doesn't move. A single ← then moves it back.
 - A run of arrow presses is one step of undo. Undo goes back as far as the start of the session.
 - Changes are saved about a quarter of a second after they're made, and the screen says so if that fails or finds that something else has changed the file. On the way out, a session that changed anything checks the file once more, and makes it again if it's gone. If it can't save, it prints the design and exits with 1, or by the signal that stopped it.
 - There's no rescue file: the program writes only the file that it was given.

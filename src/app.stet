@@ -16,8 +16,9 @@ data Version { design: Frozen<Design>, selected: Selection }
 // Says why something that the user asked for can't be done.
 pub data Complaint { message: Text }
 
-// Text that fills the screen until it's closed. `column` is how far it's scrolled sideways.
-pub data Page { title: Text, lines: List<Text>, column: Size = 0 }
+// Text that fills the screen until it's closed. Its longest line takes `width` columns, and
+// `column` is how far it's scrolled sideways.
+pub data Page { title: Text, lines: List<Text>, width: Size, column: Size = 0 }
 
 pub type App {
   // The event loop copies the whole App for each key, so the large parts are shared.

@@ -1,5 +1,6 @@
 // What each key does to the sketch.
 import unicode
+import extra/tui
 import ./app { App, Complaint, Page, Zoom }
 import ./design { Design, Refusal }
 import ./forms
@@ -181,7 +182,8 @@ fn add_teeth(edit app: App, count: Int) {
 }
 
 fn page_of(title: Str, text: Str) -> Page {
-  Page { title, lines: text.lines().map(line => Text(line)) }
+  lines = text.lines().map(line => Text(line))
+  Page { title, lines, width: lines.map(line => tui.display_width(line)).max() else 0 }
 }
 
 const legend = """

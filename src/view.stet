@@ -1,7 +1,7 @@
 // What the screen shows, and where each key goes.
 import extra/term_ui as ui
 import extra/tui { Keystroke, Style }
-import ./app { App }
+import ./app { App, Page }
 import ./commands { Command }
 import ./forms
 import ./geometry { decimal_text }
@@ -29,24 +29,28 @@ pub fn show(edit app: App) {
   form_dialog(edit app)
 }
 
-const sideways_step = 8
-
 fn page_view(edit app: App) {
   edit page = app.page else return
-  ui.panel(page.title, () => {
-    ui.scroll_list(
-      "page",
-      page.lines.size,
-      at => ui.label(page.lines[at], first_column: page.column),
-    )
-  })
-
+  ui.panel(copy page.title, () => ui.with_size((columns, _) => page_lines(edit page, columns)))
   ui.label("arrows scroll  Esc back", style: Style { dim: true })
-  if ui.is_pressed(:left) { page.column = max(page.column - sideways_step, 0) }
-  if ui.is_pressed(:right) { page.column += sideways_step }
   for key in [tui.Key.escape, :char('q'), :char('r'), :char('?')] {
     if ui.is_pressed(key) { app.page = none }
   }
+}
+
+const sideways_step = 8
+
+// A list keeps this much room for its scrollbar, even when it has none.
+const scrollbar_width = 1
+
+fn page_lines(edit page: Page, columns: Size) {
+  last_column = max(page.width - (columns - scrollbar_width), 0)
+
+  // The terminal may have been widened since the page was scrolled.
+  column = min(page.column, last_column)
+  ui.scroll_list("page", page.lines.size, at => ui.label(page.lines[at], first_column: column))
+  if ui.is_pressed(:left) { page.column = max(column - sideways_step, 0) }
+  if ui.is_pressed(:right) { page.column = min(column + sideways_step, last_column) }
 }
 
 fn form_dialog(edit app: App) {

@@ -103,8 +103,8 @@ test "any keys work on any design, at any size" (
 
 test "r shows the ratio table, which scrolls both ways, until Esc" {
   expect screen_after(gearbox(), "r").contains("│2nd      B.2        -41:31")
-  expect screen_after(gearbox(), "r{right}").contains(" B.2        -41:31")
-  expect not screen_after(gearbox(), "r{right}").contains("│2nd")
+  expect screen_after(gearbox(), "r{right}", 60).contains(" B.2        -41:31")
+  expect not screen_after(gearbox(), "r{right}", 60).contains("│2nd")
   expect screen_after(gearbox(), "r\x1b[F").contains("it all fits in 240 × 160 mm")
   expect screen_after(gearbox(), "rX{right}\x1b") == screen_after(gearbox(), "")
 }
