@@ -432,17 +432,35 @@ test "a press goes aside only to a ring's nearest point, or to where two rings m
     (from, to) = (press.from(), press.to())
     if from.x == to.x or from.y == to.y { continue }
 
-    meshed = press.pairs().filter(pair => pair.meshes_at(to))
-    if meshed.any(pair => not is_same_ring(pair, meshed[0])) { continue }
+    // Halfway between two rings that only just miss, one may be a micrometer out of mesh.
+    rings = press.pairs().filter(pair => {
+      (to.distance_to(pair.other.center) - pair.own.mesh_distance(pair.other)).abs() <= 0.011
+    })
+
+    if rings.any(pair => not is_same_ring(pair, rings[0])) { continue }
 
     var target = from, offered = List<Point>()
     for _ in 0..3 {
       target = press.starting_at(target).target()
-      offered.push(nearest_on_ring(meshed[0], target))
+      offered.push(nearest_on_ring(rings[0], target))
     }
 
     expect offered.has(to)
   }
+}
+
+test "a press may end halfway between two rings where only one of them meshes" {
+  // The rings' radii are 0.8 and 1.625 mm, and they miss each other by just over 0.02 mm.
+  var design = Design.new()
+  design.add_shaft(Point { x: -0.281, y: -0.279 })
+  design.add_shaft(Point { x: -1.013, y: 0.102 })
+  design.add_shaft(Point { x: -0.281, y: 0.435 })
+  for shaft, teeth in [12, 20, 53] { design.add_gear(shaft, 1, teeth, 0.05) }
+  design.add_gear(0, 2, 12, 0.05)
+  design.add_gear(2, 2, 53, 0.05)
+  to = Press { design, direction: :up, step: 2 }.to()
+  expect to == Point { x: -1.751, y: -0.234 }
+  expect pairs_of(design, 0).map(pair => pair.meshes_at(to)) == [false, true, true]
 }
 
 test "a jump finds a place whenever a ring has one where more gears mesh" (seed: u64) {
