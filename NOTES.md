@@ -1,7 +1,8 @@
 # Notes
 
 ## Open questions
-- **Does a place that's passed over still count as a mesh near the grid point?** It doesn't, since it's "as if it weren't there", and that goes for a place behind the shaft too. So it never makes a press skip a grid point.
+- **May an offer unlock another setting that has a wanted ratio?** It may. A locked setting has no ratio, so it uses no set and has no ratio to keep, though the table then shows one in place of "LOCKED".
+- **Is a fixed gear a part of its own, on a way "through no part twice"?** It is, as in collisions and locks. So a way may cross B.1 as an idler, and later go through shaft B, and the sets in between are used.
 
 ## Rules that must always hold
 1. **Every speed is exact.** It's the fraction that the tooth counts give, however long the train is, and each mesh reverses the direction.
@@ -12,6 +13,9 @@
 6. **A held arrow doesn't crawl.** With snapping on, a press that takes the shaft less than a quarter of a step the arrow's way either goes straight, or gains a mesh and gives none up.
 7. **If no collision is shown, it fits.** No part overlaps another or crosses the housing's wall.
 8. **My sketch isn't lost.** It comes back as I left it, and a file that's damaged, or that someone else has changed, is never overwritten.
+9. **Taking an offer does no harm.** It keeps every mesh, and adds no mesh, lock or collision.
+10. **An offer leaves the rest alone.** It never changes a kept gear, or the ratio of another setting that has a wanted ratio.
+11. **The first offer is the nearest.** No teeth that the rules of an offer allow come nearer to the wanted ratio.
 
 ## Other rules
 - Positions are kept to 0.001 mm, and gears mesh within 0.01 mm of module × (teeth + teeth) / 2. There's no profile shift.
@@ -27,14 +31,22 @@
 - A new gear is offered the teeth that would mesh with the nearest gear on its plane, or else 20.
 - A new clutch is engaged only in the selected setting, and a new setting has every clutch released.
 - An arrow moves only the selected shaft. With snapping off, it goes to the next line of a grid.
-- With snapping on, a ring offers its nearest point to the grid point, the places where it meets another ring or is in line with a stub, and the places where it crosses the shaft's straight way, ahead or behind. A place is at a pair's exact center distance, or halfway between two rings that only just miss each other, and not anywhere else in the 0.01 mm around it. One that would break rule 6 is passed over, as if it weren't there. Then the first of these that applies decides:
+- With snapping on, a ring offers its nearest point to the grid point, the places where it meets another ring or is in line with a stub, and the places where it crosses the shaft's straight way, ahead or behind. A place is at a pair's exact center distance, or halfway between two rings that only just miss each other, and not anywhere else in the 0.01 mm around it. One that would break rule 6 is passed over, as if it weren't there, even if it's behind the shaft. So it doesn't count as a mesh near the grid point, and never makes a press skip one. Then the first of these that applies decides:
   - **It gains a mesh.** If there are places ahead, and within one step of the next grid point, where it would gain a mesh that it doesn't have now, it goes to the best of them. The best is where the most gears mesh, then one in line with another stub, and then the nearest to that grid point.
   - **It goes to the grid point,** if there's no mesh within one step of that.
   - **It slides** to the best mesh within one step of the grid point, if that's at least a quarter of a step ahead, or is ahead and new.
   - **It pulls free.** It skips that grid point, and tries the two rules above on the next one, and so on. So a press near a mesh, even one that's behind the shaft, can take it up to two grid lines further. But it stops at any mesh on its straight way, such as the far side of the ring that it has just left.
 - `m` goes to the nearest place in line with another stub where more of the shaft's gears mesh than do now, even if another place is nearer or more would mesh there. Two stubs can be in line if they reach no plane in common.
 - Failing that, `m` goes to the nearest place where more of the shaft's gears mesh. If there's none at the exact center distances, it takes one within the tolerance, though it may miss one that needs more than 0.008 mm of that. If the rings' nearest points are off the sketchpad, it tries each ring's left, right, lowest and highest points.
-- On the ratio table and the keys page, → stops once the end of the longest line is in view, so a page that fits doesn't move. A single ← then moves it back.
+- `k` marks the selected gear as kept, or unmarks it. The mark is saved and can be undone, and stays when the gear is edited. Older files open with none kept.
+- A set is all the gears that meshes join together. A setting uses a set if it has a ratio, and some way from input to output, through no part twice, takes one of the set's meshes. A set is open if the selected setting uses it, no other setting with a wanted ratio does, and none of its gears is kept.
+- `w` opens no form, and says why, if the setting has no wanted ratio, no ratio or no open set. It asks for the fewest teeth, from 3 to 10,000, and for hunting teeth, "yes" or "no". These start as 17 and no, and keep the last valid answers until the program ends, even if their search was refused.
+- A set's choices are the tooth counts, from the fewest to 10,000, that keep its meshes. If the open sets' choices multiply to over a million, the search is refused, and the form stays open and suggests `k`. Up to that, the list comes within two seconds, with up to ten shafts and ten settings.
+- An offer gives teeth to all the gears of the open sets, and moves no shaft and changes no module. The same pairs mesh as now, and no others. Each of those gears has at least the fewest teeth, and is in no collision. With hunting teeth, no two of them that mesh have a common factor. No part is locked in any setting where it wasn't.
+- The best offer is the one whose exact percentage off the wanted ratio is least, high or low. Ties go to the fewest teeth added and removed in all, and then to fewer teeth on the first gear that differs, in order of shafts and then planes.
+- The list has the present ratio and the best ten offers, and marks the present teeth "now". Enter takes the chosen one as one step of undo, or none if it's "now". Esc or `q` leaves with nothing changed.
+- If teeth that come nearer than every offer fail only by colliding, a line under the list gives the ratio of the best of them, and a collision of one of those gears. If there's no offer, any teeth that fail only by colliding will do. Teeth that are just as near as the first offer don't count.
+- On the ratio table, the keys page and the list of offers, → stops once the end of the longest line is in view, so a page that fits doesn't move. A single ← then moves it back.
 - A run of arrow presses is one step of undo. Undo goes back as far as the start of the session.
 - Changes are saved about a quarter of a second after they're made, and the screen says so if that fails or finds that something else has changed the file. On the way out, a session that changed anything checks the file once more, and makes it again if it's gone. If it can't save, it prints the design and exits with 1, or by the signal that stopped it.
 - There's no rescue file: the program writes only the file that it was given.
