@@ -19,7 +19,7 @@ pub table Command  | key: Str    | help: Str {
   down             | "down"      | "move it down"
   finer_step       | ","         | "move by smaller steps"
   coarser_step     | "."         | "move by larger steps"
-  jump             | "m"         | "jump to the nearest mesh"
+  jump             | "m"         | "jump into mesh"
   toggle_snap      | "f"         | "move freely, or snap"
   make_input       | "i"         | "make it the input"
   make_output      | "o"         | "make it the output"
