@@ -32,6 +32,7 @@ pub table Command  | key: Str    | help: Str {
   more_teeth       | "+"         | "one tooth more"
   fewer_teeth      | "-"         | "one tooth fewer"
   remove_gear      | "x"         | "delete the gear"
+  toggle_kept      | "k"         | "keep its teeth, or don't"
   toggle_clutch    | "c"         | "clutch the gear, or fix it"
   toggle_engaged   | "enter"     | "engage or release it"
   next_setting     | "space"     | "next clutch setting"
@@ -83,6 +84,8 @@ fn perform(edit app: App, command: Command, was_moving: Bool) {
     :fewer_teeth => add_teeth(edit app, -1)
     :remove_gear =>
       change_gear(edit app, (edit design, shaft, plane) => design.remove_gear(shaft, plane))
+    :toggle_kept =>
+      change_gear(edit app, (edit design, shaft, plane) => design.toggle_kept(shaft, plane))
     :toggle_clutch => change_gear(
       edit app,
       (edit design, shaft, plane) => design.toggle_clutch(shaft, plane, setting),

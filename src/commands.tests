@@ -188,6 +188,33 @@ test "+ and - change the selected gear, and x deletes it" {
   expect app.gear()?.teeth == 3 and app.notice.contains("from 3 to 10000")
 }
 
+fn kept(app: App) -> List<Text> {
+  gears = app.study().assembly.gears
+  List
+    .filled_by(gears.size, at => at)
+    .filter(at => gears[at].gear.is_kept)
+    .map(at => app.study().gear_name(at))
+}
+
+test "k keeps the selected gear or lets it go, and can be undone" {
+  expect kept(after(gearbox(), "k tab ] k")) == ["A.1", "B.2"]
+  expect kept(after(gearbox(), each("k k", "k u"))).is_empty()
+  expect after(gearbox(), "shift+tab k").notice == "This shaft has no gear on this plane."
+}
+
+test "a kept gear can be edited, and stays kept" {
+  var app = after(gearbox(), "k + c g")
+  if edit app.form is some(form) { form.entries[2].typed = "5" }
+  forms.submit(edit app)
+  expect kept(app) == ["A.5"] and app.gear()?.teeth == 19
+}
+
+test "an older file opens with no gear kept, and the mark is saved" {
+  expect kept(App(Design.from_json(three_speed))).is_empty()
+  saved = after(Design.from_json(three_speed), "k").design().to_json()
+  expect kept(App(Design.from_json(saved))) == ["A.1"]
+}
+
 fn ratio(app: App) -> Text { app.study().ratio(app.selected.setting).text() }
 
 test "Space and b go round the settings" {

@@ -12,8 +12,15 @@ pub type Amount = Number where 0 < it <= 1_000_000
 // A gear with a clutch spins freely on its shaft, except in the settings that are named here.
 pub data Clutch { engaged_in: List<Name> = [] }
 
-// A gear with no clutch is fixed to its shaft.
-pub data Gear { plane: Plane, teeth: Teeth, tooth_size: ToothSize, clutch: Clutch? = none }
+pub data Gear {
+  plane: Plane,
+  teeth: Teeth,
+  tooth_size: ToothSize,
+  // A gear with no clutch is fixed to its shaft.
+  clutch: Clutch? = none,
+  // The search for teeth leaves a kept gear as it is.
+  is_kept: Bool = false,
+}
 
 pub type Role = input | output
 
@@ -185,6 +192,12 @@ pub fn Design.move_gear(edit self, shaft: Size, from: Plane, to: Plane) {
 pub fn Design.remove_gear(edit self, shaft: Size, plane: Plane) {
   at = @find_gear(shaft, plane)
   @shafts[shaft].gears.remove(at)
+}
+
+pub fn Design.toggle_kept(edit self, shaft: Size, plane: Plane) {
+  at = @find_gear(shaft, plane)
+  edit gear = @shafts[shaft].gears[at]
+  gear.is_kept = not gear.is_kept
 }
 
 // The gear is fixed, or its clutch is engaged in the setting of this name.

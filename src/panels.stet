@@ -56,6 +56,7 @@ fn gear_details(app: App, at: Size) {
   ui.label(
     "{gear.teeth} teeth, module {decimal_text(gear.tooth_size)}, {mount_text(gear, app.setting())}"
   )
+  if gear.is_kept { ui.label("This gear is kept") }
   partners = assembly.meshes
     .filter(mesh => mesh.a == at or mesh.b == at)
     .map(mesh => app.study().gear_name(if mesh.a == at { mesh.b } else { mesh.a }))

@@ -65,6 +65,12 @@ test "a released gear shows a speed of its own" {
   expect screen.contains("41 teeth, module 2, released") and screen.contains("Gear speed ↺ -31/41")
 }
 
+test "the shaft's panel shows that its gear is kept" {
+  screen = screen_after(Design.from_json(three_speed), "\t]k")
+  expect screen.contains("This gear is kept") and screen.contains("Gear speed")
+  expect not screen_after(gearbox(), each("", "k]", "kk")).contains("kept")
+}
+
 test "a lock comes before a collision, and the rest are counted" {
   screen = screen_after(gearbox(), "\t]\r\tt")
   expect screen.contains("[1 of 2] Locked: A loop turns shaft B both -1/3 and -31/41")
