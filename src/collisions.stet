@@ -80,7 +80,7 @@ pub spec fn should_cross(a: Shaft, b: Shaft) -> Bool {
   should_share_a_plane(a, b) and should_overlap(disc_of(a), disc_of(b))
 }
 
-fn gears_collide(a: Wheel, b: Wheel) -> Bool {
+pub fn gears_collide(a: Wheel, b: Wheel) -> Bool {
   claim result == should_clash(a, b)
 
   a.plane == b.plane and a.tips().overlaps(b.tips()) and not a.meshes_with(b)
@@ -96,6 +96,21 @@ fn shafts_collide(a: Shaft, b: Shaft) -> Bool {
   claim result == should_cross(a, b)
 
   disc_of(a).overlaps(disc_of(b)) and share_a_plane(a, b)
+}
+
+// Returns true if this wheel, on the shaft `own`, would be clear of the walls and of every shaft.
+pub fn has_room(wheel: Wheel, own: Size, design: Design) -> Bool {
+  require own < design.shafts.size
+  claim result
+    == (should_fit(wheel.tips(), design.housing)
+      and wheel.has_room_for_shaft(design.shafts[own].diameter)
+      and every at, shaft in design.shafts { at == own or not should_hit(wheel, shaft) })
+
+  for at, shaft in design.shafts {
+    if at != own and gear_hits_shaft(wheel, shaft) { return false }
+  }
+
+  design.housing.holds(wheel.tips()) and wheel.has_room_for_shaft(design.shafts[own].diameter)
 }
 
 // The parts that the collision names really are in each other's way.

@@ -14,6 +14,7 @@ pub type ToothSize = Mm where 0.05 <= it <= 100
 pub type Teeth = Int where 3 <= it <= 10_000
 pub type Plane = Int where it >= 1
 
+pub const most_teeth: Teeth = 10_000
 pub const mesh_tolerance: Mm = 0.01
 
 // The housing's lower left corner is at 0, 0.
