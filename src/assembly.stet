@@ -96,6 +96,8 @@ pub fn Assembly.new(take design: Design) -> Assembly {
   Assembly { design, meshes: find_meshes(gears), gears }
 }
 
+pub fn Assembly.wheels(self) -> List<Wheel> { @gears.map(mounted => mounted.wheel) }
+
 // How everything turns in one setting.
 pub data Running { shafts: List<Motion>, gears: List<Motion>, conflicts: List<Conflict> }
 

@@ -81,7 +81,7 @@ pub fn list(
   neighbors: [Neighbors],
   assembly: Assembly,
 ) -> List<Choice> {
-  var wheels = assembly.gears.map(mounted => mounted.wheel), found = List<Choice>()
+  var wheels = assembly.wheels(), found = List<Choice>()
   (first, last) = shifts(set, rules)
   for shift in first..=last {
     teeth = set.members.map(member => Teeth(member.teeth_at(shift)))

@@ -17,6 +17,10 @@ pub fn Formula.value(self, wheels: [Wheel]) -> Fraction {
   value
 }
 
+pub fn Formula.only(self, is_wanted: fn(Size) -> Bool) -> Formula {
+  Formula { above: @above.filter(is_wanted), below: @below.filter(is_wanted) }
+}
+
 // A formula that's being built, as the power of each gear's teeth.
 type Powers { of_gear: Map<Size, Int> = Map() }
 

@@ -3,7 +3,7 @@ import big { Integer }
 
 pub type Positive = Int where it >= 1
 
-// It's kept in lowest terms so that it reads well, but no comparison relies on that.
+// One that's shown is in lowest terms so that it reads well, but no comparison relies on that.
 pub type Fraction { pub readonly numerator: Integer, pub readonly denominator: Integer }
   claim @denominator.value() > 0
 
@@ -42,10 +42,27 @@ pub fn Fraction.scaled(self, times: Int, over: Positive) -> Fraction {
   lowest_terms(@numerator.mul_int(times), @denominator.mul_int(over))
 }
 
+// This doesn't reduce the product, which would take most of a search's time.
+pub fn Fraction.times(self, other: Fraction) -> Fraction {
+  claim result.top() == @top() * other.top() and result.bottom() == @bottom() * other.bottom()
+
+  Fraction {
+    numerator: @numerator.mul(other.numerator),
+    denominator: @denominator.mul(other.denominator),
+  }
+}
+
+// Returns -1, 0 or 1, as this fraction is less than, equal to or greater than the other.
+pub fn Fraction.compare(self, other: Fraction) -> Int {
+  claim result == (@top() * other.bottom() - other.top() * @bottom()).sign()
+
+  @numerator.mul(other.denominator).compare(other.numerator.mul(@denominator))
+}
+
 pub fn Fraction.equals(self, other: Fraction) -> Bool {
   claim result == (@top() * other.bottom() == other.top() * @bottom())
 
-  @numerator.mul(other.denominator).compare(other.numerator.mul(@denominator)) == 0
+  @compare(other) == 0
 }
 
 // Returns 1 divided by this fraction, or none if it's zero.

@@ -68,3 +68,16 @@ pub fn twin_pairs() -> Design {
   want(edit design, 0, 1.5)
   design
 }
+
+// Three stages of 33 teeth driving 100. With at least 17 teeth, each has 100 choices.
+pub fn three_stages() -> Design {
+  var design = Design.new()
+  design.housing = Housing { width: 600, height: 300 }
+  add_shaft(edit design, 50, 150, [33])
+  add_shaft(edit design, 183, 150, [100, 33])
+  add_shaft(edit design, 316, 150, [none, 100, 33])
+  add_shaft(edit design, 449, 150, [none, none, 100])
+  design.give_role(3, :output)
+  want(edit design, 0, 31.416)
+  design
+}

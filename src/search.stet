@@ -1,0 +1,169 @@
+// Tries every combination of the open sets' choices, and keeps those nearest to the wanted ratio.
+import ./assembly { Assembly }
+import ./choices { Choice, Neighbors, Rules }
+import ./design { Amount }
+import ./formulas { Formula }
+import ./fraction { Fraction }
+import ./geometry { Teeth, Wheel }
+import ./sets { GearSet }
+import ./study { Study }
+
+const max_combinations = 1_000_000
+const max_offers = 10
+
+pub table Refusal | message: Str {
+  no_wanted_ratio | "This setting has no wanted ratio. Press A to give it one."
+  no_ratio        | "This setting has no ratio to improve, since it's locked or doesn't drive."
+  no_open_set     | "No set is open: each has a kept gear, or another wanted ratio depends on it."
+  too_many        | "That's over a million combinations. Press Esc, and keep a gear with k."
+}
+
+// What there is to search for in one setting.
+pub type Problem { ratio: Fraction, wanted: Amount, open: List<GearSet> }
+
+pub fn Problem.new(study: Study, setting: Size) -> Problem {
+  wanted = study.design().settings[setting].wanted_ratio else fail Refusal.no_wanted_ratio
+  :exact(ratio) = study.ratio(setting) else fail Refusal.no_ratio
+  open = sets.find_open(study, setting)
+  if open.is_empty() { fail Refusal.no_open_set }
+  Problem { ratio, wanted, open }
+}
+
+pub data Offer { teeth: List<Teeth>, ratio: Fraction }
+
+pub data Findings {
+  // The gears of the open sets, in order of shafts and then planes. An offer's teeth are for these.
+  gears: List<Size>,
+  offers: List<Offer> = [],
+  // The best of the teeth that fail only by colliding, if they're nearer than every offer.
+  cramped: Offer? = none,
+}
+
+// The search has a stage for each set, which tests all that's settled once that set has its teeth.
+data Stage {
+  set: GearSet,
+  // Each choice comes with its factor of the ratio's formula.
+  choices: List<(Choice, Fraction)>,
+  // The gears of earlier stages that have to stay apart from this one's.
+  neighbors: List<Neighbors>,
+  // Each loop comes with the value that it has to keep.
+  loops: List<(Formula, Fraction)>,
+}
+
+fn plan(study: Study, sets: [GearSet], ratio: Formula, rules: Rules) -> List<Stage> {
+  var stage_of = Map<Size, Size>()
+  for at, set in sets {
+    for member in set.members { stage_of[member.gear] = at }
+  }
+
+  present = study.assembly.wheels()
+  loops = formulas.of_loops(study, sets)
+    .group_by(formula => (formula.above + formula.below).map(gear => stage_of[gear]).max())
+  List.filled_by(sets.size, at => {
+    set = sets[at]
+    neighbors = choices.neighbors_of(set, study.assembly)
+    settled = neighbors.filter(pair => (stage_of.get(pair.other) else at) == at)
+    factor = ratio.only(gear => stage_of[gear] == at)
+    var wheels = copy present
+    Stage {
+      set,
+      choices: choices.list(set, rules, settled, study.assembly).map(choice => {
+        choices.put_teeth(edit wheels, set, choice.teeth)
+        (choice, factor.value(wheels))
+      }),
+      neighbors: neighbors.filter(pair => (stage_of.get(pair.other) else at) < at),
+      loops: loops.get(at).map(own => own.map(formula => (formula, formula.value(present))))
+        else [],
+    }
+  })
+}
+
+// `miss` is how far the ratio's size is from the wanted one, as a share of that.
+data Entry { miss: Fraction, change: Int, teeth: List<Teeth>, share: Fraction }
+
+// Puts the entry in its place, in a ranking that has room for so many.
+fn rank(edit ranking: List<Entry>, room: Size, take entry: Entry, teeth: fn() -> List<Teeth>) {
+  var at = ranking.size
+  while at > 0 {
+    above = ranking[at - 1]
+    order = (entry.miss.compare(above.miss), entry.change)
+    if order > (0, above.change) or order == (0, above.change) and teeth() > above.teeth { break }
+    at -= 1
+  }
+
+  if at == room { return }
+  entry.teeth = teeth()
+  ranking.insert(at, entry)
+  ranking.truncate(room)
+}
+
+type Search {
+  gears: List<Size>,
+  wheels: List<Wheel>,
+  clear: List<Entry> = [],
+  colliding: List<Entry> = [],
+}
+
+// `share` is the ratio's size over the wanted one, without the factors of these stages.
+fn Search.try_all(edit self, stages: [Stage], take share: Fraction, change: Int, collides: Bool) {
+  stage = stages.first() else {
+    entry = Entry { miss: share.plus(-1).abs(), change, teeth: [], share }
+    edit ranking = if collides { @colliding } else { @clear }
+    room = if collides { 1 } else { max_offers }
+    return rank(edit ranking, room, entry, () => @gears.map(gear => @wheels[gear].teeth))
+  }
+
+  for (choice, factor) in stage.choices {
+    choices.put_teeth(edit @wheels, stage.set, choice.teeth)
+    if not stage.loops.all(((formula, value)) => formula.value(@wheels).equals(value)) { continue }
+    met = choices.contact(stage.neighbors, @wheels)
+    if met is :new_mesh { continue }
+    @try_all(
+      stages[1..],
+      share.times(factor),
+      change + choice.change,
+      collides or choice.collides or met is :collision,
+    )
+  }
+}
+
+fn Problem.gears(self, assembly: Assembly) -> List<Size> {
+  @open
+    .flat_map(set => set.members.map(member => member.gear))
+    .sorted_by(gear => (assembly.gears[gear].shaft, assembly.gears[gear].gear.plane))
+}
+
+fn Problem.offer(self, entry: Entry) -> Offer {
+  sign = if @ratio.is_negative() { -1 } else { 1 }
+  Offer { teeth: entry.teeth, ratio: entry.share.scaled(sign * @wanted.units, 1000) }
+}
+
+pub fn find(study: Study, setting: Size, rules: Rules) -> Findings {
+  problem = Problem(study, setting)
+  gears = problem.gears(study.assembly)
+  counts = problem.open.map(set => choices.count(set, rules))
+  if counts.has(0) { return Findings { gears } }
+  var combinations = 1
+  for count in counts {
+    combinations *= count
+    if combinations > max_combinations { fail Refusal.too_many }
+  }
+
+  // The sets with the fewest choices come first, so that their tests are repeated least.
+  sets = problem.open.sorted_by(set => choices.count(set, rules))
+  formula = formulas.of_ratio(study, setting, sets)
+  var search = Search { gears, wheels: study.assembly.wheels() }
+  without_sets = formula.value(search.wheels).inverse() else panic("no gear has 0 teeth")
+  share = problem.ratio.abs().times(without_sets).scaled(1000, problem.wanted.units)
+  search.try_all(plan(study, sets, formula, rules), share, 0, false)
+
+  cramped = search.colliding.first_where(entry => {
+    search.clear.all(offer => entry.miss.compare(offer.miss) < 0)
+  })
+
+  Findings {
+    gears,
+    offers: search.clear.map(entry => problem.offer(entry)),
+    cramped: cramped.map(entry => problem.offer(entry)),
+  }
+}
