@@ -1,4 +1,6 @@
-import ./design { Design }
+import random
+import ./design { Design, Setting }
+import ./model
 import ./samples { add_shaft, example, layshaft_box, reducer, three_stages, twin_pairs, want }
 import ./study { Ratio }
 
@@ -86,4 +88,84 @@ test "a set with no choice leaves no offer, however many the others have" {
   design.give_role(3, :output)
   want(edit design, 0, 2)
   expect offers(design).is_empty()
+}
+
+// Returns none if there's no open set, or there are too many combinations for the model.
+fn compare_with_model(design: Design, rules: Rules) -> Findings? {
+  study = Study(design)
+  (open, own) = (model.open_sets(study), sets.find_open(study, 0))
+  expect own.map(set => set.members.map(it => it.gear).sorted()) == open.map(set => set.sorted())
+  counts = open.map(set => model.combinations(set, study, rules.fewest_teeth).size)
+  expect own.map(set => choices.count(set, rules)) == counts
+
+  var product = 1
+  for count in counts { product *= count }
+  if open.is_empty() or product > 1000 { return none }
+
+  found = find(study, 0, rules)
+  tried = model.combinations(open.flat_map(set => set), study, rules.fewest_teeth)
+  expect (found.offers.map(offer => offer.text()), found.cramped.map(offer => offer.text()))
+    == model.best(tried, study, rules.is_hunting)
+  found
+}
+
+fn compare_drawn(seed: u64) -> Findings {
+  var rng = random.new(seed)
+  loop {
+    rules = Rules { fewest_teeth: rng.between(6, 11), is_hunting: rng.chance(0.2) }
+    if compare_with_model(model.layout(edit rng), rules) is some(found) { return found }
+  }
+}
+
+test "the search agrees with the slow model" (seed: u64) { _ = compare_drawn(seed) }
+
+test "the drawn layouts reach full lists, empty ones and teeth that space holds back" {
+  set_time_limit(120s)
+  found = List.filled_by(400, seed => compare_drawn(u64(seed)))
+  expect found.count(it => it.offers.size == 10) > 20
+  expect found.count(it => it.offers.is_empty()) > 20
+  expect found.count(it => it.cramped is not none and not it.offers.is_empty()) > 20
+}
+
+// The drawn layouts seldom reach the cases below.
+
+test "two open sets on one plane stay apart" {
+  var design = Design.new()
+  add_shaft(edit design, 60, 60, [12])
+  add_shaft(edit design, 84, 60, [12, 16])
+  add_shaft(edit design, 84, 92, [12, 16])
+  add_shaft(edit design, 60, 92, [12])
+  for shaft in 0..4 { design.size_shaft(shaft, 1) }
+  for shaft in [0, 3] { design.toggle_stub(shaft) }
+  design.give_role(3, :output)
+  design.toggle_kept(1, 2)
+  want(edit design, 0, each(Amount(0.25), 0.5, 1, 1.1, 3.9))
+  expect compare_with_model(design, Rules { fewest_teeth: 5 }) is not none
+}
+
+test "no offer locks parts that only idle in another setting" {
+  var design = Design.new()
+  add_shaft(edit design, 60, 80, [12])
+  add_shaft(edit design, 84, 80, [12, 12, 12])
+  add_shaft(edit design, 108, 80, [none, 12, 12])
+  design.give_role(2, :output)
+  design.add_setting(Setting { name: "2nd" })
+  design.toggle_clutch(1, 1, 0)
+  design.toggle_clutch(2, 3, 1)
+  want(edit design, 0, 1.4)
+  found = compare_with_model(design, Rules { fewest_teeth: 9 }) else panic("it's small")
+  expect found.offers.size == 7 and found.offers.all(offer => offer.teeth[2..] == [12, 12])
+}
+
+test "a tie counts the teeth of idlers too" {
+  // The row A, B, C changes three gears for each step, and the pair changes two.
+  var design = Design.new()
+  add_shaft(edit design, 60, 80, [11])
+  add_shaft(edit design, 84, 80, [13])
+  add_shaft(edit design, 108, 80, [11, 12])
+  add_shaft(edit design, 132, 80, [none, 12])
+  for shaft in 0..4 { design.size_shaft(shaft, 1) }
+  design.give_role(3, :output)
+  want(edit design, 0, 1)
+  expect compare_with_model(design, Rules { fewest_teeth: 9 }) is not none
 }
