@@ -1,6 +1,7 @@
 import random
 import ./design { Design, Setting }
 import ./model
+import ./refit
 import ./samples { add_shaft, example, layshaft_box, reducer, three_stages, twin_pairs, want }
 import ./study { Ratio }
 
@@ -106,6 +107,7 @@ fn compare_with_model(design: Design, rules: Rules) -> Findings? {
   tried = model.combinations(open.flat_map(set => set), study, rules.fewest_teeth)
   expect (found.offers.map(offer => offer.text()), found.cramped.map(offer => offer.text()))
     == model.best(tried, study, rules.is_hunting)
+  expect found.offers.all(offer => refit.checked(study, 0, found.gears, offer.teeth) is not none)
   found
 }
 
