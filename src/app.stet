@@ -1,9 +1,12 @@
 // The state of the sketchpad: the design and its history, and what's selected in it. It knows
 // nothing about the screen.
+import extra/tui
 import ./assembly { Running }
+import ./choices { Rules }
 import ./design { Design, Gear, Refusal, Setting, Shaft }
 import ./forms { Form }
 import ./geometry { Length, Plane }
+import ./offers { Listing }
 import ./study { Study }
 
 pub data Selection { shaft: Size = 0, plane: Plane = 1, setting: Size = 0 }
@@ -18,7 +21,18 @@ pub data Complaint { message: Text }
 
 // Text that fills the screen until it's closed. Its longest line takes `width` columns, and
 // `column` is how far it's scrolled sideways.
-pub data Page { title: Text, lines: List<Text>, width: Size, column: Size = 0 }
+pub data Page {
+  title: Text,
+  lines: List<Text>,
+  width: Size,
+  column: Size = 0,
+  listing: Listing? = none,
+}
+
+pub fn Page.new(title: Str, text: Str) -> Page {
+  lines = text.lines().map(line => Text(line))
+  Page { title, lines, width: lines.map(line => tui.display_width(line)).max() else 0 }
+}
 
 pub type App {
   // The event loop copies the whole App for each key, so the large parts are shared.
@@ -31,6 +45,8 @@ pub type App {
   pub step: Length = 5,
   pub snaps: Bool = true,
   pub zoom: Zoom = 0,
+  // The last answers to the form that finds teeth.
+  pub rules: Rules = Rules {},
   pub form: Form? = none,
   pub page: Page? = none,
   pub notice: Text = "",

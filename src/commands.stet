@@ -1,6 +1,5 @@
 // What each key does to the sketch.
 import unicode
-import extra/tui
 import ./app { App, Complaint, Page, Zoom }
 import ./design { Design, Refusal }
 import ./forms
@@ -39,6 +38,7 @@ pub table Command  | key: Str    | help: Str {
   previous_setting | "b"         | "previous setting"
   add_setting      | "a"         | "add a setting"
   edit_setting     | "A"         | "its name, wanted ratio"
+  find_teeth       | "w"         | "find teeth for that ratio"
   remove_setting   | "D"         | "delete the setting"
   edit_housing     | "h"         | "housing and input speed"
   zoom_in          | "z"         | "zoom in on the shaft"
@@ -98,14 +98,15 @@ fn perform(edit app: App, command: Command, was_moving: Bool) {
     :previous_setting => select_setting(edit app, -1)
     :add_setting => app.form = forms.for_new_setting(app)
     :edit_setting => app.form = forms.for_setting(app)
+    :find_teeth => app.form = forms.for_search(app)
     :remove_setting => app.change((edit design) => design.remove_setting(setting))
     :edit_housing => app.form = forms.for_housing(app)
     :zoom_in => app.zoom = Zoom.of(app.zoom + 1) else app.zoom
     :zoom_out => app.zoom = Zoom.of(app.zoom - 1) else app.zoom
     :undo => app.undo()
     :redo => app.redo()
-    :show_table => app.page = page_of("Ratio table", report.text(app.study()))
-    :show_help => app.page = page_of("Keys", help_text())
+    :show_table => app.page = Page("Ratio table", report.text(app.study()))
+    :show_help => app.page = Page("Keys", help_text())
   }
 }
 
@@ -182,11 +183,6 @@ fn add_teeth(edit app: App, count: Int) {
     edit app,
     (edit design, shaft, plane) => design.size_gear(shaft, plane, teeth, tooth_size),
   )
-}
-
-fn page_of(title: Str, text: Str) -> Page {
-  lines = text.lines().map(line => Text(line))
-  Page { title, lines, width: lines.map(line => tui.display_width(line)).max() else 0 }
 }
 
 const legend = """

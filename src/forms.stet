@@ -1,10 +1,12 @@
 // The forms in which exact values are typed: what each one offers, and what it does with the
 // answers.
 import ./app { App, Complaint }
+import ./choices { Rules }
 import ./design { Amount, Name, Setting, Shaft }
 import ./geometry {
   Coordinate, Housing, Length, Mm, Plane, Point, Teeth, ToothSize, Wheel, decimal_text,
 }
+import ./offers
 
 pub table Field | label: Str      | hint: Str {
   name          | "Name"          | "some text"
@@ -18,12 +20,14 @@ pub table Field | label: Str      | hint: Str {
   height        | "Height (mm)"   | "from 0.001 to 100000, with up to 3 decimals"
   rpm           | "Input rpm"     | "from 0.001 to 1000000, with up to 3 decimals"
   wanted_ratio  | "Wanted ratio"  | "from 0.001 to 1000000, with up to 3 decimals, or none"
+  fewest_teeth  | "Fewest teeth"  | "a whole number from 3 to 10000"
+  hunting_teeth | "Hunting teeth" | "yes or no"
 }
 
 // A field that nothing is typed in keeps the value that it offers.
 pub data Entry { field: Field, offered: Text, typed: Text = "" }
 
-pub type Subject = shaft | new_gear | gear | new_setting | setting | housing
+pub type Subject = shaft | new_gear | gear | new_setting | setting | housing | search
 
 pub data Form { subject: Subject, title: Text, entries: List<Entry>, problem: Text = "" }
 
@@ -116,6 +120,14 @@ pub fn for_housing(app: App) -> Form {
   ])
 }
 
+pub fn for_search(app: App) -> Form {
+  offers.check_setting(app)
+  form_of(:search, "Find teeth for {app.setting().name}", [
+    (:fewest_teeth, "{app.rules.fewest_teeth}"),
+    (:hunting_teeth, if app.rules.is_hunting { "yes" } else { "no" }),
+  ])
+}
+
 fn Form.answer(self, field: Field) -> Str {
   entry = @entries.first_where(entry => entry.field == field) else panic("the form has that field")
   if entry.typed.is_blank() { entry.offered } else { entry.typed.trim() }
@@ -146,6 +158,19 @@ fn read_amount(text: Str) -> Amount? { Amount.of(try design.Number.read(text)) }
 fn Form.setting(self) -> Setting {
   if @answer(:wanted_ratio) == "none" { return Setting { name: @name() } }
   Setting { name: @name(), wanted_ratio: @read(:wanted_ratio, read_amount) }
+}
+
+table read_yes_or_no(text: Str) -> Bool? {
+  "yes" => true
+  "no"  => false
+  else  => none
+}
+
+fn Form.rules(self) -> Rules {
+  Rules {
+    fewest_teeth: @read(:fewest_teeth, text => Teeth.of(try text.to_int())),
+    is_hunting: @read(:hunting_teeth, read_yes_or_no),
+  }
 }
 
 fn apply(edit app: App, form: Form) {
@@ -187,6 +212,10 @@ fn apply(edit app: App, form: Form) {
       housing = Housing { width: form.length(:width), height: form.length(:height) }
       rpm = form.read(:rpm, read_amount)
       app.change((edit design) => (design.housing, design.input_rpm) = (housing, rpm))
+    }
+    :search => {
+      app.rules = form.rules()
+      offers.show(edit app)
     }
   }
 }

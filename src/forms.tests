@@ -1,5 +1,5 @@
 import ./design { Design }
-import ./samples { add_shaft, gearbox }
+import ./samples { add_shaft, example, gearbox, three_stages }
 
 // Types these answers in the form's first fields, and presses Enter.
 fn answered(take app: App, take form: Form, answers: [Str]) -> App {
@@ -67,10 +67,12 @@ fn Field.allows(self, typed: Str) -> Bool {
 test "every field takes exactly the numbers that its hint allows" {
   numbers = "-100000.001 -100000 0 0.001 0.049 0.05 4 4.125 4.0625 100 100.001 10000 10001 100000 "
     + "100000.001 1000000 1000000.001"
-  app = App(gearbox())
-  for form in [for_shaft(app), for_gear(app), for_setting(app), for_housing(app)] {
+  var design = gearbox()
+  samples.want(edit design, 0, 3)
+  app = App(design)
+  for form in [for_shaft(app), for_gear(app), for_setting(app), for_housing(app), for_search(app)] {
     for at, entry in form.entries {
-      if entry.field is :name { continue }
+      if entry.field is :name | :hunting_teeth { continue }
       for typed in numbers.words() {
         var answers = List<Str>.filled(at, "")
         answers.push(typed)
@@ -119,4 +121,24 @@ test "a wanted ratio can be set and cleared" {
   expect offers(for_setting(answered(wanted, for_setting(wanted), ["", "none"]))) == ["Low", "none"]
   expect problem(answered(app, for_setting(app), ["", "0"])).starts_with("Wanted ratio")
   expect problem(answered(app, for_setting(app), ["2nd"])) == "That name is taken."
+}
+
+test "the search starts with 17 and no, and then offers the last answers that would do" {
+  app = App(example())
+  expect offers(for_search(app)) == ["17", "no"]
+  searched = answered(app, for_search(app), ["12", "yes"])
+  expect searched.page is not none and offers(for_search(searched)) == ["12", "yes"]
+
+  expect problem(answered(app, for_search(app), ["2"]))
+    == "Fewest teeth has to be a whole number from 3 to 10000."
+  refused = answered(app, for_search(app), ["12", "maybe"])
+  expect problem(refused) == "Hunting teeth has to be yes or no."
+  expect refused.page is none and offers(for_search(refused)) == ["17", "no"]
+}
+
+test "a search that's too large suggests k, and its answers are kept for the next try" {
+  app = App(three_stages())
+  refused = answered(app, for_search(app), ["16"])
+  expect problem(refused).ends_with("keep a gear with k.") and refused.page is none
+  expect offers(for_search(refused)) == ["16", "no"]
 }

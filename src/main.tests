@@ -74,6 +74,20 @@ test "the last change is saved, however the program ends" {
   expect shafts_in_file() == 4
 }
 
+test "a gear is still kept in the next session, which asks its questions afresh" {
+  run_as_written()
+  Fs.files["box.json"] = samples.reducer(7.3).to_json().into_bytes()
+  Stdin.after(1s, "w\tyes\r\x1b")
+  Stdin.after(2s, "kq")
+  expect main() == 0 and Stdout.out.contains("3763:513")
+
+  Stdin.after(1s, "w\r\r")
+  Stdin.after(2s, "q")
+  expect main() == 0
+  gears = Design.from_json(io.read("box.json")).shafts.flat_map(shaft => shaft.gears)
+  expect gears.map(gear => gear.teeth) == [20, 60, 26, 64] and gears[0].is_kept
+}
+
 test "looking at a file doesn't write it, or make one" {
   run_as_written()
   if each(true, false) { Fs.files["box.json"] = json.encode(gearbox()).into_bytes() }

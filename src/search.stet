@@ -32,6 +32,8 @@ pub fn Problem.new(study: Study, setting: Size) -> Problem {
 pub data Offer { teeth: List<Teeth>, ratio: Fraction }
 
 pub data Findings {
+  present: Fraction,
+  wanted: Amount,
   // The gears of the open sets, in order of shafts and then planes. An offer's teeth are for these.
   gears: List<Size>,
   offers: List<Offer> = [],
@@ -142,7 +144,8 @@ pub fn find(study: Study, setting: Size, rules: Rules) -> Findings {
   problem = Problem(study, setting)
   gears = problem.gears(study.assembly)
   counts = problem.open.map(set => choices.count(set, rules))
-  if counts.has(0) { return Findings { gears } }
+  nothing = Findings { present: problem.ratio, wanted: problem.wanted, gears }
+  if counts.has(0) { return nothing }
   var combinations = 1
   for count in counts {
     combinations *= count
@@ -162,7 +165,7 @@ pub fn find(study: Study, setting: Size, rules: Rules) -> Findings {
   })
 
   Findings {
-    gears,
+    ..nothing,
     offers: search.clear.map(entry => problem.offer(entry)),
     cramped: cramped.map(entry => problem.offer(entry)),
   }

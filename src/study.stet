@@ -1,7 +1,7 @@
 // All that follows from a design, worked out once, and the words for it.
 import ./assembly { Assembly, Running }
 import ./collisions { Collision }
-import ./design { Design, Role, Setting }
+import ./design { Amount, Design, Role, Setting }
 import ./fraction { Fraction }
 import ./geometry { decimal_text }
 import ./train { Conflict, Link, Motion, Spin }
@@ -118,12 +118,16 @@ pub fn Ratio.text(self) -> Text {
 }
 
 // Returns how far the ratio's size is from the one that's wanted, as in "2.5% high".
-pub fn Study.miss_text(self, setting: Size) -> Text? {
-  wanted = try @design().settings[setting].wanted_ratio
-  :exact(ratio) = @ratio(setting) else return none
+pub fn off_by_text(ratio: Fraction, wanted: Amount) -> Text {
   percent = ratio.abs().scaled(100_000, wanted.units).plus(-100)
   if percent.numerator.is_zero() { return "exact" }
   "{percent.abs().decimal_text()}% {if percent.is_negative() { "low" } else { "high" }}"
+}
+
+pub fn Study.miss_text(self, setting: Size) -> Text? {
+  wanted = try @design().settings[setting].wanted_ratio
+  :exact(ratio) = @ratio(setting) else return none
+  off_by_text(ratio, wanted)
 }
 
 pub fn speed_text(motion: Motion) -> Text {

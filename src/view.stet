@@ -5,6 +5,7 @@ import ./app { App, Page }
 import ./commands { Command }
 import ./forms
 import ./geometry { decimal_text }
+import ./offers { Listing }
 import ./panels
 import ./plan
 
@@ -32,7 +33,10 @@ pub fn show(edit app: App) {
 fn page_view(edit app: App) {
   edit page = app.page else return
   ui.panel(copy page.title, () => ui.with_size((columns, _) => page_lines(edit page, columns)))
-  ui.label("arrows scroll  Esc back", style: Style { dim: true })
+  has_offers = page.listing is some(listing) and not listing.findings.offers.is_empty()
+  hints = if has_offers { "↑ ↓ choose  ← → scroll  Enter take" } else { "arrows scroll" }
+  ui.label("{hints}  Esc back", style: Style { dim: true })
+  if has_offers and ui.is_pressed(:enter) { offers.take_chosen(edit app) }
   for key in [tui.Key.escape, :char('q'), :char('r'), :char('?')] {
     if ui.is_pressed(key) { app.page = none }
   }
@@ -48,9 +52,25 @@ fn page_lines(edit page: Page, columns: Size) {
 
   // The terminal may have been widened since the page was scrolled.
   column = min(page.column, last_column)
-  ui.scroll_list("page", page.lines.size, at => ui.label(page.lines[at], first_column: column))
+  if edit page.listing is some(listing) and not listing.findings.offers.is_empty() {
+    offer_lines(edit listing, page.lines, column)
+  } else {
+    ui.scroll_list("page", page.lines.size, at => ui.label(page.lines[at], first_column: column))
+  }
+
   if ui.is_pressed(:left) { page.column = max(column - sideways_step, 0) }
   if ui.is_pressed(:right) { page.column = min(column + sideways_step, last_column) }
+}
+
+// The lines above and below the offers stay in view.
+fn offer_lines(edit listing: Listing, lines: [Text], column: Size) {
+  (first, count) = (listing.first_line, listing.findings.offers.size)
+  for line in lines[..first] { ui.label(line, first_column: column) }
+  listing.chosen = ui.list("offers", count, listing.chosen, height: :at_most(count), at => {
+    ui.label(lines[first + at], first_column: column)
+  })
+
+  for line in lines[first + count..] { ui.label(line, first_column: column) }
 }
 
 fn form_dialog(edit app: App) {

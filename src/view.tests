@@ -1,9 +1,11 @@
 // A Session runs the view with no terminal.
 import ./design { Design, Setting }
-import ./samples { add_shaft, gearbox }
+import ./samples { add_shaft, example, gearbox, reducer, twin_pairs }
 
 const left = "\x1b[D"
 const right = "\x1b[C"
+const up = "\x1b[A"
+const down = "\x1b[B"
 const shift_tab = "\x1b[Z"
 
 fn render(edit session: ui.Session, edit app: App) -> Text {
@@ -169,4 +171,88 @@ test "a page scrolls each way just while something is hidden there" (
 test "? lists every key, in full, on a standard terminal" {
   screen = screen_after(gearbox(), "?")
   expect Command.all.all(command => screen.contains("{command.key}  {command.help}"))
+}
+
+// Returns the lines inside a page's border, with single spaces and no blank ones.
+fn page_after(take design: Design, keys: Str) -> List<Text> {
+  screen_after(design, keys)
+    .lines()
+    .filter(line => line.starts_with("│"))
+    .map(line => line.replace("│", "").words().list().join(" "))
+    .filter(line => not line.is_empty())
+}
+
+// In the example, this selects 3rd and wants 1.55 of it.
+const third = "  A\t1.55\r"
+
+test "w lists the present ratio and the ten best offers" {
+  page = page_after(example(), third + "w\r")
+  expect page.size == 12
+    and page[..5] == [
+      "Present ratio: -41:31 ≈-1.323 ≈14.672% low",
+      "A.3 B.3 Ratio Decimal Off by",
+      "28 44 -11:7 ≈-1.571 ≈1.382% high",
+      "29 43 -43:29 ≈-1.483 ≈4.338% low",
+      "27 45 -5:3 ≈-1.667 ≈7.527% high",
+    ]
+  expect page_after(example(), third + "w\tyes\r")[2..4]
+    == ["29 43 -43:29 ≈-1.483 ≈4.338% low", "31 41 -41:31 ≈-1.323 ≈14.672% low now"]
+}
+
+fn ratios_after(take design: Design, keys: Str) -> List<Text> {
+  var app = App(design), session = ui.Session.new((80, 24))
+  session.send_keys(keys, uses_alt: false)
+  _ = render(edit session, edit app)
+  expect app.page is none and app.form is none
+  List.filled_by(app.design().settings.size, setting => app.study().ratio(setting).text())
+}
+
+test "Enter takes the chosen offer as one step of undo, and Esc takes none" {
+  list = third + "w\r"
+  expect ratios_after(example(), list + "\r") == ["-3:1", "-2:1", "-11:7", "3:1", "neutral"]
+  expect ratios_after(example(), list + "{up}{down}{down}{down}{up}\r")[2] == "-5:3"
+  expect ratios_after(example(), list + "{down}\x1bw\r\r")[2] == "-11:7"
+  expect screen_after(example(), list + each("\ru", "{down}\x1b", "Xkq"))
+    == screen_after(example(), third)
+}
+
+test "the present teeth are no step of undo, and an empty list has nothing to take" {
+  expect screen_after(reducer(10.5), "w\r\ru").contains("nothing to undo")
+  expect page_after(twin_pairs(), "]kw\r")[2..] == ["20 40 -2:1 -2 ≈33.333% high now"]
+  expect page_after(twin_pairs(), "]kw\tyes\r\r")[1..]
+    == ["There's no offer, since no teeth meet all of the rules."]
+}
+
+test "a line under the list says when space holds back nearer teeth" {
+  expect page_after(example(), "bbA\t2.6\rw12\r")[9..]
+    == ["No room for 53:21. A.4 hits B.4: they mesh at 74 mm, not 72."]
+  roomy = page_after(reducer(10.5), "w\r")
+  expect roomy.size == 12 and roomy[2] == "20 60 20 70 21:2 10.5 exact now"
+  narrow = page_after(reducer(10.5), "h290\rw\r")
+  expect narrow[2] == "17 63 32 58 1827:272 ≈6.717 ≈36.029% low"
+  expect narrow[12..] == ["No room for 21:2. C.2 doesn't fit in the housing."]
+}
+
+test "that line names a gear of the offer, and is there even if there's no offer" {
+  // A.1 is kept, and is too small for its shaft.
+  expect page_after(reducer(10.5), "ke\t\t36\rh240\rw\r")[1..] == [
+    "There's no offer, since no teeth meet all of the rules.",
+    "No room for 21:2. C.2 doesn't fit in the housing.",
+  ]
+}
+
+test "a wide list scrolls sideways, and keeps its choice" {
+  var design = reducer(10.5)
+  for shaft in 0..3 { design.rename_shaft(shaft, "歯\n{shaft}".repeat(6)) }
+  expect not screen_after(design, "w\r").contains(" now")
+  screen = screen_after(design, "w\r" + right.repeat(20))
+  expect screen.contains(" now") and not screen.contains("…")
+  expect ratios_after(design, "w\r{down}{down}{right}\r")
+    == ratios_after(design, "w\r{down}{down}\r")
+}
+
+test "w says why it opens no form" {
+  (keys, reason) = each(("b", "no wanted ratio"), ("\t]\r", "no ratio"), ("k", "No set is open"))
+  screen = screen_after(example(), keys + "w")
+  expect screen.lines()[23].contains(reason) and not screen.contains("Fewest teeth")
 }
