@@ -2,7 +2,7 @@
 // them by a constant, so a search can try teeth without solving the train again.
 import ./assembly { Assembly, Mesh }
 import ./design { Setting }
-import ./fraction { Fraction }
+import ./fraction { Fraction, Positive }
 import ./geometry { Wheel }
 import ./sets { GearSet }
 import ./study { Study }
@@ -11,10 +11,10 @@ import ./study { Study }
 pub data Formula { above: List<Size>, below: List<Size> }
 
 pub fn Formula.value(self, wheels: [Wheel]) -> Fraction {
-  var value = Fraction.whole(1)
-  for gear in @above { value = value.scaled(wheels[gear].teeth, 1) }
-  for gear in @below { value = value.scaled(1, wheels[gear].teeth) }
-  value
+  Fraction.of_products(
+    @above.map(gear => Positive(wheels[gear].teeth)),
+    @below.map(gear => Positive(wheels[gear].teeth)),
+  )
 }
 
 pub fn Formula.only(self, is_wanted: fn(Size) -> Bool) -> Formula {

@@ -27,7 +27,7 @@ test "a ratio is the driven teeth over the driving, without idlers or gears that
 test "a formula's value is that of the teeth that it's given" {
   study = Study(reducer(7.3))
   wheels = study.assembly.wheels()
-  expect of_ratio(study, 0, sets.find_open(study, 0)).value(wheels).text() == "21/2"
+  expect of_ratio(study, 0, sets.find_open(study, 0)).value(wheels).text() == "4200/400"
 }
 
 test "pairs side by side make a loop, and a plain train has none" {

@@ -42,7 +42,19 @@ pub fn Fraction.scaled(self, times: Int, over: Positive) -> Fraction {
   lowest_terms(@numerator.mul_int(times), @denominator.mul_int(over))
 }
 
-// This doesn't reduce the product, which would take most of a search's time.
+fn product(factors: [Positive]) -> Integer {
+  claim result.value() > 0
+
+  var total = Integer.from_int(1)
+  for factor in factors { total = total.mul_int(factor) }
+  total
+}
+
+// This and `times` don't reduce their answers, which would take most of a search's time.
+pub fn Fraction.of_products(above: [Positive], below: [Positive]) -> Fraction {
+  Fraction { numerator: product(above), denominator: product(below) }
+}
+
 pub fn Fraction.times(self, other: Fraction) -> Fraction {
   claim result.top() == @top() * other.top() and result.bottom() == @bottom() * other.bottom()
 
