@@ -1,8 +1,8 @@
 # Notes
 
 ## Open questions
-- **May an offer unlock another setting that has a wanted ratio?** It may. A locked setting has no ratio, so it uses no set and has no ratio to keep, though the table then shows one in place of "LOCKED".
-- **Is a fixed gear a part of its own, on a way "through no part twice"?** It is, as in collisions and locks. So a way may cross B.1 as an idler, and later go through shaft B, and the sets in between are used.
+- **Can the last offer be taken if its teeth hit a gear or a shaft, or are too small for their own shaft?** It can't. The line appears for those too, but no wall mends them, and taking them would add a collision, against rule 9. So they show no housing, and Enter names the collision.
+- **What if the design already has that very collision?** It still can't be taken, since an offer's gears are in no collision, and no housing would give them room. Rule 9 alone would allow it.
 
 ## Rules that must always hold
 1. **Every speed is exact.** It's the fraction that the tooth counts give, however long the train is, and each mesh reverses the direction.
@@ -15,7 +15,9 @@
 8. **My sketch isn't lost.** It comes back as I left it, and a file that's damaged, or that someone else has changed, is never overwritten.
 9. **Taking an offer does no harm.** It keeps every mesh, and adds no mesh, lock or collision.
 10. **An offer leaves the rest alone.** It never changes a kept gear, or the ratio of another setting that has a wanted ratio.
-11. **The first offer is the nearest.** No teeth that the rules of an offer allow come nearer to the wanted ratio.
+11. **The first offer is the nearest.** No teeth that the rules of an offer allow in the present housing come nearer to the wanted ratio.
+12. **The housing that the list shows is the one that I get,** and no wall ever moves inward.
+13. **One `u` takes back an offer:** the teeth, the housing and every shaft's place.
 
 ## Other rules
 - Positions are kept to 0.001 mm, and gears mesh within 0.01 mm of module × (teeth + teeth) / 2. There's no profile shift.
@@ -39,13 +41,16 @@
 - `m` goes to the nearest place in line with another stub where more of the shaft's gears mesh than do now, even if another place is nearer or more would mesh there. Two stubs can be in line if they reach no plane in common.
 - Failing that, `m` goes to the nearest place where more of the shaft's gears mesh. If there's none at the exact center distances, it takes one within the tolerance, though it may miss one that needs more than 0.008 mm of that. If the rings' nearest points are off the sketchpad, it tries each ring's left, right, lowest and highest points.
 - `k` marks the selected gear as kept, or unmarks it. The mark is saved and can be undone, and stays when the gear is edited. Older files open with none kept.
-- A set is all the gears that meshes join together. A setting uses a set if it has a ratio, and some way from input to output, through no part twice, takes one of the set's meshes. A set is open if the selected setting uses it, no other setting with a wanted ratio does, and none of its gears is kept.
+- A set is all the gears that meshes join together. A setting uses a set if it has a ratio, and some way from input to output, through no part twice, takes one of the set's meshes. A fixed gear is a part of its own, so a way may cross B.1 as an idler, and later go through shaft B. A set is open if the selected setting uses it, no other setting with a wanted ratio does, and none of its gears is kept.
 - `w` opens no form, and says why, if the setting has no wanted ratio, no ratio or no open set. It asks for the fewest teeth, from 3 to 10,000, and for hunting teeth, "yes" or "no". These start as 17 and no, and keep the last valid answers until the program ends, even if their search was refused.
 - A set's choices are the tooth counts, from the fewest to 10,000, that keep its meshes. If the open sets' choices multiply to over a million, the search is refused, and the form stays open and suggests `k`. Up to that, the list comes within two seconds, with up to ten shafts and ten settings.
-- An offer gives teeth to all the gears of the open sets, and moves no shaft and changes no module. The same pairs mesh as now, and no others. Each of those gears has at least the fewest teeth, and is in no collision. With hunting teeth, no two of them that mesh have a common factor. No part is locked in any setting where it wasn't.
+- An offer gives teeth to all the gears of the open sets, and changes no module. Only the last offer, below, moves a wall or a shaft. The same pairs mesh as now, and no others. Each of those gears has at least the fewest teeth, and is in no collision. With hunting teeth, no two of them that mesh have a common factor. No part is locked in any setting where it wasn't. An offer may unlock another setting, even one with a wanted ratio, since a locked setting has no ratio to keep.
 - The best offer is the one whose exact percentage off the wanted ratio is least, high or low. Ties go to the fewest teeth added and removed in all, and then to fewer teeth on the first gear that differs, in order of shafts and then planes.
-- The list has the present ratio and the best ten offers, and marks the present teeth "now". Enter takes the chosen one as one step of undo, or none if it's "now". Esc or `q` leaves with nothing changed.
+- The list has the present ratio and the best ten offers, and marks the present teeth "now". Enter takes the chosen one as one step of undo, or none if it changes nothing. Esc or `q` leaves with nothing changed.
 - If teeth that come nearer than every offer fail only by colliding, a line under the list gives the ratio of the best of them, and a collision of one of those gears. If there's no offer, any teeth that fail only by colliding will do. Teeth that are just as near as the first offer don't count.
+- That line is the last offer. It shows its teeth, ratio, decimal and "off by" as the others do, with "now" if they're the present teeth, and the housing that it needs. ↓ reaches it after the others, and it's chosen from the start if there are none.
+- Taking the last offer moves each wall outward by the fewest whole millimeters that put all the gears of the open sets inside that wall, where a tip may touch it. No wall moves for any other part. When the left or the bottom wall moves, every shaft's x or y goes up by as much, even that of a shaft outside the housing.
+- The last offer can't be taken if the housing's width or height, or any shaft's x or y, would pass 100 m, or if one of its gears would still collide. It then shows no housing. Enter says why and changes nothing, and the list stays open. The reason stays until another offer is chosen.
 - On the ratio table, the keys page and the list of offers, → stops once the end of the longest line is in view, so a page that fits doesn't move. A single ← then moves it back.
 - A run of arrow presses is one step of undo. Undo goes back as far as the start of the session.
 - Changes are saved about a quarter of a second after they're made, and the screen says so if that fails or finds that something else has changed the file. On the way out, a session that changed anything checks the file once more, and makes it again if it's gone. If it can't save, it prints the design and exits with 1, or by the signal that stopped it.
