@@ -177,3 +177,50 @@ pub fn Housing.holds(self, disc: Disc) -> Bool {
   Point { x, y } = disc.center
   disc.diameter <= min(min(x, @width - x), min(y, @height - y)) * 2
 }
+
+// How far each wall of the housing moves outward, in whole millimeters.
+pub data Growth { left: Size = 0, right: Size = 0, bottom: Size = 0, top: Size = 0 }
+
+// The disc would be inside the walls, or on them, if they moved so far and it stayed where it is.
+pub spec fn would_fit(disc: Disc, housing: Housing, growth: Growth) -> Bool {
+  (x, y, diameter) = (2 * disc.center.x.units, 2 * disc.center.y.units, disc.diameter.units)
+  -2000 * growth.left <= x - diameter
+    and x + diameter <= 2 * housing.width.units + 2000 * growth.right
+    and -2000 * growth.bottom <= y - diameter
+    and y + diameter <= 2 * housing.height.units + 2000 * growth.top
+}
+
+// No wall could move less, and still have all the discs inside.
+pub spec fn is_least_growth(growth: Growth, discs: [Disc], housing: Housing) -> Bool {
+  every disc in discs { would_fit(disc, housing, growth) } and every other: Growth {
+    if every disc in discs { would_fit(disc, housing, other) } {
+      growth.left <= other.left
+        and growth.right <= other.right
+        and growth.bottom <= other.bottom
+        and growth.top <= other.top
+    }
+  }
+}
+
+// Returns how far the disc sticks out of a wall that's `clearance` from its center, rounded up to a
+// whole millimeter. It's negative if there's room to spare.
+fn Disc.overhang(self, clearance: Mm) -> Int { (@diameter - clearance * 2).units.ceil_div(2000) }
+
+pub fn Housing.growth_for(self, discs: [Disc]) -> Growth {
+  claim is_least_growth(result, discs, self)
+
+  var growth = Growth {}
+  for at, disc in discs {
+    invariant is_least_growth(growth, discs[..at], self)
+
+    Point { x, y } = disc.center
+    growth = Growth {
+      left: max(growth.left, disc.overhang(x)),
+      right: max(growth.right, disc.overhang(@width - x)),
+      bottom: max(growth.bottom, disc.overhang(y)),
+      top: max(growth.top, disc.overhang(@height - y)),
+    }
+  }
+
+  growth
+}

@@ -44,3 +44,20 @@ test "the largest gears at the farthest corners don't overflow" {
   b = Wheel { ..a, center: Point { x: 100_000, y: 100_000 } }
   expect not a.meshes_with(b) and a.tips().overlaps(b.tips())
 }
+
+test "each wall moves by the fewest whole millimeters that put every disc inside it" {
+  housing = Housing { width: 100.5, height: 60 }
+  expect housing.growth_for([]) == Growth {}
+  expect housing.growth_for([disc(30, 30, 60), disc(70.5, 30, 60)]) == Growth {}
+  expect housing.growth_for([disc(30, 30, 60.001)]) == Growth { left: 1, bottom: 1, top: 1 }
+  expect housing.growth_for([disc(5, 58, 20), disc(-3.5, 4, 10), disc(100, 30, 5), disc(99, 9, 4)])
+    == Growth { left: 9, right: 2, bottom: 1, top: 8 }
+}
+
+test "walls can be moved for any gear, however large or far away" {
+  housing = Housing { width: 0.001, height: 100_000 }
+  expect housing.growth_for([disc(100_000, -100_000, 2)])
+    == Growth { right: 100_001, bottom: 100_001 }
+  expect housing.growth_for([disc(100_000, -100_000, 1_000_200)])
+    == Growth { left: 400_100, right: 600_100, bottom: 600_100, top: 300_100 }
+}
