@@ -1,6 +1,6 @@
 // What the engineer has sketched, and the changes that she can make to it.
 import json { Json }
-import ./geometry { Housing, Length, Plane, Point, Teeth, ToothSize, Wheel }
+import ./geometry { Coordinate, Growth, Housing, Length, Mm, Plane, Point, Teeth, ToothSize, Wheel }
 
 pub type Name = Text where it.size > 0, "can't be empty"
 
@@ -91,6 +91,8 @@ pub table Refusal | message: Str {
   no_gear         | "This shaft has no gear on this plane."
   no_clutch       | "This gear is fixed to its shaft, so there's no clutch to engage."
   last_setting    | "A design needs at least one setting."
+  too_large       | "The housing would be more than 100 m across."
+  too_far         | "A shaft's x or y would be more than 100 m."
 }
 
 pub fn Design.new() -> Design {
@@ -146,6 +148,45 @@ pub fn Design.add_shaft(edit self, center: Point) {
 pub fn Design.remove_shaft(edit self, shaft: Size) { @shafts.remove(shaft) }
 
 pub fn Design.move_shaft(edit self, shaft: Size, center: Point) { @shafts[shaft].center = center }
+
+// The housing's lower left corner stays at 0, 0, so a point's x and y go up as those walls move.
+pub spec fn is_carried(was: Point, growth: Growth, now: Point) -> Bool {
+  now.x.units == was.x.units + 1000 * growth.left
+    and now.y.units == was.y.units + 1000 * growth.bottom
+}
+
+// The walls have moved outward by just this much, and every shaft has stayed with the others.
+pub spec fn has_grown(was: Design, growth: Growth, now: Design) -> Bool {
+  now.housing.width.units == was.housing.width.units + 1000 * (growth.left + growth.right)
+    and now.housing.height.units == was.housing.height.units + 1000 * (growth.bottom + growth.top)
+    and now.shafts.size == was.shafts.size
+    and every at, shaft in was.shafts { is_carried(shaft.center, growth, now.shafts[at].center) }
+}
+
+// No length or coordinate would pass 100 m.
+pub spec fn can_grow(design: Design, growth: Growth) -> Bool {
+  design.housing.width.units + 1000 * (growth.left + growth.right) <= 100_000_000
+    and design.housing.height.units + 1000 * (growth.bottom + growth.top) <= 100_000_000
+    and every shaft in design.shafts {
+      shaft.center.x.units + 1000 * growth.left <= 100_000_000
+        and shaft.center.y.units + 1000 * growth.bottom <= 100_000_000
+    }
+}
+
+pub fn Design.grow_housing(edit self, growth: Growth) {
+  claim succeeds == can_grow(old self, growth)
+  claim if fails { self == old self } else { has_grown(old self, growth, self) }
+
+  width = Length.of(@housing.width + Mm(growth.left + growth.right)) else fail Refusal.too_large
+  height = Length.of(@housing.height + Mm(growth.bottom + growth.top)) else fail Refusal.too_large
+  @shafts = @shafts.map(shaft => {
+    x = Coordinate.of(shaft.center.x + Mm(growth.left)) else fail Refusal.too_far
+    y = Coordinate.of(shaft.center.y + Mm(growth.bottom)) else fail Refusal.too_far
+    Shaft { ..shaft, center: Point { x, y } }
+  })
+
+  @housing = Housing { width, height }
+}
 
 pub fn Design.size_shaft(edit self, shaft: Size, diameter: Length) {
   @shafts[shaft].diameter = diameter

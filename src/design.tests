@@ -34,6 +34,30 @@ test "the first shaft is the input, until another is given that role" {
   expect design.shafts.map(shaft => shaft.role) == [none, :input, :output]
 }
 
+test "every shaft's place goes up as the left and bottom walls move out" {
+  var design = with_shafts(2)
+  design.move_shaft(1, Point { x: -7.5, y: 900 })
+  design.grow_housing(Growth { left: 1, right: 20, bottom: 3, top: 40 })
+  expect design.housing == Housing { width: 261, height: 203 }
+  expect design.shafts.map(shaft => (shaft.center.x, shaft.center.y)) == [(1, 3), (-6.5, 903)]
+}
+
+test "a length or a coordinate can grow to 100 m, and no further" {
+  var design = with_shafts(2)
+  design.housing = Housing { width: 99_990, height: 99_990 }
+  design.move_shaft(1, Point { x: 99_995, y: 99_995 })
+  before = copy design
+  expect design.grow_housing(
+    each(Growth { left: 5, right: 6 }, Growth { bottom: 5, top: 6 })
+  ) fails Refusal.too_large
+  expect design.grow_housing(each(Growth { left: 6 }, Growth { bottom: 6 })) fails Refusal.too_far
+  expect design == before
+
+  design.grow_housing(Growth { left: 5, right: 5, bottom: 5, top: 5 })
+  expect design.housing == Housing { width: 100_000, height: 100_000 }
+  expect design.shafts[1].center == Point { x: 100_000, y: 100_000 }
+}
+
 test "a shaft has one gear on each plane" {
   var design = with_shafts(1)
   design.add_gear(0, 1, 20, 2)
