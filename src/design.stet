@@ -157,8 +157,7 @@ pub spec fn is_carried(was: Point, growth: Growth, now: Point) -> Bool {
 
 // The walls have moved outward by just this much, and every shaft has stayed with the others.
 pub spec fn has_grown(was: Design, growth: Growth, now: Design) -> Bool {
-  now.housing.width.units == was.housing.width.units + 1000 * (growth.left + growth.right)
-    and now.housing.height.units == was.housing.height.units + 1000 * (growth.bottom + growth.top)
+  geometry.is_grown(was.housing, growth, now.housing)
     and now.shafts.size == was.shafts.size
     and every at, shaft in was.shafts { is_carried(shaft.center, growth, now.shafts[at].center) }
 }

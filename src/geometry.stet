@@ -181,6 +181,11 @@ pub fn Housing.holds(self, disc: Disc) -> Bool {
 // How far each wall of the housing moves outward, in whole millimeters.
 pub data Growth { left: Size = 0, right: Size = 0, bottom: Size = 0, top: Size = 0 }
 
+pub spec fn is_grown(was: Housing, growth: Growth, now: Housing) -> Bool {
+  now.width.units == was.width.units + 1000 * (growth.left + growth.right)
+    and now.height.units == was.height.units + 1000 * (growth.bottom + growth.top)
+}
+
 // The disc would be inside the walls, or on them, if they moved so far and it stayed where it is.
 pub spec fn would_fit(disc: Disc, housing: Housing, growth: Growth) -> Bool {
   (x, y, diameter) = (2 * disc.center.x.units, 2 * disc.center.y.units, disc.diameter.units)
