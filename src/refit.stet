@@ -1,13 +1,16 @@
-// Gives gears the teeth of an offer. The search only proposes them: before they're taken, the whole
-// design is worked out afresh and compared with what it was.
+// Gives gears the teeth of an offer, and the housing any room that they need. The search only
+// proposes them: before they're taken, the whole design is worked out afresh and compared with what
+// it was.
 import ./assembly { Mounted }
 import ./collisions { Collision, is_real }
-import ./design { Design, Gear }
-import ./geometry { Teeth, should_mesh }
+import ./design { Design, Gear, has_grown }
+import ./geometry { Growth, Teeth, should_mesh }
 import ./study { Study }
 import ./train { Motion }
 
 pub fn with_teeth(study: Study, gears: [Size], teeth: [Teeth]) -> Design {
+  claim has_grown(study.design(), Growth {}, result)
+
   var design = copy study.design()
   for at, gear in gears {
     mounted = study.assembly.gears[gear]
@@ -81,8 +84,28 @@ fn keeps_ratio(was: Study, now: Study, setting: Size) -> Bool {
   now.ratio(setting) is :exact(after) and after.equals(before)
 }
 
-// Returns the design with these teeth, or none if they'd do harm. `setting` is the one they're for.
-pub fn checked(was: Study, setting: Size, gears: [Size], teeth: [Teeth]) -> Study? {
+// Returns the design with these teeth and its walls moved, or none if that would do harm. `setting`
+// is the one that the teeth are for.
+pub fn checked(
+  was: Study,
+  setting: Size,
+  gears: [Size],
+  teeth: [Teeth],
+  growth: Growth = Growth {},
+) -> Study? {
+  claim if result is some(now) { has_grown(was.design(), growth, now.design()) }
+
+  // No wall moves inward: from every shaft, each of the four is at least as far off as it was.
+  claim if result is some(now) {
+    every at, shaft in was.design().shafts {
+      (before, after) = (shaft.center, now.design().shafts[at].center)
+      after.x >= before.x
+        and after.y >= before.y
+        and now.design().housing.width - after.x >= was.design().housing.width - before.x
+        and now.design().housing.height - after.y >= was.design().housing.height - before.y
+    }
+  }
+
   claim if result is some(now) {
     differ_only_in_teeth(was.assembly.gears, now.assembly.gears)
       and have_same_meshes(was.assembly.gears, now.assembly.gears)
@@ -102,7 +125,9 @@ pub fn checked(was: Study, setting: Size, gears: [Size], teeth: [Teeth]) -> Stud
     }
   }
 
-  now = Study(with_teeth(was, gears, teeth))
+  var design = with_teeth(was, gears, teeth)
+  design.grow_housing(growth) catch _ { return none }
+  now = Study(design)
   known = Set.of(was.collisions)
   is_same_layout = changes_only_teeth(was.assembly.gears, now.assembly.gears)
     and now.assembly.meshes == was.assembly.meshes

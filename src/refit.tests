@@ -28,3 +28,21 @@ test "teeth that change a kept gear, or another wanted ratio, aren't taken" {
   design.toggle_kept(0, 1)
   expect not is_taken(design, [0, 1], [25, 47])
 }
+
+test "teeth that need more room are taken only with enough of it" {
+  var design = reducer(12)
+  design.housing.width = 302
+  (was, gears, teeth) = (Study(design), [Size(2), 3], [Teeth(18), 72])
+  expect checked(was, 0, gears, teeth, each(Growth {}, Growth { left: 9, right: 1 })) is none
+  expect checked(was, 0, gears, teeth, Growth { right: 100_000 }) is none
+
+  now = checked(was, 0, gears, teeth, Growth { right: 2, bottom: 3 }) else panic("they fit")
+  expect now.design().housing == geometry.Housing { width: 304, height: 163 }
+  expect now.design().shafts.all(shaft => shaft.center.y == 83)
+}
+
+test "no room lets in teeth that would hit another gear" {
+  growth = Growth { left: 50, right: 50, bottom: 50, top: 50 }
+  expect checked(Study(example()), 3, [3, 7, 8], [18, 50, 18], growth) is not none
+  expect checked(Study(example()), 3, [3, 7, 8], [21, 53, 15], growth) is none
+}
