@@ -30,6 +30,8 @@ pub data Disc { center: Point, diameter: Diameter }
 // Returns the number without trailing zeros, as in "2.5".
 pub fn decimal_text<D: Decimal>(number: D) -> Text { number.text().without_trailing_zeros() }
 
+pub fn Housing.text(self) -> Text { "{decimal_text(@width)} × {decimal_text(@height)} mm" }
+
 fn squared_distance(a: Point, b: Point) -> Int {
   (across, up) = (a.x.units - b.x.units, a.y.units - b.y.units)
   across * across + up * up

@@ -6,6 +6,7 @@ import tasks
 import unix { FakeTerminal }
 import ./commands { Command }
 import ./samples { gearbox }
+import ./geometry
 
 with Env = FakeEnv { vars: Map(), arguments: ["box.json"] },
   Fs, Disk = FakeDisk.new(),
@@ -86,6 +87,21 @@ test "a gear is still kept in the next session, which asks its questions afresh"
   expect main() == 0
   gears = Design.from_json(io.read("box.json")).shafts.flat_map(shaft => shaft.gears)
   expect gears.map(gear => gear.teeth) == [20, 60, 26, 64] and gears[0].is_kept
+}
+
+test "the room that an offer made is there in the next session" {
+  run_as_written()
+  design = samples.pair(geometry.Housing { width: 140, height: 50 }, 35, 25, 2)
+  Fs.files["box.json"] = design.to_json().into_bytes()
+  Stdin.after(1s, "w\r\rq")
+  expect main() == 0
+
+  Stdout.out.clear()
+  Stdin.after(1s, "q")
+  expect main() == 0 and Stdout.out.contains("140 × 84 mm")
+  shafts = Design.from_json(io.read("box.json")).shafts
+  expect shafts.map(shaft => (shaft.center.x, shaft.center.y, shaft.gears[0].teeth))
+    == [(35, 42, 20), (95, 42, 40)]
 }
 
 test "looking at a file doesn't write it, or make one" {

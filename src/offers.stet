@@ -3,13 +3,29 @@ import unicode
 import ./app { App, Complaint, Page }
 import ./design { Amount }
 import ./fraction { Fraction }
-import ./geometry { decimal_text }
+import ./geometry { Growth, decimal_text }
 import ./refit
+import ./room { Room }
 import ./search { Findings, Offer }
 import ./study { Ratio, Study, off_by_text }
 
-// The offers are on a page's lines from `first_line` on, one on each.
-pub data Listing { findings: Findings, first_line: Size, chosen: Size = 0 }
+// The offers are on a page's lines from `first_line` on. Each has one line, except that the cramped
+// offer, which comes last, has all the rest.
+pub data Listing {
+  findings: Findings,
+  first_line: Size,
+  // This is for the cramped offer, if there is one.
+  room: Room?,
+  chosen: Size = 0,
+  // Says why Enter didn't take the chosen offer.
+  problem: Text = "",
+}
+
+fn listed(found: Findings) -> List<Offer> {
+  if found.cramped is some(offer) { found.offers + [offer] } else { found.offers }
+}
+
+pub fn Listing.count(self) -> Size { listed(@findings).size }
 
 // Complains if there's nothing to search for in the selected setting.
 pub fn check_setting(app: App) {
@@ -22,31 +38,30 @@ fn ratio_cells(ratio: Fraction, wanted: Amount) -> List<Text> {
   [Ratio.exact(ratio).text(), ratio.decimal_text(), off_by_text(ratio, wanted)]
 }
 
-fn table_text(study: Study, found: Findings) -> Text {
-  if found.offers.is_empty() {
-    return "There's no offer, since no teeth meet all of the rules.\n"
-  }
-
+// Returns a heading, and then a line for each offer.
+fn table_lines(study: Study, found: Findings) -> List<Text> {
   present = found.gears.map(gear => study.assembly.gears[gear].gear.teeth)
   var heading = found.gears.map(gear => study.gear_name(gear))
   heading += ["Ratio", "Decimal", "Off by"]
-  rows = found.offers.map(offer => {
+  rows = listed(found).map(offer => {
     var cells = offer.teeth.map(teeth => "{teeth}") + ratio_cells(offer.ratio, found.wanted)
     if offer.teeth == present { cells.push("now") }
     cells
   })
 
   unicode.format_table([heading] + rows, List.filled(heading.size - 1, unicode.Align.right))
+    .lines()
+    .map(line => Text(line))
 }
 
-fn cramped_text(study: Study, gears: [Size], offer: Offer) -> Text {
-  tried = Study(refit.with_teeth(study, gears, offer.teeth))
+// `tried` is the design with the offer's teeth.
+fn cramped_line(tried: Study, gears: [Size], offer: Offer) -> Text {
   collision = tried.collisions.first_where(it => gears.any(gear => it.involves(:gear(gear))))
     else panic("those teeth collide")
   line = "No room for {Ratio.exact(offer.ratio).text()}. {tried.collision_text(collision)}"
 
   // This replaces any control characters in a name.
-  unicode.format_table([[line]], [])
+  unicode.format_table([[line]], []).trim_suffix("\n")
 }
 
 // Searches the selected setting, and shows what's found.
@@ -56,20 +71,49 @@ pub fn show(edit app: App) {
     fail Complaint { message: refusal.message }
   }
 
-  var text = "Present ratio: {ratio_cells(found.present, found.wanted).join("  ")}\n\n"
-  first_line = text.lines().size + 1
-  text += table_text(study, found)
-  if found.cramped is some(offer) { text += "\n" + cramped_text(study, found.gears, offer) }
+  var lines: List<Text> = [
+    "Present ratio: {ratio_cells(found.present, found.wanted).join("  ")}",
+    "",
+  ]
+  if listed(found).is_empty() {
+    lines.push("There's no offer, since no teeth meet all of the rules.")
+  } else if found.offers.is_empty() {
+    lines += ["There's no offer that fits, since no teeth meet all of the rules.", ""]
+  }
+
+  var listing = Listing { findings: found, first_line: lines.size + 1, room: none }
+  if listing.count() > 0 { lines += table_lines(study, found) }
+  if found.cramped is some(offer) {
+    tried = Study(refit.with_teeth(study, found.gears, offer.teeth))
+    lines.insert(lines.size - 1, cramped_line(tried, found.gears, offer))
+    listing.room = room.find(tried, found.gears)
+    if listing.room is some(:found(_, housing)) {
+      lines.push("It needs a housing of {housing.text()}.")
+    }
+  }
 
   title = "Teeth for {decimal_text(found.wanted)} in {app.setting().name}"
-  app.page = Page { ..Page(title, text), listing: Listing { findings: found, first_line } }
+  app.page = Page { ..Page(title, lines.join("\n")), listing }
 }
 
-// Takes the chosen offer, as one step of undo, and closes the list.
+// Takes the chosen offer, as one step of undo, and closes the list. If it can't be taken, the list
+// stays open and says why.
 pub fn take_chosen(edit app: App) {
-  listing = app.page?.listing else return
-  offer = listing.findings.offers.get(listing.chosen) else return
-  now = refit.checked(app.study(), app.selected.setting, listing.findings.gears, offer.teeth)
+  edit page = app.page else return
+  edit listing = page.listing else return
+  offer = listed(listing.findings).get(listing.chosen) else return
+  growth = match listing.room {
+    _ if listing.chosen < listing.findings.offers.size => Growth {}
+    some(:found(needed, _)) => needed
+    some(:refused(reason)) => {
+      listing.problem = "That can't be taken. {reason}"
+      return
+    }
+    none => panic("the cramped offer has its room")
+  }
+
+  gears = copy listing.findings.gears
+  now = refit.checked(app.study(), app.selected.setting, gears, offer.teeth, growth)
     else panic("an offer does no harm")
   app.change((edit design) => design = now.design()) catch _ { panic("that isn't refused") }
   app.page = none

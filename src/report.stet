@@ -66,9 +66,7 @@ fn problem_rows(study: Study) -> List<List<Text>> {
   }
 
   if study.collisions.is_empty() {
-    housing = study.design().housing
-    size = "{decimal_text(housing.width)} × {decimal_text(housing.height)} mm"
-    problems.push("Nothing collides, and it all fits in {size}.")
+    problems.push("Nothing collides, and it all fits in {study.design().housing.text()}.")
   }
 
   problems.map(problem => List.filled(1, problem))

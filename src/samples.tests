@@ -45,6 +45,17 @@ pub fn reducer(wanted: Amount) -> Design {
   design
 }
 
+// The input A at x, y, and the output B 60 mm to its right, each with 30 teeth.
+pub fn pair(housing: Housing, x: Coordinate, y: Coordinate, wanted: Amount) -> Design {
+  var design = Design.new()
+  design.housing = housing
+  add_shaft(edit design, x, y, [30])
+  add_shaft(edit design, x + 60, y, [30])
+  design.give_role(1, :output)
+  want(edit design, 0, wanted)
+  design
+}
+
 // The input A drives B, which drives the output C by one pair in 1st and by another in 2nd.
 pub fn layshaft_box() -> Design {
   var design = Design.new()

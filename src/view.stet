@@ -33,7 +33,11 @@ pub fn show(edit app: App) {
 fn page_view(edit app: App) {
   edit page = app.page else return
   ui.panel(copy page.title, () => ui.with_size((columns, _) => page_lines(edit page, columns)))
-  has_offers = page.listing is some(listing) and not listing.findings.offers.is_empty()
+  if page.listing is some(listing) and not listing.problem.is_empty() {
+    ui.text(listing.problem, style: Style { color: :red })
+  }
+
+  has_offers = page.listing is some(listing) and listing.count() > 0
   hints = if has_offers { "↑ ↓ choose  ← → scroll  Enter take" } else { "arrows scroll" }
   ui.label("{hints}  Esc back", style: Style { dim: true })
   if has_offers and ui.is_pressed(:enter) { offers.take_chosen(edit app) }
@@ -52,7 +56,7 @@ fn page_lines(edit page: Page, columns: Size) {
 
   // The terminal may have been widened since the page was scrolled.
   column = min(page.column, last_column)
-  if edit page.listing is some(listing) and not listing.findings.offers.is_empty() {
+  if edit page.listing is some(listing) and listing.count() > 0 {
     offer_lines(edit listing, page.lines, column)
   } else {
     ui.scroll_list("page", page.lines.size, at => ui.label(page.lines[at], first_column: column))
@@ -62,15 +66,16 @@ fn page_lines(edit page: Page, columns: Size) {
   if ui.is_pressed(:right) { page.column = min(column + sideways_step, last_column) }
 }
 
-// The lines above and below the offers stay in view.
+// The lines above the offers stay in view.
 fn offer_lines(edit listing: Listing, lines: [Text], column: Size) {
-  (first, count) = (listing.first_line, listing.findings.offers.size)
+  (first, count) = (listing.first_line, listing.count())
   for line in lines[..first] { ui.label(line, first_column: column) }
-  listing.chosen = ui.list("offers", count, listing.chosen, height: :at_most(count), at => {
-    ui.label(lines[first + at], first_column: column)
+  chosen = ui.list("offers", count, listing.chosen, at => {
+    end = if at == count - 1 { lines.size } else { first + at + 1 }
+    for line in lines[first + at..end] { ui.label(line, first_column: column) }
   })
 
-  for line in lines[first + count..] { ui.label(line, first_column: column) }
+  if chosen != listing.chosen { (listing.chosen, listing.problem) = (chosen, "") }
 }
 
 fn form_dialog(edit app: App) {
@@ -96,8 +101,7 @@ fn form_dialog(edit app: App) {
 const side_width = 34
 
 fn sketch(app: App, rows: Size) {
-  housing = app.design().housing
-  size = "{decimal_text(housing.width)} × {decimal_text(housing.height)} mm"
+  size = app.design().housing.text()
   moves = "{if app.snaps { "snap" } else { "free" }} {decimal_text(app.step)} mm"
   ui.row(height: :fill, () => {
     ui.panel("Plane {app.selected.plane} · {size} · {moves}", width: :fill, () => {
