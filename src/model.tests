@@ -216,3 +216,40 @@ pub fn best(tried: [Map<Size, Teeth>], study: Study, is_hunting: Bool) -> (List<
   cramped = trials.first_where(it => offers.all(offer => it.is_nearer(offer)))
   (offers.first_items(10).map(offer => offer.text()), cramped.map(it => it.text()))
 }
+
+// Returns the design that taking these teeth as the last offer makes, or none if they'd still
+// collide. It moves a wall one millimeter at a time, while one of the gears is beyond it.
+pub fn with_room(was: Study, gears: [Size], teeth: [Teeth]) -> Design? {
+  var design = copy was.design()
+  for at, gear in gears {
+    (shaft, plane) = (was.assembly.gears[gear].shaft, was.assembly.gears[gear].gear.plane)
+    design.size_gear(shaft, plane, teeth[at], 2)
+
+    // With module 2, a tip is a millimeter from the center for each tooth, and two more.
+    reach = Mm(teeth[at] + 2)
+    while design.shafts[shaft].center.x < reach {
+      design.housing.width += 1
+      shift(edit design, 1, 0)
+    }
+
+    while design.shafts[shaft].center.y < reach {
+      design.housing.height += 1
+      shift(edit design, 0, 1)
+    }
+
+    while design.shafts[shaft].center.x + reach > design.housing.width { design.housing.width += 1 }
+    while design.shafts[shaft].center.y + reach > design.housing.height {
+      design.housing.height += 1
+    }
+  }
+
+  collides = Study(design).collisions.any(it => gears.any(gear => it.involves(:gear(gear))))
+  if collides { none } else { design }
+}
+
+pub fn shift(edit design: Design, across: Mm, up: Mm) {
+  for at in 0..design.shafts.size {
+    center = design.shafts[at].center
+    design.move_shaft(at, Point { x: center.x + across, y: center.y + up })
+  }
+}
