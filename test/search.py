@@ -1,6 +1,7 @@
 #!/usr/bin/env python3
 """Has the built program search about a million combinations, in the shapes that cost it most, with
-up to ten shafts and ten settings. Each has to take under two seconds of the processor's time."""
+up to ten shafts and ten settings. Each has to take under two seconds of the processor's time, even
+in a housing so small that only the last offer is left, and is then taken."""
 import json
 import os
 import pty
@@ -85,7 +86,7 @@ def wait_for(terminal, text):
         seen += os.read(terminal, 65536)
 
 
-def seconds_to_list(design):
+def seconds_to_list(design, keys=b""):
     with open("box.json", "w") as file:
         json.dump(design, file)
     child, terminal = pty.fork()
@@ -96,7 +97,7 @@ def seconds_to_list(design):
     wait_for(terminal, "q quit")
     os.write(terminal, b"w\r")
     wait_for(terminal, "Enter take")
-    os.write(terminal, b"qq")
+    os.write(terminal, keys + b"qq")
     try:
         while os.read(terminal, 65536):
             pass
@@ -107,6 +108,15 @@ def seconds_to_list(design):
     return usage.ru_utime + usage.ru_stime
 
 
-times = {name: round(seconds_to_list(design), 2) for name, design in cases.items()}
-print(times)
-assert max(times.values()) < 2
+def seconds_to_make_room(design):
+    housing = {"width": 1, "height": 1}
+    seconds = seconds_to_list({**design, "housing": housing}, b"\r")
+    with open("box.json") as file:
+        assert json.load(file)["housing"] != housing
+    return seconds
+
+
+for measure in seconds_to_list, seconds_to_make_room:
+    times = {name: round(measure(design), 2) for name, design in cases.items()}
+    print(times)
+    assert max(times.values()) < 2
