@@ -22,7 +22,7 @@ Press `?` for all the keys. These make a two-speed gearbox in a new file:
 Gear B.2 is the one on shaft B and plane 2. A speed is in turns for each turn of the input, and a minus sign means the other way round. If a ratio or a shaft's speed is too long for its column, `r` has all of it.
 
 ## Finding teeth
-It can find the teeth for a setting's wanted ratio, without moving a shaft or changing a module.
+It can find the teeth for a setting's wanted ratio, without changing a module or the distance between any two shafts.
 
 | Keys | What they do |
 |-|-|
@@ -31,7 +31,18 @@ It can find the teeth for a setting's wanted ratio, without moving a shaft or ch
 | `w` Enter | List the ten best offers. The form asks for the fewest teeth, and whether gears in mesh have to hunt, with no common factor. |
 | ↑ ↓, then Enter or Esc | Take an offer, which `u` undoes, or leave. ← and → scroll a wide list. |
 
-Gears that meshes join together are a set, and change together. A set is left alone if it has a kept gear, or if another setting with a wanted ratio drives through it. If nearer teeth would only collide, a line under the list says so. A search of over a million combinations is refused, so keep a gear to narrow it.
+Gears that meshes join together are a set, and change together. A set is left alone if it has a kept gear, or if another setting with a wanted ratio drives through it. A search of over a million combinations is refused, so keep a gear to narrow it.
+
+### Making room
+If nearer teeth would only collide, the list ends with one more offer. ↓ reaches it after the others, and if there are none, it's chosen from the start.
+
+    No room for 12:1. C.2 doesn't fit in the housing.
+     20   60   18   72     12:1       12  exact
+    It needs a housing of 305 × 148 mm.
+
+Enter takes its teeth, and moves each wall outward by the fewest whole millimeters that put all of the offer's gears inside it. A tip may touch a wall, and no wall moves for any other part. The lower left corner stays at 0, 0, so when the left or the bottom wall moves, every shaft's x or y goes up by as much. One `u` brings back the teeth, the housing and the shafts' places.
+
+It shows no housing if it can't be taken. That's when a length or a coordinate would pass 100 m, or when one of its gears would hit a gear or a shaft, or be too small for its own shaft, which no wall can mend. Enter then says why and changes nothing, and the list stays open.
 
 ## What's proved
 The proofs are about the calls that return, so they don't rule out a panic. They stop at the numbers: the words and the drawing that show those are only tested.
@@ -44,7 +55,8 @@ The proofs are about the calls that return, so they don't rule out a panic. They
 - **The all-clear.** The screen's line of problems gives the all-clear exactly when the design fits and no part is locked in the selected setting.
 - **Arrows.** With snapping on, a press moves the shaft the way that the arrow points, by at most four steps that way and one to either side, and ends in mesh or straight ahead on a grid line. If it ends out of mesh, no gear came into mesh on the way. If it goes less than a quarter of a step that way, it goes straight, or gains a mesh and gives none up. It's refused only within three steps of the sketchpad's edge. That it gains a mesh that's in reach, picks the best place, slides, and gets free when the arrow is held is only tested.
 - **Jumps.** `m` only goes where more of the shaft's gears mesh than did. For a shaft that's out of mesh it always finds a place, if another shaft has a matching gear with a center distance of up to 100 m. If more would mesh in line with another stub, it goes to the nearest such place, to within 0.001 mm. Otherwise, that the place is the nearest, and that it finds one for a shaft that's already in mesh, are only tested.
-- **Offers.** Each offer is checked as it's taken, by working out the whole design afresh. It's proved that one which passes keeps every mesh, adds no mesh, lock or collision, and changes no kept gear, and that any other setting which has a ratio and a wanted ratio keeps its ratio. That every offer does pass, that it meets the form's answers, and that no allowed teeth come nearer than the first, are only tested.
+- **Offers.** Each offer is checked as it's taken, by working out the whole design afresh. It's proved that one which passes keeps every mesh, adds no mesh, lock or collision, and changes no kept gear, and that any other setting which has a ratio and a wanted ratio keeps its ratio. That every offer does pass, that it meets the form's answers, and that no allowed teeth come nearer than the first in the present housing, are only tested.
+- **Making room.** The housing that's worked out for some gears moves each wall by the fewest whole millimeters that put them all inside. There's none exactly when one of them is in a collision with something other than a wall, or a length or a coordinate would pass 100 m. Taking an offer moves the walls by just the amounts that it's given, never inward, and every shaft goes up by the left and bottom walls' amounts. That these are the last offer's gears and amounts, that the list shows that housing, and that one `u` undoes it all, are only tested.
 - **The design stays consistent.** No edit or file can give a shaft two gears on one plane, repeat a shaft's or a setting's name, make two inputs or outputs, or engage a clutch in a setting that's gone. A file is checked for these as it's read.
 - **Settings keep their clutches.** Renaming or removing a setting leaves each remaining one with exactly the clutches that it had, and a new setting has them all released.
 - **Saving.** Only one function writes files, and it counts a change as saved only after a write has succeeded. That it leaves someone else's file alone, that the file is checked again on the way out, and that a design reads back as it was written, are only tested.
@@ -54,4 +66,4 @@ The keys, the forms, undo, the other edits, the drawing, and turning speeds, rat
 
 Arrows and jumps are tested on drawn layouts, in every direction and at every step size, and where several gears only just mesh at once. Saving is tested with disk faults, crashes, two copies at once and a file that's replaced or removed at any point in a session. A 300-shaft train is compared with Python's fractions.
 
-The open sets, the offers, their order and the line under the list are compared with a slow model, which solves the whole design for each combination, on small drawn layouts. Searches of up to a million combinations are timed on a real terminal.
+The open sets, the offers, their order and the line under the list are compared with a slow model, which solves the whole design for each combination, on small drawn layouts. Taking the last offer, and the housing that it shows, are compared with a model that moves a wall a millimeter at a time. Searches of up to a million combinations are timed on a real terminal, with and without making room.
