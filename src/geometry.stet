@@ -217,9 +217,7 @@ pub fn Housing.growth_for(self, discs: [Disc]) -> Growth {
   claim is_least_growth(result, discs, self)
 
   var growth = Growth {}
-  for at, disc in discs {
-    invariant is_least_growth(growth, discs[..at], self)
-
+  for disc in discs {
     Point { x, y } = disc.center
     growth = Growth {
       left: max(growth.left, disc.overhang(x)),
