@@ -25,7 +25,9 @@ fn listed(found: Findings) -> List<Offer> {
   if found.cramped is some(offer) { found.offers + [offer] } else { found.offers }
 }
 
-pub fn Listing.count(self) -> Size { listed(@findings).size }
+pub fn Listing.count(self) -> Size {
+  @findings.offers.size + if @findings.cramped is none { 0 } else { 1 }
+}
 
 // Complains if there's nothing to search for in the selected setting.
 pub fn check_setting(app: App) {
