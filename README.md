@@ -55,11 +55,11 @@ The proofs are about the calls that return, so they don't rule out a panic. They
 - **The all-clear.** The screen's line of problems gives the all-clear exactly when the design fits and no part is locked in the selected setting.
 - **Arrows.** With snapping on, a press moves the shaft the way that the arrow points, by at most four steps that way and one to either side, and ends in mesh or straight ahead on a grid line. If it ends out of mesh, no gear came into mesh on the way. If it goes less than a quarter of a step that way, it goes straight, or gains a mesh and gives none up. It's refused only within three steps of the sketchpad's edge. That it gains a mesh that's in reach, picks the best place, slides, and gets free when the arrow is held is only tested.
 - **Jumps.** `m` only goes where more of the shaft's gears mesh than did. For a shaft that's out of mesh it always finds a place, if another shaft has a matching gear with a center distance of up to 100 m. If more would mesh in line with another stub, it goes to the nearest such place, to within 0.001 mm. Otherwise, that the place is the nearest, and that it finds one for a shaft that's already in mesh, are only tested.
-- **Offers.** Each offer is checked as it's taken, by working out the whole design afresh. It's proved that one which passes keeps every mesh, adds no mesh, lock or collision, and changes no kept gear, and that any other setting which has a ratio and a wanted ratio keeps its ratio. That every offer does pass, that it meets the form's answers, and that no allowed teeth come nearer than the first in the present housing, are only tested.
-- **Making room.** The housing that's worked out for some gears moves each wall by the fewest whole millimeters that put them all inside. There's none exactly when one of them is in a collision with something other than a wall, or a length or a coordinate would pass 100 m. Taking an offer moves the walls by just the amounts that it's given, never inward, and every shaft goes up by the left and bottom walls' amounts. That these are the last offer's gears and amounts, that the list shows that housing, and that one `u` undoes it all, are only tested.
+- **Offers.** Each offer is checked as you take it, by working out the whole design afresh. It's proved that one which passes keeps every mesh, adds no mesh, lock or collision, and changes no kept gear. Any other setting that has both a ratio and a wanted ratio keeps its ratio. The search itself is only tested: that the ratios it lists are right, that the first offer is the nearest in the present housing, that every offer meets the form's answers and passes the check, and that you get the teeth you chose.
+- **Making room.** Taking an offer never moves a wall inward, and all the shafts move together, by as much as the left and bottom walls do. The room that gears need is worked out as the fewest whole millimeters for each wall. It's refused exactly when one of those gears collides with something other than a wall, or a length or a coordinate would pass 100 m. That it's worked out for the right gears, that the housing in the list is the one you get, and that one `u` undoes it all, are only tested.
 - **The design stays consistent.** No edit or file can give a shaft two gears on one plane, repeat a shaft's or a setting's name, make two inputs or outputs, or engage a clutch in a setting that's gone. A file is checked for these as it's read.
 - **Settings keep their clutches.** Renaming or removing a setting leaves each remaining one with exactly the clutches that it had, and a new setting has them all released.
-- **Saving.** Only one function writes files, and it counts a change as saved only after a write has succeeded. That it leaves someone else's file alone, that the file is checked again on the way out, and that a design reads back as it was written, are only tested.
+- **Saving.** A change counts as saved only after a write has succeeded, and nothing but saving writes a file. The rest is only tested: that every change gets saved, that the file reads back as you left it, that someone else's changes aren't overwritten, and that the file is checked again when you quit.
 
 ## What's only tested
 The keys, the forms, undo, the other edits, the drawing, and turning speeds, ratios, locks and collisions into the words, rpm and percentages on the screen and in the table. So is reducing a fraction to its lowest terms, though each division that this takes is checked to be exact as it runs.
