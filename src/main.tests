@@ -9,7 +9,7 @@ import ./samples { gearbox }
 import ./geometry
 
 with Env = FakeEnv { vars: Map(), arguments: ["box.json"] },
-  Fs, Disk = FakeDisk.new(),
+  Fs, Disk, FileInfo, FileControl = FakeDisk.new(),
   Log = FakeLog.new(),
   Signals = FakeSignals.new(),
   Stdin = FakeStdin { input: [], stays_open: true },
@@ -58,7 +58,7 @@ test "--table says so if the file is missing or damaged" {
   expect main() == 1 and Log.lines.any(line => line.contains("can't read the design"))
 }
 
-fn shafts_in_file() -> Size { Design.from_json(io.read("box.json")).shafts.size }
+fn shafts_in(path: Path) -> Size { Design.from_json(io.read(path)).shafts.size }
 
 test "the last change is saved, however the program ends" {
   run_as_written()
@@ -72,7 +72,7 @@ test "the last change is saved, however the program ends" {
   }
 
   _ = main()
-  expect shafts_in_file() == 4
+  expect shafts_in("box.json") == 4
 }
 
 test "a gear is still kept in the next session, which asks its questions afresh" {
@@ -146,7 +146,7 @@ test "a change is saved soon after it's made, without waiting for another key" {
   Stdin.after(1s, "s")
   Stdin.after(1100ms, "s")
   Stdin.after(9s, "q")
-  expect main_with(1400ms, () => { expect shafts_in_file() == 2 }) == 0
+  expect main_with(1400ms, () => { expect shafts_in("box.json") == 2 }) == 0
 }
 
 test "a file that's changed or damaged during a session is left alone, and the design is printed" {
@@ -173,7 +173,47 @@ test "a sketch whose file is removed after its last save is saved again at the e
   Stdin.after(1s, "s")
   Stdin.after(3s, "q")
   expect main_with(2s, () => io.remove("box.json")) == 0
-  expect shafts_in_file() == 1
+  expect shafts_in("box.json") == 1
+}
+
+test "work that can't be saved goes to the first free rescue file" {
+  run_as_written()
+  original = samples.example().to_json()
+  reindented = original.replace("  ", "\t")
+  io.save("box.json", original)
+  Stdin.after(2s, "sss")
+  Signals.after(3s, :hup)
+  _ = main_with(1s, () => io.save("box.json", reindented))
+  expect Signals.exit_signal == :hup and io.read_text("box.json") == reindented
+  expect shafts_in("box.json.rescue") == 6
+
+  first_rescue = io.read("box.json.rescue")
+  Stdout.out.clear()
+  Stdin.after(2s, "sq")
+  expect main_with(1s, () => io.save("box.json", original)) == 1
+  expect shafts_in("box.json.rescue2") == 4 and Stdout.out.contains(io.read("box.json.rescue2"))
+  expect Log.lines.last() is some(line) and line.contains("box.json.rescue2")
+  expect io.read_text("box.json") == original and io.read("box.json.rescue") == first_rescue
+}
+
+test "there's no rescue file if the last save succeeds, though an earlier one failed" {
+  run_as_written()
+  Fs.free_bytes = 0
+  Stdin.after(1s, "s")
+  Stdin.after(3s, "q")
+  expect main_with(2s, () => { Fs.free_bytes = 1_000_000 }) == 0
+  expect Stdout.out.contains("Not saved") and Fs.files.keys() == ["box.json"]
+}
+
+test "it says so if no rescue file can be written either" {
+  run_as_written()
+  Env.arguments = ["work/box.json"]
+  io.make_folders("work")
+  io.save("work/box.json", gearbox().to_json())
+  Stdin.after(2s, "sq")
+  expect main_with(1s, () => io.remove_tree("work")) == 1
+  expect Stdout.out.contains(`"name": "D"`) and Fs.files.is_empty()
+  expect Log.lines.any(line => line.contains("No rescue file could be written"))
 }
 
 // Something that happens in a session. The last two are another program's doing.
