@@ -3,7 +3,7 @@ import json
 import sockets { FakeSignals }
 import system { FakeDisk, FakeEnv, FakeLog, FakeStdin, FakeStdout }
 import tasks
-import unix { FakeTerminal }
+import unix { FakeTerminal, SignalKind }
 import ./commands { Command }
 import ./samples { gearbox }
 import ./geometry
@@ -219,8 +219,35 @@ test "it says so if no rescue file can be written either" {
 // Something that happens in a session. The last two are another program's doing.
 type Incident = add_shaft | undo | replace_file | remove_file
 
-test "whatever happens to its file, a sketch ends up there or is printed" (drawn: List<Incident>) {
+type Exit = by_q | by_ctrl_c | by_signal(SignalKind)
+
+// These are the signals that can be caught, and whose usual effect is to end a program.
+fn is_fatal(signal: SignalKind) -> Bool {
+  signal.can_be_received and signal is not :winch | :chld | :cont | :tstp
+}
+
+// The design's own name, and then those of its rescue files.
+const names = [
+  "box.json", "box.json.rescue", "box.json.rescue2", "box.json.rescue3", "box.json.rescue4",
+]
+
+test "however it ends, a sketch is in its file or a new one, and no other file changes" (
+  drawn: List<Incident>,
+  drawn_exit: Exit,
+  is_taken: [Bool; 3],
+) {
   run_as_written()
+  for at in 0..3 {
+    if is_taken[at] { Fs.files[names[at + 1]] = copy "older work".bytes }
+  }
+
+  var expected = copy Fs.files
+  exit: Exit = if drawn_exit is :by_signal(signal) and not is_fatal(signal) {
+    :by_signal(:hup)
+  } else {
+    drawn_exit
+  }
+
   incidents = drawn.first_items(6)
   var model = App(Design.new()), is_theirs = false
   for at, incident in incidents {
@@ -234,7 +261,13 @@ test "whatever happens to its file, a sketch ends up there or is printed" (drawn
     }
   }
 
-  Stdin.after(9s, "q")
+  match exit {
+    :by_q => Stdin.after(9s, "q")
+    :by_ctrl_c => Stdin.after(9s, "\x03")
+    :by_signal(signal) => Signals.after(9s, signal)
+  }
+
+  Stdin.after(11s, "q")  // A fake signal that isn't caught does nothing.
   code = main_with(
     1s,
     () => for incident in incidents {
@@ -245,15 +278,28 @@ test "whatever happens to its file, a sketch ends up there or is printed" (drawn
   )
 
   has_sketched = incidents.has(:add_shaft)
-  if is_theirs {
-    expect io.read_text("box.json") == "shopping list"
-  } else if has_sketched {
-    expect Design.from_json(io.read("box.json")) == model.design()
-  } else {
-    expect not Fs.files.has("box.json")
+  if is_theirs { expected["box.json"] = copy "shopping list".bytes }
+  if has_sketched {
+    free =
+      names.first_where(name => not expected.has(name)) else panic("the last name is never taken")
+    expected[free] = model.design().to_json().into_bytes()
+    expect not is_theirs or Log.lines.any(line => line.contains(free))
   }
 
+  expect Fs.files == expected
   is_unsaved = has_sketched and is_theirs
   expect Stdout.out.contains(model.design().to_json()) == is_unsaved
-  expect code == if is_unsaved { 1 } else { 0 }
+  expect code == if is_unsaved { 1 } else if exit is :by_q { 0 } else { 130 }
+  expect Signals.exit_signal == if exit is :by_signal(signal) { signal } else { none }
+  expect Terminal.mode is :normal
+}
+
+test "every signal that would end the program lets it rescue the work first" {
+  run_as_written()
+  signal = each(SignalKind.all.filter(it => is_fatal(it)))
+  Stdin.after(2s, "s")
+  Signals.after(3s, signal)
+  Stdin.after(5s, "q")
+  _ = main_with(1s, () => io.save("box.json", "shopping list"))
+  expect Signals.exit_signal == signal and shafts_in("box.json.rescue") == 1
 }
