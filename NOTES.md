@@ -12,7 +12,7 @@
 5. **An arrow doesn't jump over a mesh.** With snapping on, a press never carries a shaft through a place where one of its gears would come into mesh and then leaves it out of mesh.
 6. **A held arrow doesn't crawl.** With snapping on, a press that takes the shaft less than a quarter of a step the arrow's way either goes straight, or gains a mesh and gives none up.
 7. **If no collision is shown, it fits.** No part overlaps another or crosses the housing's wall.
-8. **My sketch isn't lost.** It comes back as I left it, and a file that's damaged, or that someone else has changed, is never overwritten.
+8. **My sketch isn't lost.** It comes back as I left it, and a file that's damaged, or that someone else has changed, is never overwritten. When the program ends with work that it couldn't save, that work is in a rescue file if one can be made, and no file that was already there is replaced.
 9. **Taking an offer does no harm.** It keeps every mesh, and adds no mesh, lock or collision.
 10. **An offer leaves the rest alone.** It never changes a kept gear, or the ratio of another setting that has a wanted ratio.
 11. **The first offer is the nearest.** No teeth that the rules of an offer allow in the present housing come nearer to the wanted ratio.
@@ -53,5 +53,6 @@
 - The last offer can't be taken if the housing's width or height, or any shaft's x or y, would pass 100 m, or if one of its gears would still collide. It then shows no housing. Enter says why and changes nothing, and the list stays open. The reason stays until another offer is chosen.
 - On the ratio table, the keys page and the list of offers, → stops once the end of the longest line is in view, so a page that fits doesn't move. A single ← then moves it back.
 - A run of arrow presses is one step of undo. Undo goes back as far as the start of the session.
-- Changes are saved about a quarter of a second after they're made, and the screen says so if that fails or finds that something else has changed the file. On the way out, a session that changed anything checks the file once more, and makes it again if it's gone. If it can't save, it prints the design and exits with 1, or by the signal that stopped it.
-- There's no rescue file: the program writes only the file that it was given.
+- Changes are saved about a quarter of a second after they're made, and the screen says so if that fails or finds that something else has changed the file. On the way out, a session that changed anything checks the file once more, and makes it again if it's gone. If it can't save, it writes a rescue file, prints the design and exits with 1, or by the signal that stopped it. The message names the rescue file, or says that it couldn't be written either.
+- The ways out are `q`, Ctrl-C, a closed terminal, and any signal that can be caught and would end a program, such as SIGTERM or SIGUSR1. A signal that comes during the last save or the rescue is ignored.
+- A rescue file's name is the one that was given, even if that's a link, with the first free one of ".rescue", ".rescue2", ".rescue3" and so on. A folder or a link takes a name too, and so does a rescue file that another copy is writing. The program writes no other file, and never removes a rescue file.

@@ -21,6 +21,8 @@ Press `?` for all the keys. These make a two-speed gearbox in a new file:
 
 Gear B.2 is the one on shaft B and plane 2. A speed is in turns for each turn of the input, and a minus sign means the other way round. If a ratio or a shaft's speed is too long for its column, `r` has all of it.
 
+If a change can't be saved, as when another program has changed the file, the screen says "Not saved". If that's still so when the program ends, the design is printed, and written to box.json.rescue, or to .rescue2 and so on if that's taken. A rescue file opens like any design.
+
 ## Finding teeth
 It can find the teeth for a setting's wanted ratio, without changing a module or the distance between any two shafts.
 
@@ -59,11 +61,11 @@ The proofs are about the calls that return, so they don't rule out a panic. They
 - **Making room.** Taking an offer never moves a wall inward, and all the shafts move together, by as much as the left and bottom walls do. The room that gears need is worked out as the fewest whole millimeters for each wall. It's refused exactly when one of those gears collides with something other than a wall, or a length or a coordinate would pass 100 m. That it's worked out for the right gears, that the housing in the list is the one you get, and that one `u` undoes it all, are only tested.
 - **The design stays consistent.** No edit or file can give a shaft two gears on one plane, repeat a shaft's or a setting's name, make two inputs or outputs, or engage a clutch in a setting that's gone. A file is checked for these as it's read.
 - **Settings keep their clutches.** Renaming or removing a setting leaves each remaining one with exactly the clutches that it had, and a new setting has them all released.
-- **Saving.** A change counts as saved only after a write has succeeded, and nothing but saving writes a file. The rest is only tested: that every change gets saved, that the file reads back as you left it, that someone else's changes aren't overwritten, and that the file is checked again when you quit.
+- **Saving.** A change counts as saved only after a write has succeeded, and nothing but saving and rescuing writes a file. A rescue of the design is tried exactly when the last save fails, and it writes only by a call that refuses to replace a file. The rest is only tested: that every change gets saved, that every way out reaches that last save, that the file or the rescue file reads back as you left it, that someone else's changes aren't overwritten, and that the file is checked again when you quit.
 
 ## What's only tested
 The keys, the forms, undo, the other edits, the drawing, and turning speeds, ratios, locks and collisions into the words, rpm and percentages on the screen and in the table. So is reducing a fraction to its lowest terms, though each division that this takes is checked to be exact as it runs.
 
-Arrows and jumps are tested on drawn layouts, in every direction and at every step size, and where several gears only just mesh at once. Saving is tested with disk faults, crashes, two copies at once and a file that's replaced or removed at any point in a session. A 300-shaft train is compared with Python's fractions.
+Arrows and jumps are tested on drawn layouts, in every direction and at every step size, and where several gears only just mesh at once. Saving is tested with disk faults, crashes, two copies at once and a file that's replaced or removed at any point in a session. Rescuing is tested with disk faults, three copies at once, every signal that it catches, and a real terminal that's closed. A 300-shaft train is compared with Python's fractions.
 
 The open sets, the offers, their order and the line under the list are compared with a slow model, which solves the whole design for each combination, on small drawn layouts. Taking the last offer, and the housing that it shows, are compared with a model that moves a wall a millimeter at a time. Searches of up to a million combinations are timed on a real terminal, with and without making room.

@@ -66,3 +66,23 @@ pub fn SketchFile.recheck(edit self) {
   is_intact = @ours.has(io.read(@path)) catch _ { false }
   if not is_intact { @saved = none }
 }
+
+// Writes a design that couldn't be saved to the first free name of FILE.rescue, FILE.rescue2 and so
+// on, and returns that name.
+pub fn SketchFile.rescue(self, design: Design) -> Path {
+  // It never replaces a file.
+  claim never uses files except [io.save_new]
+  claim if succeeds { io.save_new returned _ }
+
+  bytes = design.to_json().into_bytes()
+  var number = 0
+  loop {
+    number += 1
+    ending = if number == 1 { "" } else { "{number}" }
+    path: Path = "{@path}.rescue{ending}"
+
+    // A name is busy while another copy of the program is writing its own rescue file there.
+    io.save_new(path, bytes, wait: 0s) catch io.Error { reason: :exists | :busy, .. } { continue }
+    return path
+  }
+}

@@ -81,3 +81,26 @@ test "a crash and a power cut leave the old design or the new one" {
   Disk.restart(Sim.below(9))
   expect shafts_saved() is 1 | 2
 }
+
+test "copies that are rescued at once get a file each" {
+  file = opened()
+  simulate(only: [], () => {
+    paths = tasks.map([1, 2, 3], shafts => file.rescue(with_shafts(shafts)))
+    expect paths.map(path => open(path).1.shafts.size) == [1, 2, 3]
+  })
+
+  expect Fs.files.keys().sorted() == ["box.json.rescue", "box.json.rescue2", "box.json.rescue3"]
+}
+
+test "whatever fails, a rescue replaces no file, and the one that it names survives a power cut" {
+  io.save("box.json.rescue", "older work")
+  file = opened()
+  var rescued: Path? = none
+  simulate(() => {
+    rescued = file.rescue(with_shafts(2)) catch io.Error(_) { return }
+  })
+
+  Disk.restart(Sim.below(9))
+  expect io.read_text("box.json.rescue") == "older work"
+  if rescued is some(path) { expect open(path).1 == with_shafts(2) }
+}
