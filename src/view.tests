@@ -422,3 +422,11 @@ test "all of a wide last offer can be read by scrolling" {
   expect screens.any(screen => screen.contains("doesn't fit in the housing."))
   expect screens[49].contains(" now") and not screens[49].contains("…")
 }
+
+test "the ratio table, the keys page and the list of offers say that the design isn't saved" {
+  var app = App(example()), session = ui.Session.new((80, 24))
+  app.save_problem = "the disk is full"
+  session.send_keys(each("r", "?", "w\r"))
+  expect render(edit session, edit app).contains("Not saved: the disk is full")
+  expect app.page is not none
+}
