@@ -430,3 +430,18 @@ test "the ratio table, the keys page and the list of offers say that the design 
   expect render(edit session, edit app).contains("Not saved: the disk is full")
   expect app.page is not none
 }
+
+test "whatever is open, the screen says \"Not saved\" just while that's so" (
+  pressed: List<Command>,
+  submits_forms: Bool,
+  is_saved: Bool,
+) {
+  var app = App(example()), session = ui.Session.new((80, 24))
+  if not is_saved { app.save_problem = "the disk is full" }
+  for command in pressed.first_items(8) {
+    (app.page, app.form) = (none, none)
+    commands.press(edit app, command)
+    if submits_forms { forms.submit(edit app) }
+    expect render(edit session, edit app).contains("Not saved: the disk is full") == not is_saved
+  }
+}
