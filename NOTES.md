@@ -53,6 +53,6 @@
 - The last offer can't be taken if the housing's width or height, or any shaft's x or y, would pass 100 m, or if one of its gears would still collide. It then shows no housing. Enter says why and changes nothing, and the list stays open. The reason stays until another offer is chosen.
 - On the ratio table, the keys page and the list of offers, → stops once the end of the longest line is in view, so a page that fits doesn't move. A single ← then moves it back.
 - A run of arrow presses is one step of undo. Undo goes back as far as the start of the session.
-- Changes are saved about a quarter of a second after they're made, and the screen says so if that fails or finds that something else has changed the file. On the way out, a session that changed anything checks the file once more, and makes it again if it's gone. If it can't save, it writes a rescue file, prints the design and exits with 1, or by the signal that stopped it. The message names the rescue file, or says that it couldn't be written either.
+- Changes are saved about a quarter of a second after they're made, and the screen says "Not saved" if that fails or finds that something else has changed the file. So do the ratio table, the keys page and the list of offers. On the way out, a session that changed anything checks the file once more, and makes it again if it's gone. If it can't save, it writes a rescue file, prints the design and exits with 1, or by the signal that stopped it. The message names the rescue file, or says that it couldn't be written either.
 - The ways out are `q`, Ctrl-C, a closed terminal, and any signal that can be caught and would end a program, such as SIGTERM or SIGUSR1. A signal that comes during the last save or the rescue is ignored.
 - A rescue file's name is the one that was given, even if that's a link, with the first free one of ".rescue", ".rescue2", ".rescue3" and so on. A folder or a link takes a name too, and so does a rescue file that another copy is writing. The program writes no other file, and never removes a rescue file.

@@ -37,6 +37,7 @@ fn page_view(edit app: App) {
     ui.text(listing.problem, style: Style { color: :red })
   }
 
+  save_warning(app.save_problem)
   has_offers = page.listing is some(listing) and listing.count() > 0
   hints = if has_offers { "↑ ↓ choose  ← → scroll  Enter take" } else { "arrows scroll" }
   ui.label("{hints}  Esc back", style: Style { dim: true })
@@ -120,11 +121,14 @@ fn sketch(app: App, rows: Size) {
 
 const key_hints = "? keys  s shaft  g gear  arrows move  Tab next  [ ] plane  Space setting  q quit"
 
-fn status_line(app: App) {
-  if app.save_problem is some(problem) {
-    ui.text("Not saved: {problem}", Style { color: :red, bold: true })
+fn save_warning(problem: Text?) {
+  if problem is some(reason) {
+    ui.text("Not saved: {reason}", Style { color: :red, bold: true })
   }
+}
 
+fn status_line(app: App) {
+  save_warning(app.save_problem)
   if not app.notice.is_empty() { return ui.label(app.notice, style: Style { color: :yellow }) }
   ui.label(key_hints, style: Style { dim: true })
 }
