@@ -151,6 +151,46 @@ test jump_of_output {
   36, false => Point { x: 180, y: 80 }
 }
 
+// B has 40 and 20 teeth. Its first gear could mesh with the input A, and its second with the output
+// C. Each of `others` has a gear like A's.
+fn compound_idler(a: Point, b: Point, c: Point, others: [Point]) -> Design {
+  var design = Design.new()
+  design.housing = Housing { width: 500, height: 300 }
+  samples.add_shaft(edit design, a.x, a.y, [20])
+  samples.add_shaft(edit design, b.x, b.y, [40, 20])
+  samples.add_shaft(edit design, c.x, c.y, [none, 40])
+  for other in others { samples.add_shaft(edit design, other.x, other.y, [20]) }
+  design.give_role(2, :output)
+  design
+}
+
+fn at(x: Coordinate, y: Coordinate) -> Point { Point { x, y } }
+
+test "m doesn't take two gears out of mesh for a place where one has three partners" {
+  others = [at(300, 60), at(420, 60), at(360, 120)]
+  app = after(compound_idler(at(60, 150), at(120, 150), at(180, 150), others), "tab m")
+  expect center(app) == at(120, 150) and ratio(app) == "4:1"
+  expect app.notice.contains("no better place")
+}
+
+// B.1 meshes with both A and D at 120, 200. Both of B's gears mesh at 60, 140.
+fn between_two_choices(b: Point) -> Design {
+  var design = compound_idler(at(60, 200), b, at(60, 80), [at(180, 200)])
+  design.housing.width = 400
+  design.toggle_stub(2)
+  design
+}
+
+test "m and an arrow prefer two gears in mesh to one that has two partners" {
+  (from, keys) = each((at(120, 200), "tab m"), (at(150, 165), "tab . . . left"))
+  app = after(between_two_choices(from), keys)
+  expect center(app) == at(60, 140) and ratio(app) == "4:1"
+}
+
+test "m takes an idler from one neighbor to both" {
+  expect center(after(between_two_choices(at(60, 140)), "tab ] x m")) == at(120, 200)
+}
+
 test "a run of moves is undone as one" {
   app = after(gearbox(), "tab t right right up u")
   expect center(app) == Point { x: 132, y: 80 } and app.design().shafts[1].is_stub
