@@ -65,6 +65,28 @@ pub spec fn meshes_at(center: Point, design: Design, moving: Size) -> Int {
   meshes_with_first(center, design, moving, design.shafts.size)
 }
 
+// This gear of the moving shaft would mesh with a gear of another, if its shaft were at `center`.
+pub spec fn has_partner_at(center: Point, own: Gear, design: Design, moving: Size) -> Bool {
+  moving < design.shafts.size and any at, other in design.shafts {
+    at != moving and any gear in other.gears {
+      should_mesh(Wheel { ..design.shafts[moving].wheel(own), center }, other.wheel(gear))
+    }
+  }
+}
+
+// How many of the moving shaft's own gears would mesh at `center`.
+pub spec fn gears_meshing_at(center: Point, design: Design, moving: Size) -> Int {
+  if moving >= design.shafts.size { return 0 }
+  design.shafts[moving].gears.count(own => has_partner_at(center, own, design, moving))
+}
+
+// More of the shaft's gears mesh at `place` than at `other`, or just as many with more meshes.
+pub spec fn is_better(place: Point, other: Point, design: Design, moving: Size) -> Bool {
+  gained = gears_meshing_at(place, design, moving) - gears_meshing_at(other, design, moving)
+  gained > 0
+    or (gained == 0 and meshes_at(place, design, moving) > meshes_at(other, design, moving))
+}
+
 pub fn pairs_of(design: Design, moving: Size) -> List<Pair> {
   claim every pair in result { is_real(pair, design, moving) }
 
@@ -281,32 +303,33 @@ fn compass_points(pair: Pair) -> List<Point> {
 // How far from a ring a point can be, and still be in mesh when both it and the radius are rounded.
 const leeway = F64(geometry.mesh_tolerance) - 0.0013
 
-// `other` is a stub that the moving shaft could be in line with, and more of its gears would mesh
-// there than do now.
+// `other` is a stub that the moving shaft could be in line with, and that's a better place for it.
 pub spec fn gains_in_line(other: Shaft, design: Design, moving: Size) -> Bool {
   moving < design.shafts.size
     and not collisions.should_share_a_plane(design.shafts[moving], other)
-    and meshes_at(other.center, design, moving)
-      > meshes_at(design.shafts[moving].center, design, moving)
+    and is_better(other.center, design.shafts[moving].center, design, moving)
 }
 
 // Returns the nearest place, however far, where more of the shaft's gears mesh than do now. One
 // that's in line with another stub comes before any other.
 pub fn next_mesh(design: Design, moving: Size) -> Point? {
+  spec start = design.shafts[moving].center
   claim if result is some(place) { is_in_mesh_at(place, design, moving) }
+  claim if result is some(place) { is_better(place, start, design, moving) }
+
+  // It never goes where fewer of the shaft's gears mesh.
   claim if result is some(place) {
-    meshes_at(place, design, moving) > meshes_at(design.shafts[moving].center, design, moving)
+    gears_meshing_at(place, design, moving) >= gears_meshing_at(start, design, moving)
   }
 
   // A shaft that's out of mesh always finds one, if it has a partner.
-  claim if meshes_at(design.shafts[moving].center, design, moving) == 0 {
+  claim if meshes_at(start, design, moving) == 0 {
     every pair: Pair {
       if could_mesh(pair, design, moving) and is_in_range(pair) { result is not none }
     }
   }
 
   // If a place in line with a stub would do, it goes to one, and no other such place is nearer.
-  spec start = design.shafts[moving].center
   claim every stub in design.shafts {
     if gains_in_line(stub, design, moving) {
       result is some(place)

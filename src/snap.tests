@@ -366,11 +366,19 @@ fn Press.on_the_way(self, pair: Pair) -> List<Point> {
 // Points of a ring are rounded to the micrometer, so two can differ by this much.
 const rounding: Mm = 0.002
 
-// The lower, the better: first the most gears in mesh, and then the nearest to the grid point.
-type Rank = (Int, Mm)
+// The lower, the better: first the most gears in mesh, then the most meshes, and then the nearest.
+type Rank = (Int, Int, Mm)
+
+fn rank_of(meshes: [Pair], distance: Mm = 0) -> Rank {
+  (-Set.of(meshes.map(pair => pair.own)).size, -meshes.size, distance)
+}
+
+fn Press.meshes_at(self, place: Point) -> List<Pair> {
+  @pairs().filter(pair => pair.meshes_at(place))
+}
 
 fn Press.rank(self, place: Point) -> Rank {
-  (-@pairs().count(pair => pair.meshes_at(place)), @target().distance_to(place))
+  rank_of(@meshes_at(place), @target().distance_to(place))
 }
 
 fn is_same_ring(a: Pair, b: Pair) -> Bool {
@@ -387,11 +395,11 @@ fn Press.surely_allows(self, place: Point) -> Bool {
 // They all lie on each of `rings`.
 fn Press.ranks_on(self, rings: [Pair], places: [Point]) -> List<Rank> {
   target = @target()
-  count = @pairs().count(pair => rings.any(ring => is_same_ring(pair, ring)))
+  meshes = @pairs().filter(pair => rings.any(ring => is_same_ring(pair, ring)))
   places
     .filter(place => @lead(place) > 0.001)
-    .map(place => (-count, target.distance_to(place) + rounding))
-    .filter(rank => rank.1 <= @step)
+    .map(place => rank_of(meshes, target.distance_to(place) + rounding))
+    .filter(rank => rank.2 <= @step)
 }
 
 // The same, for the places where the pair's ring crosses another.
@@ -463,20 +471,71 @@ test "a press may end halfway between two rings where only one of them meshes" {
   expect pairs_of(design, 0).map(pair => pair.meshes_at(to)) == [false, true, true]
 }
 
-test "a jump finds a place whenever a ring has one where more gears mesh" (seed: u64) {
+test "a jump finds a place whenever a ring has a better one" (seed: u64) {
   var rng = random.new(seed)
   for _ in 0..10 {
     press = draw_press(edit rng)
     (from, pairs) = (press.from(), pairs_of(press.design, 0))
-    count = pairs.count(pair => pair.meshes_at(from))
+    rank = rank_of(press.meshes_at(from))
     found = next_mesh(press.design, 0)
     for pair in pairs {
       for degrees in 0..360 by 5 {
         place = around(pair.other.center, pair.radius(), F64(degrees).to_radians())
-        if pairs.count(other => other.meshes_at(place)) > count { expect found is not none }
+        if rank_of(pairs.filter(other => other.meshes_at(place))) < rank {
+          expect found is not none
+        }
       }
     }
   }
+}
+
+// Each of these is 60 mm long.
+const offsets = [(60, 0), (48, 36), (36, 48), (0, 60), (-36, 48), (-48, 36), (-60, 0), (0, -60)]
+
+// Draws a shaft with three gears, and three spots for it. At each spot it has up to four partners,
+// on any planes, so one gear often has several.
+fn draw_spots(edit rng: random.Rng) -> (Design, List<Point>) {
+  var design = Design.new()
+  add_shaft(edit design, -900, 0, [30, 30, 30])
+  spots =
+    List.filled_by(3, _ => Point { x: Mm(rng.between(-200, 200)), y: Mm(rng.between(-200, 200)) })
+  for spot in spots {
+    for (x, y) in rng.sample(offsets, rng.between(1, 4)) {
+      design.add_shaft(Point { x: spot.x + Mm(x), y: spot.y + Mm(y) })
+      design.add_gear(design.shafts.size - 1, rng.choice([1, 1, 1, 2, 3]) else 1, 30, 2)
+    }
+  }
+
+  (design, spots)
+}
+
+// Returns how many of the first shaft's gears mesh at `place`, and how many meshes they have.
+fn tally(take design: Design, place: Point) -> (Size, Size) {
+  design.move_shaft(0, place)
+  assembly = Assembly(design)
+  own = assembly.meshes.map(mesh => mesh.a).filter(gear => assembly.gears[gear].shaft == 0)
+  (Set.of(own).size, own.size)
+}
+
+test "a jump goes only to a better place, and passes over no nearer one" (seed: u64) {
+  var rng = random.new(seed)
+  (drawn, spots) = draw_spots(edit rng)
+  var design = copy drawn
+  for from in spots {
+    design.move_shaft(0, from)
+    found = next_mesh(design, 0)
+    if found is some(to) { expect tally(design, to) > tally(design, from) }
+    for spot in spots.filter(spot => tally(design, spot) > tally(design, from)) {
+      expect found is some(to) and from.distance_to(to) <= from.distance_to(spot)
+    }
+  }
+}
+
+test "an arrow goes to the best of the places that it reaches" (seed: u64) {
+  var rng = random.new(seed)
+  (design, spots) = draw_spots(edit rng)
+  to = Press { design, direction: :right, step: 1000 }.to()
+  expect spots.all(spot => tally(design, to) >= tally(design, spot))
 }
 
 // Draws a shaft with `count` gears that would all mesh at 0, 0, each up to 0.008 mm from its center
