@@ -18,6 +18,7 @@
 11. **The first offer is the nearest.** No teeth that the rules of an offer allow in the present housing come nearer to the wanted ratio.
 12. **The housing that the list shows is the one that I get,** and no wall ever moves inward.
 13. **One `u` takes back an offer:** the teeth, the housing and every shaft's place.
+14. **`m` never takes a shaft to where fewer of its gears mesh.**
 
 ## Other rules
 - Positions are kept to 0.001 mm, and gears mesh within 0.01 mm of module × (teeth + teeth) / 2. There's no profile shift.
@@ -32,14 +33,15 @@
 - A wanted ratio is compared by size alone, whichever way the output turns.
 - A new gear is offered the teeth that would mesh with the nearest gear on its plane, or else 20.
 - A new clutch is engaged only in the selected setting, and a new setting has every clutch released.
+- A place is better for a shaft than another if more of the shaft's own gears mesh there, or if just as many do and they have more meshes in all.
 - An arrow moves only the selected shaft. With snapping off, it goes to the next line of a grid.
 - With snapping on, a ring offers its nearest point to the grid point, the places where it meets another ring or is in line with a stub, and the places where it crosses the shaft's straight way, ahead or behind. A place is at a pair's exact center distance, or halfway between two rings that only just miss each other, and not anywhere else in the 0.01 mm around it. One that would break rule 6 is passed over, as if it weren't there, even if it's behind the shaft. So it doesn't count as a mesh near the grid point, and never makes a press skip one. Then the first of these that applies decides:
-  - **It gains a mesh.** If there are places ahead, and within one step of the next grid point, where it would gain a mesh that it doesn't have now, it goes to the best of them. The best is where the most gears mesh, then one in line with another stub, and then the nearest to that grid point.
+  - **It gains a mesh.** If there are places ahead, and within one step of the next grid point, where it would gain a mesh that it doesn't have now, it goes to the best of them. Of places that are just as good, the best is one in line with another stub, and then the nearest to that grid point.
   - **It goes to the grid point,** if there's no mesh within one step of that.
   - **It slides** to the best mesh within one step of the grid point, if that's at least a quarter of a step ahead, or is ahead and new.
   - **It pulls free.** It skips that grid point, and tries the two rules above on the next one, and so on. So a press near a mesh, even one that's behind the shaft, can take it up to two grid lines further. But it stops at any mesh on its straight way, such as the far side of the ring that it has just left.
-- `m` goes to the nearest place in line with another stub where more of the shaft's gears mesh than do now, even if another place is nearer or more would mesh there. Two stubs can be in line if they reach no plane in common.
-- Failing that, `m` goes to the nearest place where more of the shaft's gears mesh. If there's none at the exact center distances, it takes one within the tolerance, though it may miss one that needs more than 0.008 mm of that. If the rings' nearest points are off the sketchpad, it tries each ring's left, right, lowest and highest points.
+- `m` goes to the nearest place in line with another stub that's better than where the shaft is, even if another place is nearer or better still. Two stubs can be in line if they reach no plane in common.
+- Failing that, `m` goes to the nearest better place, or says that there's none. If there's none at the exact center distances, it takes one within the tolerance, though it may miss one that needs more than 0.008 mm of that. If the rings' nearest points are off the sketchpad, it tries each ring's left, right, lowest and highest points.
 - `k` marks the selected gear as kept, or unmarks it. The mark is saved and can be undone, and stays when the gear is edited. Older files open with none kept.
 - A set is all the gears that meshes join together. A setting uses a set if it has a ratio, and some way from input to output, through no part twice, takes one of the set's meshes. A fixed gear is a part of its own, so a way may cross B.1 as an idler, and later go through shaft B. A set is open if the selected setting uses it, no other setting with a wanted ratio does, and none of its gears is kept.
 - `w` opens no form, and says why, if the setting has no wanted ratio, no ratio or no open set. It asks for the fewest teeth, from 3 to 10,000, and for hunting teeth, "yes" or "no". These start as 17 and no, and keep the last valid answers until the program ends, even if their search was refused.

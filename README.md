@@ -56,7 +56,7 @@ The proofs are about the calls that return, so they don't rule out a panic. They
 - **Collisions.** None is found exactly when every gear and shaft is inside the housing, every gear has room for its own shaft, and nothing overlaps on a plane except the teeth of gears in mesh. A stub counts from its first gear to its last. The collisions that are found name exactly the parts that break one of those rules.
 - **The all-clear.** The screen's line of problems gives the all-clear exactly when the design fits and no part is locked in the selected setting.
 - **Arrows.** With snapping on, a press moves the shaft the way that the arrow points, by at most four steps that way and one to either side, and ends in mesh or straight ahead on a grid line. If it ends out of mesh, no gear came into mesh on the way. If it goes less than a quarter of a step that way, it goes straight, or gains a mesh and gives none up. It's refused only within three steps of the sketchpad's edge. That it gains a mesh that's in reach, picks the best place, slides, and gets free when the arrow is held is only tested.
-- **Jumps.** `m` only goes where more of the shaft's gears mesh than did. For a shaft that's out of mesh it always finds a place, if another shaft has a matching gear with a center distance of up to 100 m. If more would mesh in line with another stub, it goes to the nearest such place, to within 0.001 mm. Otherwise, that the place is the nearest, and that it finds one for a shaft that's already in mesh, are only tested.
+- **Jumps.** `m` only goes to a better place: one where more of the shaft's own gears mesh than did, or just as many with more meshes in all. So it never goes where fewer of them mesh. For a shaft that's out of mesh it always finds a place, if another shaft has a matching gear with a center distance of up to 100 m. If there's a better place in line with another stub, it goes to the nearest such place, to within 0.001 mm. Otherwise, that the place is the nearest, and that it finds one for a shaft that's already in mesh, are only tested.
 - **Offers.** Each offer is checked as you take it, by working out the whole design afresh. It's proved that one which passes keeps every mesh, adds no mesh, lock or collision, and changes no kept gear. Any other setting that has both a ratio and a wanted ratio keeps its ratio. The search itself is only tested: that the ratios it lists are right, that the first offer is the nearest in the present housing, that every offer meets the form's answers and passes the check, and that you get the teeth you chose.
 - **Making room.** Taking an offer never moves a wall inward, and all the shafts move together, by as much as the left and bottom walls do. The room that gears need is worked out as the fewest whole millimeters for each wall. It's refused exactly when one of those gears collides with something other than a wall, or a length or a coordinate would pass 100 m. That it's worked out for the right gears, that the housing in the list is the one you get, and that one `u` undoes it all, are only tested.
 - **The design stays consistent.** No edit or file can give a shaft two gears on one plane, repeat a shaft's or a setting's name, make two inputs or outputs, or engage a clutch in a setting that's gone. A file is checked for these as it's read.
@@ -66,6 +66,6 @@ The proofs are about the calls that return, so they don't rule out a panic. They
 ## What's only tested
 The keys, the forms, undo, the other edits, the drawing, and turning speeds, ratios, locks and collisions into the words, rpm and percentages on the screen and in the table. So is reducing a fraction to its lowest terms, though each division that this takes is checked to be exact as it runs.
 
-Arrows and jumps are tested on drawn layouts, in every direction and at every step size, and where several gears only just mesh at once. Saving is tested with disk faults, crashes, two copies at once and a file that's replaced or removed at any point in a session. Rescuing is tested with disk faults, three copies at once, every signal that it catches, and a real terminal that's closed. A 300-shaft train is compared with Python's fractions.
+Arrows and jumps are tested on drawn layouts, in every direction and at every step size, where a gear has several partners, and where several gears only just mesh at once. Saving is tested with disk faults, crashes, two copies at once and a file that's replaced or removed at any point in a session. Rescuing is tested with disk faults, three copies at once, every signal that it catches, and a real terminal that's closed. A 300-shaft train is compared with Python's fractions.
 
 The open sets, the offers, their order and the line under the list are compared with a slow model, which solves the whole design for each combination, on small drawn layouts. Taking the last offer, and the housing that it shows, are compared with a model that moves a wall a millimeter at a time. Searches of up to a million combinations are timed on a real terminal, with and without making room.

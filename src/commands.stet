@@ -170,7 +170,7 @@ fn move_shaft(edit app: App, direction: Direction, was_moving: Bool) {
 
 fn jump(edit app: App) {
   center = snap.next_mesh(app.design(), selected_shaft(app))
-    else fail Complaint { message: "There's no place where more of this shaft's gears would mesh." }
+    else fail Complaint { message: "There's no better place for this shaft's gears to mesh." }
   change_shaft(edit app, (edit design, shaft) => design.move_shaft(shaft, center))
 }
 

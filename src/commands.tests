@@ -131,7 +131,7 @@ test "a short place that isn't allowed doesn't make a press skip its grid point"
 
 test "m jumps back into mesh, or says that there's nowhere better" {
   expect center(after(gearbox(), "shift+tab X right right right m")).x == 132
-  expect after(gearbox(), "m").notice.contains("no place")
+  expect after(gearbox(), "m").notice.contains("no better place")
 }
 
 // Returns where `m` takes C, the output of a layshaft gearbox whose input is a stub at 60, 80.

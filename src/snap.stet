@@ -82,6 +82,7 @@ pub spec fn gears_meshing_at(center: Point, design: Design, moving: Size) -> Int
 
 // More of the shaft's gears mesh at `place` than at `other`, or just as many with more meshes.
 pub spec fn is_better(place: Point, other: Point, design: Design, moving: Size) -> Bool {
+  opaque
   gained = gears_meshing_at(place, design, moving) - gears_meshing_at(other, design, moving)
   gained > 0
     or (gained == 0 and meshes_at(place, design, moving) > meshes_at(other, design, moving))
@@ -127,10 +128,21 @@ pub spec fn pairs_in_mesh(pairs: [Pair], center: Point) -> Int {
   pairs.count(pair => should_mesh(Wheel { ..pair.own, center }, pair.other))
 }
 
-fn mesh_count(pairs: [Pair], center: Point) -> Size {
-  claim result == pairs_in_mesh(pairs, center)
+spec fn has_pair_in_mesh(own: Gear, pairs: [Pair], center: Point) -> Bool {
+  any pair in pairs { pair.own.plane == own.plane and pair.meshes_at(center) }
+}
 
-  pairs.count(pair => pair.meshes_at(center))
+spec fn gears_in_mesh(shaft: Shaft, pairs: [Pair], center: Point) -> Int {
+  shaft.gears.count(gear => has_pair_in_mesh(gear, pairs, center))
+}
+
+// Returns how many of the shaft's gears would mesh at `center`, and how many meshes they'd have.
+// Of two places, the one with the greater merit is the better.
+fn merit(shaft: Shaft, pairs: [Pair], center: Point) -> (Size, Size) {
+  claim result.0 == gears_in_mesh(shaft, pairs, center) and result.1 == pairs_in_mesh(pairs, center)
+
+  meshes = pairs.filter(pair => pair.meshes_at(center))
+  (shaft.gears.count(gear => meshes.any(pair => pair.own.plane == gear.plane)), meshes.size)
 }
 
 // Returns none for a place beyond the range of coordinates.
@@ -245,9 +257,9 @@ pub spec fn is_near(place: Point, target: Point, reach: Length) -> Bool {
     and (place.y.units - target.y.units).abs() <= reach.units
 }
 
-// Returns the wanted place within `reach` of `target` where the most gears mesh, if any do. Of
-// those, it prefers one in line with another shaft, and then the nearest. It tries `extra` along
-// with the usual places.
+// Returns the best wanted place within `reach` of `target`, if any gears mesh there. Of those that
+// are as good, it prefers one in line with another shaft, and then the nearest. It tries `extra`
+// along with the usual places.
 fn best_place(
   design: Design,
   moving: Size,
@@ -272,9 +284,10 @@ fn best_place(
       and is_wanted(place)
   })
 
-  places.min_by(
-    place => (-mesh_count(near, place), not in_line.has(place), target.distance_to(place))
-  )
+  places.min_by(place => {
+    (gears, meshes) = merit(design.shafts[moving], near, place)
+    (-gears, -meshes, not in_line.has(place), target.distance_to(place))
+  })
 }
 
 // The two gears' center distance is at most 100 m, so some of their ring is on the sketchpad.
@@ -310,8 +323,8 @@ pub spec fn gains_in_line(other: Shaft, design: Design, moving: Size) -> Bool {
     and is_better(other.center, design.shafts[moving].center, design, moving)
 }
 
-// Returns the nearest place, however far, where more of the shaft's gears mesh than do now. One
-// that's in line with another stub comes before any other.
+// Returns the nearest place, however far, that's better for the shaft than where it is. One that's
+// in line with another stub comes before any other.
 pub fn next_mesh(design: Design, moving: Size) -> Point? {
   spec start = design.shafts[moving].center
   claim if result is some(place) { is_in_mesh_at(place, design, moving) }
@@ -342,15 +355,15 @@ pub fn next_mesh(design: Design, moving: Size) -> Point? {
 
   from = design.shafts[moving].center
   pairs = pairs_of(design, moving)
-  if nearest_gain(places_in_line(design, moving), pairs, from) is some(place) { return place }
+  if nearest_gain(places_in_line(design, moving), design, moving) is some(place) { return place }
 
   rings = pairs.map(pair => pair.ring())
-  if nearest_gain(proposals(rings, from), pairs, from) is some(place) { return place }
+  if nearest_gain(proposals(rings, from), design, moving) is some(place) { return place }
 
   // A pair meshes in a band around its ring. Three bands can share a patch that holds no crossing
   // of their rings, but its corners are crossings of their edges.
   edges = pairs.map(pair => pair.ring(-leeway)) + pairs.map(pair => pair.ring(leeway))
-  if nearest_gain(proposals(edges, from), pairs, from) is some(place) { return place }
+  if nearest_gain(proposals(edges, from), design, moving) is some(place) { return place }
 
   // A ring's nearest point may be off the sketchpad.
   others = pairs.flat_map(pair => compass_points(pair))
@@ -360,28 +373,45 @@ pub fn next_mesh(design: Design, moving: Size) -> Point? {
     }
   }
 
-  nearest_gain(others, pairs, from)
+  prove every place in others {
+    if pairs.any(pair => pair.meshes_at(place)) { pairs_in_mesh(pairs, place) > 0 }
+  }
+
+  nearest_gain(others, design, moving)
 }
 
-// Returns the nearest of these places where more pairs mesh than do at `from`.
-fn nearest_gain(places: [Point], pairs: [Pair], from: Point) -> Point? {
+// Returns the nearest of these places that's better for the shaft than where it is.
+fn nearest_gain(places: [Point], design: Design, moving: Size) -> Point? {
+  spec start = design.shafts[moving].center
   claim match result {
-    some(place) => pairs_in_mesh(pairs, place) > pairs_in_mesh(pairs, from)
-    none => every place in places { pairs_in_mesh(pairs, place) <= pairs_in_mesh(pairs, from) }
+    some(place) => is_better(place, start, design, moving)
+    none => every place in places { not is_better(place, start, design, moving) }
+  }
+
+  claim if result is some(place) { is_in_mesh_at(place, design, moving) }
+  claim if result is none and meshes_at(start, design, moving) == 0 {
+    every place in places { meshes_at(place, design, moving) == 0 }
   }
 
   claim if result is some(nearest) {
     places.has(nearest) and every place in places {
-      if pairs_in_mesh(pairs, place) > pairs_in_mesh(pairs, from) {
-        from.distance_to(nearest) <= from.distance_to(place)
+      if is_better(place, start, design, moving) {
+        start.distance_to(nearest) <= start.distance_to(place)
       }
     }
   }
 
-  count = mesh_count(pairs, from)
+  (shaft, pairs) = (design.shafts[moving], pairs_of(design, moving))
+  prove every center: Point {
+    gears_in_mesh(shaft, pairs, center) == gears_meshing_at(center, design, moving)
+  } by {
+    counts_own_gears(pairs, center, design, moving)
+  }
+
+  present = merit(shaft, pairs, shaft.center)
   places
-    .sorted_by(place => from.distance_to(place))
-    .first_where(place => mesh_count(pairs, place) > count)
+    .sorted_by(place => shaft.center.distance_to(place))
+    .first_where(place => merit(shaft, pairs, place) > present)
 }
 
 pub table Direction | x: Int | y: Int {
