@@ -81,10 +81,24 @@ test "a lock comes before a collision, and the rest are counted" {
   expect screen_after(gearbox(), "\t\tt").contains("Collision: A.2 hits shaft C.")
 }
 
-test "the screen says that nothing is locked only in a setting where nothing is" {
+test "the screen says that nothing is locked only if nothing is" {
   expect screen_after(gearbox(), "\t \r").contains("Locked: A loop")
-  expect not screen_after(gearbox(), "\t \r").contains("nothing is locked")
-  expect screen_after(gearbox(), "\t \rb").contains("nothing is locked")
+  expect not screen_after(gearbox(), each("\t \r", "\t \rb")).contains("nothing is locked")
+  expect screen_after(gearbox(), "\t \r\rb").contains("nothing is locked")
+}
+
+// README.md's two-speed box, with three more settings.
+fn five_settings() -> Design {
+  app_after(Design.new(), "sg18\r]g31\r[sog54\rmca\r]g\rca\ra\ra\r").design()
+}
+
+test "a lock in a setting that's out of view is named" {
+  var design = five_settings()
+  for plane in [1, 2] { design.toggle_engaged(1, plane, 4) }
+  expect screen_after(design, "").lines()[22] == "Nothing collides, but something is locked in 5th."
+  expect screen_after(design, "b").lines()[22].starts_with("Locked: A loop turns shaft B")
+  expect screen_after(design, "b\t\r" + " ".repeat(each(0..5))).lines()[22]
+    == "Nothing collides, and nothing is locked."
 }
 
 test "the selected shaft, plane and setting stay in sight" {
