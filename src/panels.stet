@@ -173,8 +173,8 @@ fn all_clear() {
 
 // Shows the first thing that's wrong in this setting, and how many more there are.
 pub fn problem(app: App) {
-  spec is_all_well =
-    collisions.fits(app.design()) and is_free(app.study().assembly.run(app.setting()))
+  spec is_all_well = collisions.fits(app.design())
+    and every setting in app.design().settings { is_free(app.study().assembly.run(setting)) }
   claim all_clear.calls.size == if is_all_well { 1 } else { 0 }
 
   (conflicts, found) = (app.running().conflicts, app.study().collisions)
