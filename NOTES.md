@@ -19,6 +19,7 @@
 12. **The housing that the list shows is the one that I get,** and no wall ever moves inward.
 13. **One `u` takes back an offer:** the teeth, the housing and every shaft's place.
 14. **`m` never takes a shaft to where fewer of its gears mesh.**
+15. **The all-clear shows only when** nothing collides and no part is locked in any setting.
 
 ## Other rules
 - Positions are kept to 0.001 mm, and gears mesh within 0.01 mm of module × (teeth + teeth) / 2. There's no profile shift.
@@ -30,6 +31,7 @@
 - A shaft passes through every plane, unless it's a stub, which reaches only from its first gear to its last. A stub with no gears passes through them all.
 - There's at most one input, which turns clockwise, and one output. A new shaft becomes the input if there's none.
 - A shaft that nothing drives is "idle", and a setting is "LOCKED" if its input or its output is. Otherwise it's "no input" or "no output" if it lacks one, and "neutral" if its output is idle.
+- If nothing collides and the selected setting has no locked part, but another setting has one, the line of problems names the first such setting, in the color of a lock. Otherwise that line shows and counts only the selected setting's locks, and the collisions.
 - A wanted ratio is compared by size alone, whichever way the output turns.
 - A new gear is offered the teeth that would mesh with the nearest gear on its plane, or else 20.
 - A new clutch is engaged only in the selected setting, and a new setting has every clutch released.

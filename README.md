@@ -54,7 +54,7 @@ The proofs are about the calls that return, so they don't rule out a panic. They
 - **Ratios.** A setting's ratio is worked out from that setting's own speeds, and holds however the real gearbox turns. It's locked exactly when the input or the output is, and otherwise neutral exactly when there's an input and the output is idle.
 - **Locks.** A part is marked locked exactly when it can't turn, whether or not the input drives it. A setting has a loop to report exactly when one of its parts is locked, and every locked gear is geared to a reported loop. The two speeds that a loop is said to demand differ, and a chain of meshes really gives each. That a locked group is reported just once is only tested.
 - **Collisions.** None is found exactly when every gear and shaft is inside the housing, every gear has room for its own shaft, and nothing overlaps on a plane except the teeth of gears in mesh. A stub counts from its first gear to its last. The collisions that are found name exactly the parts that break one of those rules.
-- **The all-clear.** The screen's line of problems gives the all-clear exactly when the design fits and no part is locked in the selected setting.
+- **The all-clear.** The screen's line of problems gives the all-clear exactly when the design fits and no part is locked in any setting. Which setting it names when another one is locked is only tested.
 - **Arrows.** With snapping on, a press moves the shaft the way that the arrow points, by at most four steps that way and one to either side, and ends in mesh or straight ahead on a grid line. If it ends out of mesh, no gear came into mesh on the way. If it goes less than a quarter of a step that way, it goes straight, or gains a mesh and gives none up. It's refused only within three steps of the sketchpad's edge. That it gains a mesh that's in reach, picks the best place, slides, and gets free when the arrow is held is only tested.
 - **Jumps.** `m` only goes to a better place: one where more of the shaft's own gears mesh than did, or just as many with more meshes in all. So it never goes where fewer of them mesh. For a shaft that's out of mesh it always finds a place, if another shaft has a matching gear with a center distance of up to 100 m. If there's a better place in line with another stub, it goes to the nearest such place, to within 0.001 mm. Otherwise, that the place is the nearest, and that it finds one for a shaft that's already in mesh, are only tested.
 - **Offers.** Each offer is checked as you take it, by working out the whole design afresh. It's proved that one which passes keeps every mesh, adds no mesh, lock or collision, and changes no kept gear. Any other setting that has both a ratio and a wanted ratio keeps its ratio. The search itself is only tested: that the ratios it lists are right, that the first offer is the nearest in the present housing, that every offer meets the form's answers and passes the check, and that you get the teeth you chose.

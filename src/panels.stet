@@ -171,7 +171,8 @@ fn all_clear() {
   ui.label("Nothing collides, and nothing is locked.", Ink.driven.style)
 }
 
-// Shows the first thing that's wrong in this setting, and how many more there are.
+// Shows the first thing that's wrong in this setting, and how many more there are. If nothing is,
+// it names any other setting that has a lock.
 pub fn problem(app: App) {
   spec is_all_well = collisions.fits(app.design())
     and every setting in app.design().settings { is_free(app.study().assembly.run(setting)) }
@@ -184,6 +185,9 @@ pub fn problem(app: App) {
     ui.text("{more}Locked: {app.study().conflict_text(conflict)}", Ink.locked.style)
   } else if found.first() is some(collision) {
     ui.text("{more}Collision: {app.study().collision_text(collision)}", Ink.collision.style)
+  } else if app.study().runs.find_where(run => not run.conflicts.is_empty()) is some(at) {
+    name = app.design().settings[at].name
+    ui.text("Nothing collides, but something is locked in {name}.", Ink.locked.style)
   } else {
     all_clear()
   }

@@ -1,5 +1,6 @@
 // A Session runs the view with no terminal.
 import ./design { Design, Setting }
+import ./dots { Ink }
 import ./geometry { Housing, Point }
 import ./samples { add_shaft, example, gearbox, pair, reducer, twin_pairs }
 
@@ -99,6 +100,20 @@ test "a lock in a setting that's out of view is named" {
   expect screen_after(design, "b").lines()[22].starts_with("Locked: A loop turns shaft B")
   expect screen_after(design, "b\t\r" + " ".repeat(each(0..5))).lines()[22]
     == "Nothing collides, and nothing is locked."
+}
+
+test "that line names the first such setting, in a lock's color, and gives way to a collision" {
+  var design = five_settings()
+  for setting in [4, 2] {
+    for plane in [1, 2] { design.toggle_engaged(1, plane, setting) }
+  }
+
+  var app = App(design), session = ui.Session.new((80, 24))
+  frame = session.render((edit provider) => with ui.View = edit provider { show(edit app) })
+  line = frame.runs()[22][0]
+  expect line.text.trim_end() == "Nothing collides, but something is locked in 3rd."
+  expect line.style == Ink.locked.style
+  expect screen_after(design, "h180\r").lines()[22] == "Collision: B.1 doesn't fit in the housing."
 }
 
 test "the selected shaft, plane and setting stay in sight" {
