@@ -429,6 +429,34 @@ test "the last offer is refused if its teeth hit more than a wall" {
   expect_refused(design, to_last, "A larger housing wouldn't help. B.1 hits shaft C.")
 }
 
+// B.1 has room for 33 teeth in the housing, and clears the bare shaft with up to 39.
+fn under_a_shaft() -> Design {
+  var design = pair(Housing { width: 140, height: 100 }, 35, 35, 2)
+  design.add_shaft(Point { x: 95, y: 82 })
+  design.rename_shaft(2, "D")
+  design
+}
+
+test "the last offer is one that can be taken, though nearer teeth hit a shaft" {
+  expect chosen_after(under_a_shaft(), "w\r")[0].starts_with("27 33 ")
+  expect chosen_after(under_a_shaft(), to_last) == [
+    "No room for -13:7. B.1 doesn't fit in the housing.",
+    "21 39 -13:7 ≈-1.857 ≈7.143% low",
+    "It needs a housing of 140 × 106 mm.",
+  ]
+  expect layout_after(under_a_shaft(), to_last + "\r")
+    == ["140 × 106 mm", "35, 41: 21", "95, 41: 39", "95, 88:"]
+  expect screen_after(under_a_shaft(), to_last + "\r").contains("Nothing collides")
+}
+
+test "a last offer that can't be taken names what blocks it" {
+  design = app_after(under_a_shaft(), to_last + "\r").design()
+  expect chosen_after(design, "w\r") == ["21 39 -13:7 ≈-1.857 ≈7.143% low now"]
+  expect chosen_after(design, to_last)
+    == ["No room for -2:1. B.1 hits shaft D.", "20 40 -2:1 -2 exact"]
+  expect_refused(design, to_last, "A larger housing wouldn't help. B.1 hits shaft D.")
+}
+
 test "the other offers move no wall and no shaft" {
   design = reducer(7.3)
   page = page_after(design, "w\r")
