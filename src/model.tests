@@ -2,6 +2,7 @@
 // It solves the whole design again for each combination, and shares no code with the search.
 import random
 import ./assembly { Mesh, Part }
+import ./collisions { Collision }
 import ./design { Design, Number, Setting }
 import ./geometry { Housing, Mm, Point, Teeth }
 import ./study { Study }
@@ -158,7 +159,15 @@ pub fn combinations(gears: [Size], study: Study, fewest: Teeth) -> List<Map<Size
 }
 
 // The ratio is `top` over `bottom` off the wanted one.
-data Trial { top: Int, bottom: Int, change: Int, teeth: List<Teeth>, ratio: Text, collides: Bool }
+data Trial {
+  top: Int,
+  bottom: Int,
+  change: Int,
+  teeth: List<Teeth>,
+  ratio: Text,
+  // These are the ones that the open sets' gears are in.
+  collisions: List<Collision>,
+}
 
 fn Trial.is_nearer(self, other: Trial) -> Bool {
   i128(@top) * other.bottom < i128(other.top) * @bottom
@@ -204,7 +213,7 @@ fn trial(teeth: Map<Size, Teeth>, was: Study, is_hunting: Bool) -> Trial? {
     change: gears.sum(gear => (teeth[gear] - mounted[gear].gear.teeth).abs()),
     teeth: gears.map(gear => teeth[gear]),
     ratio: now.ratio(0).text(),
-    collides: now.collisions.any(collision => gears.any(gear => collision.involves(:gear(gear)))),
+    collisions: now.collisions.filter(it => gears.any(gear => it.involves(:gear(gear)))),
   }
 }
 
@@ -212,8 +221,9 @@ fn trial(teeth: Map<Size, Teeth>, was: Study, is_hunting: Bool) -> Trial? {
 pub fn best(tried: [Map<Size, Teeth>], study: Study, is_hunting: Bool) -> (List<Text>, Text?) {
   var trials = tried.filter_map(teeth => trial(teeth, study, is_hunting))
   trials.sort_with((a, b) => a.is_better(b))
-  offers = trials.filter(it => not it.collides)
-  cramped = trials.first_where(it => offers.all(offer => it.is_nearer(offer)))
+  offers = trials.filter(it => it.collisions.is_empty())
+  nearer = trials.filter(it => offers.all(offer => it.is_nearer(offer)))
+  cramped = nearer.first_where(it => it.collisions.all(hit => hit is :gear_and_wall(_))) else nearer.first()
   (offers.first_items(10).map(offer => offer.text()), cramped.map(it => it.text()))
 }
 

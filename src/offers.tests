@@ -37,7 +37,9 @@ fn compare_drawn(seed: u64) -> Growth? {
 
   expected = model.with_room(before.study(), listing.findings.gears, offer.teeth) else {
     expect shown.is_empty() and app.design() == before.design()
-    expect app.page?.listing is some(after) and not after.problem.is_empty()
+    after = app.page?.listing else panic("the list stays open")
+    (_, some(collision)) = after.problem.cut_text("wouldn't help. ") else panic("it says why")
+    expect page.lines.any(line => line.starts_with("No room for ") and line.ends_with(collision))
     expect app.undo() fails Complaint { .. }
     return none
   }
