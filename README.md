@@ -36,7 +36,7 @@ It can find the teeth for a setting's wanted ratio, without changing a module or
 Gears that meshes join together are a set, and change together. A set is left alone if it has a kept gear, or if another setting with a wanted ratio drives through it. A search of over a million combinations is refused, so keep a gear to narrow it.
 
 ### Making room
-If nearer teeth would only collide, the list ends with one more offer. ↓ reaches it after the others, and if there are none, it's chosen from the start.
+If nearer teeth would only collide, the list ends with one more offer. It's the best of those that hit nothing but walls, or the best of the rest if there are none. ↓ reaches it after the others, and if there are none, it's chosen from the start.
 
     No room for 12:1. C.2 doesn't fit in the housing.
      20   60   18   72     12:1       12  exact
@@ -44,7 +44,7 @@ If nearer teeth would only collide, the list ends with one more offer. ↓ reach
 
 Enter takes its teeth, and moves each wall outward by the fewest whole millimeters that put all of the offer's gears inside it. A tip may touch a wall, and no wall moves for any other part. The lower left corner stays at 0, 0, so when the left or the bottom wall moves, every shaft's x or y goes up by as much. One `u` brings back the teeth, the housing and the shafts' places.
 
-It shows no housing if it can't be taken. That's when a length or a coordinate would pass 100 m, or when one of its gears would hit a gear or a shaft, or be too small for its own shaft, which no wall can mend. Enter then says why and changes nothing, and the list stays open.
+It shows no housing if it can't be taken. That's when a length or a coordinate would pass 100 m, or when one of its gears would hit a gear or a shaft, or be too small for its own shaft, which no wall can mend, and which the line then names. Enter says why and changes nothing, and the list stays open.
 
 ## What's proved
 The proofs are about the calls that return, so they don't rule out a panic. They stop at the numbers: the words and the drawing that show those are only tested.
@@ -57,7 +57,7 @@ The proofs are about the calls that return, so they don't rule out a panic. They
 - **The all-clear.** The screen's line of problems gives the all-clear exactly when the design fits and no part is locked in any setting. Which setting it names when another one is locked is only tested.
 - **Arrows.** With snapping on, a press moves the shaft the way that the arrow points, by at most four steps that way and one to either side, and ends in mesh or straight ahead on a grid line. If it ends out of mesh, no gear came into mesh on the way. If it goes less than a quarter of a step that way, it goes straight, or gains a mesh and gives none up. It's refused only within three steps of the sketchpad's edge. That it gains a mesh that's in reach, picks the best place, slides, and gets free when the arrow is held is only tested.
 - **Jumps.** `m` only goes to a better place: one where more of the shaft's own gears mesh than did, or just as many with more meshes in all. So it never goes where fewer of them mesh. For a shaft that's out of mesh it always finds a place, if another shaft has a matching gear with a center distance of up to 100 m. If there's a better place in line with another stub, it goes to the nearest such place, to within 0.001 mm. Otherwise, that the place is the nearest, and that it finds one for a shaft that's already in mesh, are only tested.
-- **Offers.** Each offer is checked as you take it, by working out the whole design afresh. It's proved that one which passes keeps every mesh, adds no mesh, lock or collision, and changes no kept gear. Any other setting that has both a ratio and a wanted ratio keeps its ratio. The search itself is only tested: that the ratios it lists are right, that the first offer is the nearest in the present housing, that every offer meets the form's answers and passes the check, and that you get the teeth you chose.
+- **Offers.** Each offer is checked as you take it, by working out the whole design afresh. It's proved that one which passes keeps every mesh, adds no mesh, lock or collision, and changes no kept gear. Any other setting that has both a ratio and a wanted ratio keeps its ratio. The search itself is only tested: that the ratios it lists are right, that the first offer is the nearest in the present housing, that the last is the best that hits only walls, that every offer meets the form's answers and passes the check, and that you get the teeth you chose.
 - **Making room.** Taking an offer never moves a wall inward, and all the shafts move together, by as much as the left and bottom walls do. The room that gears need is worked out as the fewest whole millimeters for each wall. It's refused exactly when one of those gears collides with something other than a wall, or a length or a coordinate would pass 100 m. That it's worked out for the right gears, that the housing in the list is the one you get, and that one `u` undoes it all, are only tested.
 - **The design stays consistent.** No edit or file can give a shaft two gears on one plane, repeat a shaft's or a setting's name, make two inputs or outputs, or engage a clutch in a setting that's gone. A file is checked for these as it's read.
 - **Settings keep their clutches.** Renaming or removing a setting leaves each remaining one with exactly the clutches that it had, and a new setting has them all released.

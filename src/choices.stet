@@ -6,12 +6,19 @@ import ./sets { GearSet }
 
 pub data Rules { fewest_teeth: Teeth = 17, is_hunting: Bool = false }
 
+// How some gears fit, from best to worst. They're blocked by any collision that no wall can mend.
+pub type Fit = clear | hits_walls | blocked
+
+pub fn Fit.or_worse(self, other: Fit) -> Fit {
+  if Int(other) > Int(self) { other } else { self }
+}
+
 pub data Choice {
   // These are in the order of the set's members.
   teeth: List<Teeth>,
   // The teeth added and removed in all.
   change: Int,
-  collides: Bool,
+  fit: Fit,
 }
 
 // Returns the first and the last shift that leave each gear from the fewest teeth to the most.
@@ -73,6 +80,18 @@ fn hunts(mesh: Mesh, wheels: [Wheel]) -> Bool {
   wheels[mesh.a].teeth.gcd(wheels[mesh.b].teeth) == 1
 }
 
+// Returns how the set's wheels fit among the shafts and the walls.
+fn fit_of(set: GearSet, wheels: [Wheel], assembly: Assembly) -> Fit {
+  design = assembly.design
+  clears_shafts = set.members.all(member => {
+    collisions.clears_shafts(wheels[member.gear], assembly.gears[member.gear].shaft, design)
+  })
+
+  if not clears_shafts { return :blocked }
+  is_inside = set.members.all(member => design.housing.holds(wheels[member.gear].tips()))
+  if is_inside { :clear } else { :hits_walls }
+}
+
 // Returns the choices that break no rule, or only collide. `neighbors` has to leave out the gears
 // of other open sets.
 pub fn list(
@@ -90,12 +109,8 @@ pub fn list(
     met = contact(neighbors, wheels)
     if met is :new_mesh { continue }
 
-    has_room = set.members.all(member => {
-      collisions.has_room(wheels[member.gear], assembly.gears[member.gear].shaft, assembly.design)
-    })
-
-    collides = met is :collision or not has_room
-    found.push(Choice { teeth, change: shift.abs() * teeth.size, collides })
+    fit: Fit = if met is :collision { :blocked } else { fit_of(set, wheels, assembly) }
+    found.push(Choice { teeth, change: shift.abs() * teeth.size, fit })
   }
 
   found

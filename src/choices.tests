@@ -12,8 +12,8 @@ fn sorted_out(design: Design, setting: Size, rules: Rules) -> (List<Teeth>, List
   (set, assembly) = (first_open(design, setting), Assembly(design))
   found = list(set, rules, neighbors_of(set, assembly), assembly)
   (
-    found.filter(choice => not choice.collides).map(choice => choice.teeth[0]),
-    found.filter(choice => choice.collides).map(choice => choice.teeth[0]),
+    found.filter(choice => choice.fit is :clear).map(choice => choice.teeth[0]),
+    found.filter(choice => choice.fit is not :clear).map(choice => choice.teeth[0]),
   )
 }
 

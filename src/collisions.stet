@@ -98,19 +98,18 @@ fn shafts_collide(a: Shaft, b: Shaft) -> Bool {
   disc_of(a).overlaps(disc_of(b)) and share_a_plane(a, b)
 }
 
-// Returns true if this wheel, on the shaft `own`, would be clear of the walls and of every shaft.
-pub fn has_room(wheel: Wheel, own: Size, design: Design) -> Bool {
+// Returns true if this wheel, on the shaft `own`, would go around it and be clear of every other.
+pub fn clears_shafts(wheel: Wheel, own: Size, design: Design) -> Bool {
   require own < design.shafts.size
   claim result
-    == (should_fit(wheel.tips(), design.housing)
-      and wheel.has_room_for_shaft(design.shafts[own].diameter)
+    == (wheel.has_room_for_shaft(design.shafts[own].diameter)
       and every at, shaft in design.shafts { at == own or not should_hit(wheel, shaft) })
 
   for at, shaft in design.shafts {
     if at != own and gear_hits_shaft(wheel, shaft) { return false }
   }
 
-  design.housing.holds(wheel.tips()) and wheel.has_room_for_shaft(design.shafts[own].diameter)
+  wheel.has_room_for_shaft(design.shafts[own].diameter)
 }
 
 // The parts that the collision names really are in each other's way.

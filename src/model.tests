@@ -223,7 +223,8 @@ pub fn best(tried: [Map<Size, Teeth>], study: Study, is_hunting: Bool) -> (List<
   trials.sort_with((a, b) => a.is_better(b))
   offers = trials.filter(it => it.collisions.is_empty())
   nearer = trials.filter(it => offers.all(offer => it.is_nearer(offer)))
-  cramped = nearer.first_where(it => it.collisions.all(hit => hit is :gear_and_wall(_))) else nearer.first()
+  cramped =
+    nearer.first_where(it => it.collisions.all(hit => hit is :gear_and_wall(_))) else nearer.first()
   (offers.first_items(10).map(offer => offer.text()), cramped.map(it => it.text()))
 }
 

@@ -58,7 +58,8 @@ fn table_lines(study: Study, found: Findings) -> List<Text> {
 
 // `tried` is the design with the offer's teeth.
 fn cramped_line(tried: Study, gears: [Size], offer: Offer) -> Text {
-  collision = tried.collisions.first_where(it => gears.any(gear => it.involves(:gear(gear))))
+  collision = room.blocker(tried, gears)
+    else tried.collisions.first_where(it => gears.any(gear => it.involves(:gear(gear))))
     else panic("those teeth collide")
   line = "No room for {Ratio.exact(offer.ratio).text()}. {tried.collision_text(collision)}"
 

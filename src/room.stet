@@ -23,6 +23,11 @@ fn blocks(collision: Collision, gears: [Size]) -> Bool {
   collision is not :gear_and_wall(_) and gears.any(gear => collision.involves(:gear(gear)))
 }
 
+// Returns the first collision of these gears that moving a wall wouldn't end.
+pub fn blocker(study: Study, gears: [Size]) -> Collision? {
+  study.collisions.first_where(it => blocks(it, gears))
+}
+
 fn tips(study: Study, gears: [Size]) -> List<Disc> {
   gears.map(gear => study.assembly.gears[gear].wheel.tips())
 }
@@ -40,7 +45,7 @@ pub fn find(study: Study, gears: [Size]) -> Room {
         not is_real(collision, study.assembly) or not should_block(collision, gears)
       })
 
-  if study.collisions.first_where(it => blocks(it, gears)) is some(collision) {
+  if blocker(study, gears) is some(collision) {
     return :refused("A larger housing wouldn't help. {study.collision_text(collision)}")
   }
 

@@ -1,6 +1,6 @@
 // Tries every combination of the open sets' choices, and keeps those nearest to the wanted ratio.
 import ./assembly { Assembly }
-import ./choices { Choice, Neighbors, Rules }
+import ./choices { Choice, Fit, Neighbors, Rules }
 import ./design { Amount }
 import ./formulas { Formula }
 import ./fraction { Fraction }
@@ -37,7 +37,8 @@ pub data Findings {
   // The gears of the open sets, in order of shafts and then planes. An offer's teeth are for these.
   gears: List<Size>,
   offers: List<Offer> = [],
-  // The best of the teeth that fail only by colliding, if they're nearer than every offer.
+  // The best of the teeth that fail only by colliding and are nearer than every offer. Those that
+  // hit nothing but walls come before the rest.
   cramped: Offer? = none,
 }
 
@@ -103,15 +104,21 @@ type Search {
   gears: List<Size>,
   wheels: List<Wheel>,
   clear: List<Entry> = [],
-  colliding: List<Entry> = [],
+  hitting_walls: List<Entry> = [],
+  blocked: List<Entry> = [],
 }
 
 // `share` is the ratio's size over the wanted one, without the factors of these stages.
-fn Search.try_all(edit self, stages: [Stage], take share: Fraction, change: Int, collides: Bool) {
+fn Search.try_all(edit self, stages: [Stage], take share: Fraction, change: Int, fit: Fit) {
   stage = stages.first() else {
     entry = Entry { miss: share.plus(-1).abs(), change, teeth: [], share }
-    edit ranking = if collides { @colliding } else { @clear }
-    room = if collides { 1 } else { max_offers }
+    edit ranking = match fit {
+      :clear => @clear
+      :hits_walls => @hitting_walls
+      :blocked => @blocked
+    }
+
+    room = if fit is :clear { max_offers } else { 1 }
     return rank(edit ranking, room, entry, () => @gears.map(gear => @wheels[gear].teeth))
   }
 
@@ -124,7 +131,7 @@ fn Search.try_all(edit self, stages: [Stage], take share: Fraction, change: Int,
       stages[1..],
       share.times(factor),
       change + choice.change,
-      collides or choice.collides or met is :collision,
+      if met is :collision { :blocked } else { fit.or_worse(choice.fit) },
     )
   }
 }
@@ -158,9 +165,10 @@ pub fn find(study: Study, setting: Size, rules: Rules) -> Findings {
   var search = Search { gears, wheels: study.assembly.wheels() }
   without_sets = formula.value(search.wheels).inverse() else panic("no gear has 0 teeth")
   share = problem.ratio.abs().times(without_sets).scaled(1000, problem.wanted.units)
-  search.try_all(plan(study, sets, formula, rules), share, 0, false)
+  search.try_all(plan(study, sets, formula, rules), share, 0, :clear)
 
-  cramped = search.colliding.first_where(entry => {
+  colliding = search.hitting_walls + search.blocked
+  cramped = colliding.first_where(entry => {
     search.clear.all(offer => entry.miss.compare(offer.miss) < 0)
   })
 

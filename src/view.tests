@@ -422,10 +422,10 @@ test "the last offer is refused if its teeth hit more than a wall" {
     "A larger housing wouldn't help. A.4 hits B.4",
   )
 
-  // The line names only the wall. B.1 clears C as it is, or else hits it already.
+  // B.1 would hit a wall too. It clears C as it is, or else hits it already.
   var design = pair(Housing { width: 140, height: 80 }, 35, 40, 2)
   add_shaft(edit design, each(geometry.Mm(140), 130), 40, [])
-  expect chosen_after(design, to_last)[0] == "No room for -2:1. B.1 doesn't fit in the housing."
+  expect chosen_after(design, to_last)[0] == "No room for -2:1. B.1 hits shaft C."
   expect_refused(design, to_last, "A larger housing wouldn't help. B.1 hits shaft C.")
 }
 
