@@ -1,8 +1,7 @@
 # Notes
 
 ## Open questions
-- **Can the last offer be taken if its teeth hit a gear or a shaft, or are too small for their own shaft?** It can't. The line appears for those too, but no wall mends them, and taking them would add a collision, against rule 9. So they show no housing, and Enter names the collision.
-- **What if the design already has that very collision?** It still can't be taken, since an offer's gears are in no collision, and no housing would give them room. Rule 9 alone would allow it.
+There are none.
 
 ## Rules that must always hold
 1. **Every speed is exact.** It's the fraction that the tooth counts give, however long the train is, and each mesh reverses the direction.
@@ -55,7 +54,7 @@
 - Of the teeth that qualify, that line has the best of those that hit nothing but walls, even if their housing would pass 100 m. Only if there are none does it have the best of the rest, and then it names the same collision as Enter does.
 - That line is the last offer. It shows its teeth, ratio, decimal and "off by" as the others do, with "now" if they're the present teeth, and the housing that it needs. ↓ reaches it after the others, and it's chosen from the start if there are none.
 - Taking the last offer moves each wall outward by the fewest whole millimeters that put all the gears of the open sets inside that wall, where a tip may touch it. No wall moves for any other part. When the left or the bottom wall moves, every shaft's x or y goes up by as much, even that of a shaft outside the housing.
-- The last offer can't be taken if the housing's width or height, or any shaft's x or y, would pass 100 m, or if one of its gears would still collide. It then shows no housing. Enter says why and changes nothing, and the list stays open. The reason stays until another offer is chosen.
+- The last offer can't be taken if the housing's width or height, or any shaft's x or y, would pass 100 m, or if one of its gears would hit a gear or a shaft, or be too small for its own shaft. That's so even if the design already has that very collision. It then shows no housing. Enter says why and changes nothing, and the list stays open. The reason stays until another offer is chosen.
 - On the ratio table, the keys page and the list of offers, → stops once the end of the longest line is in view, so a page that fits doesn't move. A single ← then moves it back.
 - A run of arrow presses is one step of undo. Undo goes back as far as the start of the session.
 - Changes are saved about a quarter of a second after they're made, and the screen says "Not saved" if that fails or finds that something else has changed the file. So do the ratio table, the keys page and the list of offers. On the way out, a session that changed anything checks the file once more, and makes it again if it's gone. If it can't save, it writes a rescue file, prints the design and exits with 1, or by the signal that stopped it. The message names the rescue file, or says that it couldn't be written either.
