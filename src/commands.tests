@@ -129,6 +129,17 @@ test "a short place that isn't allowed doesn't make a press skip its grid point"
   expect move_in_box(18, 1, 121.267, ". . . left") == Point { x: -50, y: 121.267 }
 }
 
+test "at the finest steps, an arrow finds two meshes between rings that only just miss" {
+  var design = Design.new()
+  design.housing = Housing { width: 300, height: 300 }
+  samples.add_shaft(edit design, 60, 150, [30])
+  samples.add_shaft(edit design, 119.99, 150, [30, 30])
+  samples.add_shaft(edit design, 180.016, 150, [none, 30])
+  design.give_role(2, :output)
+  app = after(design, "tab {", ".repeat(each(4, 5))} right")
+  expect center(app) == Point { x: 120.008, y: 150 } and ratio(app) == "1:1"
+}
+
 test "m jumps back into mesh, or says that there's nowhere better" {
   expect center(after(gearbox(), "shift+tab X right right right m")).x == 132
   expect after(gearbox(), "m").notice.contains("no better place")
