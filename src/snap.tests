@@ -402,14 +402,25 @@ fn Press.ranks_on(self, rings: [Pair], places: [Point]) -> List<Rank> {
     .filter(rank => rank.2 <= @step)
 }
 
-// The same, for the places where the pair's ring crosses another.
+// The same, for the places where the pair's ring crosses another, or only just misses it.
 fn Press.ranks_at_crossings(self, pair: Pair) -> List<Rank> {
   (center, radius) = (pair.other.center, pair.radius())
   @pairs().filter(ring => ring.other.center != center).flat_map(ring => {
     (dx, dy) = (F64(ring.other.center.x - center.x), F64(ring.other.center.y - center.y))
     apart = dx.hypot(dy)
     cosine = (apart.powi(2) + radius.powi(2) - ring.radius().powi(2)) / (2.0 * apart * radius)
-    places = either_side(pair, dy.atan2(dx), cosine)
+    var places = either_side(pair, dy.atan2(dx), cosine)
+    if places.is_empty() {
+      // Rings come nearest on the line through their centers.
+      for own in [radius, -radius] {
+        for other in [apart + ring.radius(), apart - ring.radius()] {
+          if (own - other).abs() <= 0.018 {
+            places.push(around(center, (own + other) / 2.0, dy.atan2(dx)))
+          }
+        }
+      }
+    }
+
     @ranks_on([pair, ring], places.filter(place => @surely_allows(place)))
   })
 }
@@ -431,6 +442,28 @@ fn expect_best_gain(press: Press) {
 test "a press gains a mesh that's ahead and in reach, at the best place" (seed: u64) {
   var rng = random.new(seed)
   for _ in 0..20 { expect_best_gain(draw_press(edit rng)) }
+}
+
+// Draws a press whose grid point is within a step of where two rings only just miss each other. One
+// may be inside the other.
+fn draw_near_miss(edit rng: random.Rng) -> Press {
+  step = if rng.chance(0.5) { step_sizes[0] } else { step_sizes[rng.below(step_sizes.size)] }
+  var press = Press { design: Design.new(), direction: Direction.all[rng.below(4)], step }
+  from = around(Point { x: 0, y: 0 }, F64(step) * rng.float() * 3.0, rng.float() * tau)
+  add_shaft(edit press.design, from.x, from.y, [20, 20])
+
+  middle = around(press.target(), F64(step) * rng.float(), rng.float() * tau)
+  (angle, off) = (rng.float() * tau, rng.float() * 0.009)
+  small = around(middle, 40.0 + off, angle)
+  large = around(middle, if rng.chance(0.5) { 80.0 - off } else { -80.0 - off }, angle)
+  add_shaft(edit press.design, small.x, small.y, [20])
+  add_shaft(edit press.design, large.x, large.y, [none, 60])
+  press
+}
+
+test "a press gains the meshes between two rings, wherever that's in reach" (seed: u64) {
+  var rng = random.new(seed)
+  for _ in 0..20 { expect_best_gain(draw_near_miss(edit rng)) }
 }
 
 test "a press goes aside only to a ring's nearest point, or to where two rings meet" (seed: u64) {
