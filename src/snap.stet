@@ -167,6 +167,9 @@ fn Ring.nearest_to(self, target: Point) -> Point? {
 // The least that a shaft can move.
 const hair: Length = 0.001
 
+// Rings that miss each other by more than this have no place where both mesh.
+const widest_miss = geometry.mesh_tolerance * 2 + hair
+
 // Returns the points where two rings cross. Rings that only just miss each other still both mesh
 // halfway between them, so for those it gives that point. If they share a center, it's the one
 // that's nearest to `target`.
@@ -176,7 +179,7 @@ fn crossings(first: Ring, second: Ring, target: Point) -> List<Point> {
   apart = dx.hypot(dy)
   (small, large) = if first.radius < second.radius { (first, second) } else { (second, first) }
   gap = (apart - large.radius).abs() - small.radius
-  if gap > F64(geometry.mesh_tolerance * 2 + hair) { return [] }
+  if gap > F64(widest_miss) { return [] }
   if gap >= 0.0 {
     radius = large.radius + if apart < large.radius { -gap / 2.0 } else { gap / 2.0 }
     toward = if a == b { target } else { small.center }
@@ -272,8 +275,10 @@ fn best_place(
     is_in_mesh_at(place, design, moving) and is_near(place, target, reach)
   }
 
+  // A place in reach can mesh on a ring that's just out of reach, or lie halfway to it.
   near = pairs_of(design, moving).filter(pair => {
-    (target.distance_to(pair.other.center) - pair.own.mesh_distance(pair.other)).abs() <= reach
+    gap = (target.distance_to(pair.other.center) - pair.own.mesh_distance(pair.other)).abs()
+    gap <= reach + widest_miss
   })
 
   in_line = places_in_line(design, moving)
