@@ -1,7 +1,7 @@
 # Notes
 
 ## Open questions
-There are none.
+- **Does rule 8 have to hold on a terminal that stays open but has stopped taking output?** Today it doesn't, in one case. The last save waits for the screen to close, which waits for the terminal. Closing that terminal, or letting it go on, saves or rescues the work as usual. But SIGTERM, SIGINT, SIGQUIT or SIGHUP from elsewhere allows only five seconds, and if it's still stuck then, work that wasn't saved gets no rescue file.
 
 ## Rules that must always hold
 1. **Every speed is exact.** It's the fraction that the tooth counts give, however long the train is, and each mesh reverses the direction.
@@ -50,7 +50,7 @@ There are none.
 - An offer gives teeth to all the gears of the open sets, and changes no module. Only the last offer, below, moves a wall or a shaft. The same pairs mesh as now, and no others. Each of those gears has at least the fewest teeth, and is in no collision. With hunting teeth, no two of them that mesh have a common factor. No part is locked in any setting where it wasn't. An offer may unlock another setting, even one with a wanted ratio, since a locked setting has no ratio to keep.
 - The best offer is the one whose exact percentage off the wanted ratio is least, high or low. Ties go to the fewest teeth added and removed in all, and then to fewer teeth on the first gear that differs, in order of shafts and then planes.
 - The list has the present ratio and the best ten offers, and marks the present teeth "now". Enter takes the chosen one as one step of undo, or none if it changes nothing. Esc or `q` leaves with nothing changed.
-- If teeth that come nearer than every offer fail only by colliding, a line under the list gives the ratio of some of them, and a collision of one of those gears. If there's no offer, any teeth that fail only by colliding will do. Teeth that are just as near as the first offer don't count.
+- If teeth that come nearer than every offer fail only by colliding, a line under the list gives the ratio of one such choice, and a collision of one of those gears. If there's no offer, any teeth that fail only by colliding will do. Teeth that are just as near as the first offer don't count.
 - Of the teeth that qualify, that line has the best of those that hit nothing but walls, even if their housing would pass 100 m. Only if there are none does it have the best of the rest, and then it names the same collision as Enter does.
 - That line is the last offer. It shows its teeth, ratio, decimal and "off by" as the others do, with "now" if they're the present teeth, and the housing that it needs. ↓ reaches it after the others, and it's chosen from the start if there are none.
 - Taking the last offer moves each wall outward by the fewest whole millimeters that put all the gears of the open sets inside that wall, where a tip may touch it. No wall moves for any other part. When the left or the bottom wall moves, every shaft's x or y goes up by as much, even that of a shaft outside the housing.

@@ -21,7 +21,7 @@ Press `?` for all the keys. These make a two-speed gearbox in a new file:
 
 Gear B.2 is the one on shaft B and plane 2. A speed is in turns for each turn of the input, and a minus sign means the other way round. If a ratio or a shaft's speed is too long for its column, `r` has all of it.
 
-If a change can't be saved, as when another program has changed the file, the screen says "Not saved". If that's still so when the program ends, the design is printed, and written to box.json.rescue, or to .rescue2 and so on if that's taken. A rescue file opens like any design.
+If a change can't be saved, as when another program has changed the file, the screen says "Not saved". If that's still so when the program ends, the design is printed, and written to box.json.rescue, or to .rescue2 and so on if that's taken. A rescue file opens like any design. NOTES.md has the one known way to miss it.
 
 ## Finding teeth
 It can find the teeth for a setting's wanted ratio, without changing a module or the distance between any two shafts.
@@ -36,7 +36,7 @@ It can find the teeth for a setting's wanted ratio, without changing a module or
 Gears that meshes join together are a set, and change together. A set is left alone if it has a kept gear, or if another setting with a wanted ratio drives through it. A search of over a million combinations is refused, so keep a gear to narrow it.
 
 ### Making room
-If nearer teeth would only collide, the list ends with one more offer. It's the best of those that hit nothing but walls, or the best of the rest if there are none. ↓ reaches it after the others, and if there are none, it's chosen from the start.
+If nearer teeth would only collide, the list ends with one more offer. It has the best such teeth that hit nothing but walls, or failing that, the best of the rest. ↓ reaches it after the others, and if there are none, it's chosen from the start.
 
     No room for 12:1. C.2 doesn't fit in the housing.
      20   60   18   72     12:1       12  exact
@@ -44,7 +44,7 @@ If nearer teeth would only collide, the list ends with one more offer. It's the 
 
 Enter takes its teeth, and moves each wall outward by the fewest whole millimeters that put all of the offer's gears inside it. A tip may touch a wall, and no wall moves for any other part. The lower left corner stays at 0, 0, so when the left or the bottom wall moves, every shaft's x or y goes up by as much. One `u` brings back the teeth, the housing and the shafts' places.
 
-It shows no housing if it can't be taken. That's when a length or a coordinate would pass 100 m, or when one of its gears would hit a gear or a shaft, or be too small for its own shaft, which no wall can mend, and which the line then names. Enter says why and changes nothing, and the list stays open.
+It shows no housing if it can't be taken. That's when a length or a coordinate would pass 100 m, or when one of its gears would hit a gear or a shaft, or be too small for its own shaft. No wall can mend such a collision, so the line names it. Enter then says why and changes nothing, and the list stays open.
 
 ## What's proved
 The proofs are about the calls that return, so they don't rule out a panic. They stop at the numbers: the words and the drawing that show those are only tested.
