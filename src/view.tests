@@ -1,25 +1,8 @@
-// A Session runs the view with no terminal.
 import ./design { Design, Setting }
 import ./dots { Ink }
 import ./geometry { Housing, Point }
 import ./samples { add_shaft, example, gearbox, pair, reducer, twin_pairs }
-
-const left = "\x1b[D"
-const right = "\x1b[C"
-const up = "\x1b[A"
-const down = "\x1b[B"
-const shift_tab = "\x1b[Z"
-
-fn render(edit session: ui.Session, edit app: App) -> Text {
-  session.render((edit provider) => with ui.View = edit provider { show(edit app) }).text()
-}
-
-// Returns the text on the screen after these keys are typed.
-fn screen_after(take design: Design, keys: Str, columns: Int = 80) -> Text {
-  var app = App(design), session = ui.Session.new((columns, 24))
-  session.send_keys(keys, uses_alt: false)
-  render(edit session, edit app)
-}
+import ./screens { Screen, app_after, down, frame_after, left, right, screen_after, shift_tab, up }
 
 test "an empty sketch says how to begin" {
   expect screen_after(Design.new(), "").contains("Press s to add a shaft")
@@ -70,7 +53,7 @@ test "a released gear shows a speed of its own" {
 }
 
 test "the shaft's panel shows that its gear is kept" {
-  screen = screen_after(Design.from_json(three_speed), "\t]k")
+  screen = screen_after(example(), "\t]k")
   expect screen.contains("This gear is kept") and screen.contains("Gear speed")
   expect not screen_after(gearbox(), each("", "k]", "kk")).contains("kept")
 }
@@ -108,9 +91,7 @@ test "that line names the first such setting, in a lock's color, and gives way t
     for plane in [1, 2] { design.toggle_engaged(1, plane, setting) }
   }
 
-  var app = App(design), session = ui.Session.new((80, 24))
-  frame = session.render((edit provider) => with ui.View = edit provider { show(edit app) })
-  line = frame.runs()[22][0]
+  line = frame_after(design, "").runs()[22][0]
   expect line.text.trim_end() == "Nothing collides, but something is locked in 3rd."
   expect line.style == Ink.locked.style
   expect screen_after(design, "h180\r").lines()[22] == "Collision: B.1 doesn't fit in the housing."
@@ -129,14 +110,13 @@ test "any keys work on any design, at any size" (
   columns: u8,
   rows: u8,
 ) {
-  var app = App(design), session = ui.Session.new((columns % 100, rows % 30))
+  var screen = Screen(design, columns % 100, rows % 30)
   for command in pressed.first_items(20) {
-    commands.press(edit app, command)
-    forms.submit(edit app)
+    commands.press(edit screen.app, command)
+    forms.submit(edit screen.app)
   }
 
-  frame = session.render((edit provider) => with ui.View = edit provider { show(edit app) })
-  expect frame.rows == rows % 30
+  expect screen.frame().rows == rows % 30
 }
 
 test "r shows the ratio table, which scrolls both ways, until Esc" {
@@ -147,15 +127,13 @@ test "r shows the ratio table, which scrolls both ways, until Esc" {
   expect screen_after(gearbox(), "rX{right}\x1b") == screen_after(gearbox(), "")
 }
 
-const three_speed: [u8] = embed "../examples/three-speed.json"
-
 test "a page that fits doesn't scroll sideways" {
-  (design, key) = (Design.from_json(three_speed), each("r", "?"))
+  (design, key) = (example(), each("r", "?"))
   expect screen_after(design, key + right.repeat(30), 120) == screen_after(design, key, 120)
 }
 
 test "a wide page stops at its end, and one press moves it back" {
-  (design, keys) = (Design.from_json(three_speed), "r" + right.repeat(30))
+  (design, keys) = (example(), "r" + right.repeat(30))
   expect screen_after(design, keys, 60).contains("at 1000 rpm.")
   expect screen_after(design, keys + left, 60) != screen_after(design, keys, 60)
 }
@@ -170,31 +148,30 @@ test "a page scrolls each way just while something is hidden there" (
   // This name takes more columns than it has characters, and fewer than it has bytes.
   var design = gearbox()
   design.add_setting(Setting { name: "x" + "歯≈".repeat(name_size % 16) })
-  var app = App(design), session = ui.Session.new((50, 30))
-  session.send_keys(if is_help { "?" } else { "r" })
-  var screen = render(edit session, edit app)
+  var screen = Screen(design, 50, 30)
+  var shown = screen.frame(if is_help { "?" } else { "r" }).text()
   start = if is_help { "│q quits." } else { "│Ratios," }
 
   for event in events.first_items(12) {
     match event {
-      :left => session.send_keys(left)
-      :right => session.send_keys(right)
-      :hold_right => session.send_keys(right.repeat(20))
-      :resize(columns) => session.resize((24 + columns % 120, 30))
+      :left => screen.session.send_keys(left)
+      :right => screen.session.send_keys(right)
+      :hold_right => screen.session.send_keys(right.repeat(20))
+      :resize(columns) => screen.session.resize((24 + columns % 120, 30))
     }
 
     // Every row is in view, and one that's cut off ends in an ellipsis.
-    before = replace(edit screen, render(edit session, edit app))
+    before = replace(edit shown, screen.frame().text())
     match event {
-      :left => { expect (screen != before) == not before.contains(start) }
-      :right => { expect (screen != before) == before.contains("…") }
-      :hold_right => { expect not screen.contains("…") }
+      :left => { expect (shown != before) == not before.contains(start) }
+      :right => { expect (shown != before) == before.contains("…") }
+      :hold_right => { expect not shown.contains("…") }
       :resize(_) => {}
     }
 
     // If the start is hidden, some row reaches the column before the scrollbar.
-    expect screen.contains(start)
-      or screen.lines().any(line => line.ends_with(" │") and not line.ends_with("  │"))
+    expect shown.contains(start)
+      or shown.lines().any(line => line.ends_with(" │") and not line.ends_with("  │"))
   }
 }
 
@@ -227,13 +204,6 @@ test "w lists the present ratio and the ten best offers" {
     ]
   expect page_after(example(), third + "w\tyes\r")[2..4]
     == ["29 43 -43:29 ≈-1.483 ≈4.338% low", "31 41 -41:31 ≈-1.323 ≈14.672% low now"]
-}
-
-fn app_after(take design: Design, keys: Str) -> App {
-  var app = App(design), session = ui.Session.new((80, 24))
-  session.send_keys(keys, uses_alt: false)
-  _ = render(edit session, edit app)
-  app
 }
 
 fn ratios_after(take design: Design, keys: Str) -> List<Text> {
@@ -306,10 +276,7 @@ const to_last = "w\r" + down.repeat(10)
 
 // Returns the lines that are highlighted, with single spaces.
 fn chosen_after(take design: Design, keys: Str) -> List<Text> {
-  var app = App(design), session = ui.Session.new((80, 24))
-  session.send_keys(keys, uses_alt: false)
-  frame = session.render((edit provider) => with ui.View = edit provider { show(edit app) })
-  ui.highlighted_text(frame).lines().map(line => line.words().list().join(" "))
+  ui.highlighted_text(frame_after(design, keys)).lines().map(line => line.words().list().join(" "))
 }
 
 // Returns the housing, and then each shaft's place and teeth, once the list has closed.
@@ -481,11 +448,10 @@ test "all of a wide last offer can be read by scrolling" {
 }
 
 test "the ratio table, the keys page and the list of offers say that the design isn't saved" {
-  var app = App(example()), session = ui.Session.new((80, 24))
-  app.save_problem = "the disk is full"
-  session.send_keys(each("r", "?", "w\r"))
-  expect render(edit session, edit app).contains("Not saved: the disk is full")
-  expect app.page is not none
+  var screen = Screen(example())
+  screen.app.save_problem = "the disk is full"
+  expect screen.frame(each("r", "?", "w\r")).text().contains("Not saved: the disk is full")
+  expect screen.app.page is not none
 }
 
 test "whatever is open, the screen says \"Not saved\" just while that's so" (
@@ -493,12 +459,12 @@ test "whatever is open, the screen says \"Not saved\" just while that's so" (
   submits_forms: Bool,
   is_saved: Bool,
 ) {
-  var app = App(example()), session = ui.Session.new((80, 24))
-  if not is_saved { app.save_problem = "the disk is full" }
+  var screen = Screen(example())
+  if not is_saved { screen.app.save_problem = "the disk is full" }
   for command in pressed.first_items(8) {
-    (app.page, app.form) = (none, none)
-    commands.press(edit app, command)
-    if submits_forms { forms.submit(edit app) }
-    expect render(edit session, edit app).contains("Not saved: the disk is full") == not is_saved
+    (screen.app.page, screen.app.form) = (none, none)
+    commands.press(edit screen.app, command)
+    if submits_forms { forms.submit(edit screen.app) }
+    expect screen.frame().text().contains("Not saved: the disk is full") == not is_saved
   }
 }
