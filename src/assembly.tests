@@ -1,15 +1,6 @@
 import ./geometry { Mm }
 import ./samples { add_shaft, gearbox }
-
-fn shown(motions: [Motion]) -> Text {
-  texts = motions.map(motion => match motion {
-    :driven(speed) => speed.text()
-    :idle(_) => "idle"
-    :locked => "locked"
-  })
-
-  texts.join(" ")
-}
+import ./train { shown }
 
 fn run(design: Design, setting: Size) -> Running { Assembly(design).run(design.settings[setting]) }
 

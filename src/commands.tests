@@ -1,5 +1,5 @@
 import ./geometry { Coordinate }
-import ./samples { gearbox }
+import ./samples { example, gearbox }
 
 // Presses keys whose names are separated by spaces.
 fn after(take design: Design, keys: Str) -> App {
@@ -15,6 +15,8 @@ fn after(take design: Design, keys: Str) -> App {
 }
 
 fn center(app: App) -> Point { (app.shaft() else panic("there's a shaft")).center }
+
+fn at(x: Coordinate, y: Coordinate) -> Point { Point { x, y } }
 
 test "no two commands share a key" {
   expect Set.of(Command.all.map(command => Text(command.key))).size == Command.all.size
@@ -44,73 +46,66 @@ test "arrows snap, unless that's turned off" {
   expect center(after(gearbox(), "tab f . right")).x == 140
 }
 
-const three_speed: [u8] = embed "../examples/three-speed.json"
-
 test "after a tooth more or fewer, an arrow nudges the example back into mesh" {
   (keys, distance) = each(("+ tab right", 73), ("- tab left", 71))
-  [a, b, _] = after(Design.from_json(three_speed), keys).design().shafts else panic("it has three")
+  [a, b, _] = after(example(), keys).design().shafts else panic("it has three")
   expect a.center.distance_to(b.center) == Length(distance)
   expect a.wheel(a.gears[0]).meshes_with(b.wheel(b.gears[0]))
 }
 
-// Returns where B goes from x, y. With 18 teeth on A.1, all three pairs mesh 72 mm from A.
-fn move_in_box(teeth: Teeth, x: Coordinate, y: Coordinate, arrows: Str) -> Point {
+// A is at 60, 80 and B is at x, y, with these teeth on their planes. With 72 teeth in all, a pair
+// meshes 72 mm from A.
+fn a_and_b(a: [Teeth?], b: [Teeth?], x: Coordinate, y: Coordinate) -> Design {
   var design = Design.new()
-  samples.add_shaft(edit design, 60, 80, [teeth, 24, 31])
-  samples.add_shaft(edit design, x, y, [54, 48, 41])
-  center(after(design, "tab {arrows}"))
-}
-
-test move_in_box {
-  19, 132, 80, "right"      => Point { x: 133, y: 80 }
-  17, 132, 80, "left"       => Point { x: 131, y: 80 }
-  17, 132, 80, "left right" => Point { x: 132, y: 80 }
-  19, 132.5, 80, "right"    => Point { x: 133, y: 80 }
-  19, 60, 152, "up"         => Point { x: 60, y: 153 }
-  19, 140, 80, "left"       => Point { x: 132, y: 80 }
-  18, 132, 80, "right"      => Point { x: 140, y: 80 }
-  19, 132, 80, "f right"    => Point { x: 135, y: 80 }
-}
-
-// Returns where B is after each arrow. A is at 60, 80, and `keys` are pressed first.
-fn path_of_b(a: [Teeth?], b: [Teeth?], from: Point, keys: Str, arrows: Str) -> List<Point> {
-  var design = Design.new(), pressed = "tab {keys}"
   samples.add_shaft(edit design, 60, 80, a)
-  samples.add_shaft(edit design, from.x, from.y, b)
-  arrows.words().map(arrow => {
-    pressed += " {arrow}"
-    center(after(design, pressed))
-  })
+  samples.add_shaft(edit design, x, y, b)
+  design
 }
 
-// The same, in README.md's two-speed box with a tooth more on B.1.
-fn path_in_box(keys: Str, arrows: Str) -> List<Point> {
-  path_of_b([18, 31], [55, 41], Point { x: 132, y: 80 }, keys, arrows)
+// Returns where B is after these keys.
+fn b_after(take design: Design, keys: Str) -> Point { center(after(design, "tab {keys}")) }
+
+// With 18 teeth on A.1, all three pairs mesh at once.
+fn three_pairs(teeth: Teeth, x: Coordinate, y: Coordinate) -> Design {
+  a_and_b([teeth, 24, 31], [54, 48, 41], x, y)
 }
 
-test "a held arrow goes straight through a box whose pairs are a tooth apart" {
-  path = path_in_box(". .", "left ".repeat(8))
+test b_after {
+  three_pairs(19, 132, 80), "right"      => at(133, 80)
+  three_pairs(17, 132, 80), "left"       => at(131, 80)
+  three_pairs(17, 132, 80), "left right" => at(132, 80)
+  three_pairs(19, 132.5, 80), "right"    => at(133, 80)
+  three_pairs(19, 60, 152), "up"         => at(60, 153)
+  three_pairs(19, 140, 80), "left"       => at(132, 80)
+  three_pairs(18, 132, 80), "right"      => at(140, 80)
+  three_pairs(19, 132, 80), "f right"    => at(135, 80)
+}
+
+// The second pair is in mesh, and the first would be with B a millimeter further from A.
+fn a_tooth_apart() -> Design { a_and_b([18, 31], [55, 41], 132, 80) }
+
+test "a held arrow goes straight through two pairs that are a tooth apart" {
+  path = List.filled_by(8, done => b_after(a_tooth_apart(), ". ." + " left".repeat(done + 1)))
   expect path.map(place => place.x) == [100, 80, 60, 40, 20, -12, -13, -40]
   expect path.all(place => place.y == 80)
 }
 
 test "a shaft slides on, and doesn't trade its mesh for one that's barely ahead" {
-  expect path_in_box(". .", "up up")
-    == [Point { x: 130.337, y: 99.538 }, Point { x: 123.456, y: 116.087 }]
+  expect b_after(a_tooth_apart(), ". . up") == at(130.337, 99.538)
+  expect b_after(a_tooth_apart(), ". . up up") == at(123.456, 116.087)
 }
 
 test "a short press may give up a mesh if it goes straight" {
-  expect path_in_box("", "right") == [Point { x: 133, y: 80 }]
-  expect center(after(Design.from_json(three_speed), "+ tab right")) == Point { x: 133, y: 80 }
+  expect b_after(a_tooth_apart(), "right") == at(133, 80)
+  expect center(after(example(), "+ tab right")) == at(133, 80)
 }
 
-test "a ring offers no place just for being a hair ahead" {
-  expect path_of_b([18], [54], Point { x: 131, y: 80 }, ". .", "left") == [Point { x: 100, y: 80 }]
+test "a ring has no place just for being a hair ahead" {
+  expect b_after(a_and_b([18], [54], 131, 80), ". . left") == at(100, 80)
 }
 
 test "a short press may go aside if it gains a mesh and gives none up" {
-  expect path_of_b([18], [54], Point { x: 124, y: 112 }, "", "right")
-    == [Point { x: 124.596, y: 111.801 }]
+  expect b_after(a_and_b([18], [54], 124, 112), "right") == at(124.596, 111.801)
 }
 
 test "an idler pulls straight out from between its neighbors" {
@@ -123,10 +118,10 @@ test "an idler pulls straight out from between its neighbors" {
 
 test "a short place that isn't allowed doesn't make a press skip its grid point" {
   // Two gears would mesh at 116.759, 124.3, but the shaft would give up the third.
-  expect move_in_box(19, 116, 126.829, "right") == Point { x: 117.547, y: 124.915 }
+  expect b_after(three_pairs(19, 116, 126.829), "right") == at(117.547, 124.915)
 
   // The only place within 50 mm of the second grid point is a slide of 8.4 mm.
-  expect move_in_box(18, 1, 121.267, ". . . left") == Point { x: -50, y: 121.267 }
+  expect b_after(three_pairs(18, 1, 121.267), ". . . left") == at(-50, 121.267)
 }
 
 test "at the finest steps, an arrow finds two meshes between rings that only just miss" {
@@ -174,8 +169,6 @@ fn compound_idler(a: Point, b: Point, c: Point, others: [Point]) -> Design {
   design.give_role(2, :output)
   design
 }
-
-fn at(x: Coordinate, y: Coordinate) -> Point { Point { x, y } }
 
 test "m doesn't take two gears out of mesh for a place where one has three partners" {
   others = [at(300, 60), at(420, 60), at(360, 120)]
@@ -261,8 +254,8 @@ test "a kept gear can be edited, and stays kept" {
 }
 
 test "an older file opens with no gear kept, and the mark is saved" {
-  expect kept(App(Design.from_json(three_speed))).is_empty()
-  saved = after(Design.from_json(three_speed), "k").design().to_json()
+  expect kept(App(example())).is_empty()
+  saved = after(example(), "k").design().to_json()
   expect kept(App(Design.from_json(saved))) == ["A.1"]
 }
 

@@ -1,4 +1,4 @@
-// The ticket's rules for offers, done the slow and obvious way, and small layouts to try them on.
+// NOTES.md's rules for offers, done the slow and obvious way, and small layouts to try them on.
 // It solves the whole design again for each combination, and shares no code with the search.
 import random
 import ./assembly { Mesh, Part }

@@ -31,6 +31,7 @@ pub fn want(edit design: Design, setting: Size, ratio: Amount?) {
 const three_speed: [u8] = embed "../examples/three-speed.json"
 
 // Its settings are 1st, 2nd, 3rd, Reverse and Neutral, and all but the last have a wanted ratio.
+// Its file is older than the mark for a kept gear, and a test relies on that.
 pub fn example() -> Design { Design.from_json(three_speed) }
 
 // Two stages, from A through B to C.

@@ -203,7 +203,7 @@ test "a jump goes to the nearest stub in line where more gears mesh" (x: Near, y
   expect next_mesh(design, 0) == if is_in_mesh { none } else { nearest }
 }
 
-test "each jump makes more gears mesh" {
+test "an idler jumps into mesh with one neighbor, then with both, and then stays" {
   var design = gearbox()
   design.move_shaft(2, Point { x: 20, y: 150 })
   for meshes in [3, 4] {
