@@ -3,14 +3,12 @@
 is outside the working folder, since only the built program is held to package.stet's limits."""
 import json
 import os
-import pty
-import select
 import signal
 import subprocess
-import termios
 from pathlib import Path
 
-program = os.environ["PROGRAM"]
+from sessions import Session, program
+
 design = {
     "housing": {"width": 240, "height": 160},
     "input_rpm": 1000,
@@ -20,43 +18,25 @@ design = {
 theirs = json.dumps(design, indent=4)
 
 
-def wait_for(terminal, text):
-    seen = b""
-    while text.encode() not in seen:
-        assert select.select([terminal], [], [], 60)[0], (text, seen.decode(errors="replace"))
-        seen += os.read(terminal, 65536)
-
-
 def start_unsaved(path):
     """Returns a session that has three new shafts, and whose file has been re-indented."""
     path.write_text(json.dumps(design))
-    child, terminal = pty.fork()
-    if child == 0:
-        termios.tcsetwinsize(0, (24, 80))
-        for number in signal.SIGHUP, signal.SIGINT, signal.SIGQUIT:
-            signal.signal(number, signal.SIG_DFL)  # The script may have been started ignoring it.
-        os.execl(program, "geartrain", str(path))
-
-    wait_for(terminal, "q quit")
+    session = Session(path)
     path.write_text(theirs)
-    os.write(terminal, b"sss")
-    wait_for(terminal, "Not saved")
-    return child, terminal
+    session.press(b"sss")
+    session.wait_for("Not saved")
+    return session
 
 
-def end(child, terminal, way):
+def end(session, way):
     """Returns the exit code, or minus the signal that ended the program."""
+    if way == "close":
+        return session.close()
     if isinstance(way, bytes):
-        os.write(terminal, way)
-    elif way != "close":
-        os.kill(child, way)
-    try:
-        while way != "close" and os.read(terminal, 65536):
-            pass
-    except OSError:
-        pass  # Linux reports the end of a terminal's output as an error.
-    os.close(terminal)
-    return os.waitstatus_to_exitcode(os.waitpid(child, 0)[1])
+        session.press(way)
+    else:
+        os.kill(session.child, way)
+    return session.wait_for_end()
 
 
 signals = [signal.SIGHUP, signal.SIGINT, signal.SIGQUIT, signal.SIGTERM]
@@ -71,7 +51,7 @@ os.chdir("elsewhere")
 # A name is taken even by a link that leads nowhere.
 os.symlink(Path("missing").absolute(), f"{path}.rescue")
 for number, (way, expected) in enumerate(ways, 2):
-    code = end(*start_unsaved(path), way)
+    code = end(start_unsaved(path), way)
     assert code == expected, (way, code)
     rescued = Path(f"{path}.rescue{number}")
     assert len(json.loads(rescued.read_text())["shafts"]) == 3, way

@@ -3,10 +3,8 @@
 up to ten shafts and ten settings. Each has to take under two seconds of the processor's time, even
 in a housing so small that only the last offer is left, and is then taken."""
 import json
-import os
-import pty
-import select
-import termios
+
+from sessions import Session
 
 
 def box(places, rows, wanted, output=-1):
@@ -79,33 +77,16 @@ cases = {
 }
 
 
-def wait_for(terminal, text):
-    seen = b""
-    while text.encode() not in seen:
-        assert select.select([terminal], [], [], 60)[0], (text, seen.decode(errors="replace"))
-        seen += os.read(terminal, 65536)
-
-
 def seconds_to_list(design, keys=b""):
     with open("box.json", "w") as file:
         json.dump(design, file)
-    child, terminal = pty.fork()
-    if child == 0:
-        termios.tcsetwinsize(0, (24, 80))
-        os.execl(os.environ["PROGRAM"], "geartrain", "box.json")
-
-    wait_for(terminal, "q quit")
-    os.write(terminal, b"w\r")
-    wait_for(terminal, "Enter take")
-    os.write(terminal, keys + b"qq")
-    try:
-        while os.read(terminal, 65536):
-            pass
-    except OSError:
-        pass  # Linux reports the end of a terminal's output as an error.
-    _, status, usage = os.wait4(child, 0)
-    assert status == 0, status
-    return usage.ru_utime + usage.ru_stime
+    session = Session("box.json")
+    session.press(b"w\r")
+    session.wait_for("Enter take")
+    session.press(keys + b"qq")
+    code = session.wait_for_end()
+    assert code == 0, code
+    return session.seconds
 
 
 def seconds_to_make_room(design):
