@@ -200,6 +200,16 @@ test "a run of moves is undone as one" {
   expect center(app) == Point { x: 132, y: 80 } and app.design().shafts[1].is_stub
 }
 
+test "an arrow stops at the edge of the sketchpad, and that's no step of undo" {
+  var design = Design.new()
+  design.add_shaft(at(99_995, 80))
+  once = each("right", "f right")
+  expect center(after(design, once)) == at(100_000, 80)
+  app = after(design, "{once} right")
+  expect center(app) == at(100_000, 80) and app.notice == "That's the edge of the sketchpad."
+  expect center(after(design, "{once} right u")) == at(99_995, 80)
+}
+
 test "undo brings back a deleted shaft, and selects it" {
   expect after(gearbox(), "shift+tab X").selected.shaft == 1
   app = after(gearbox(), "shift+tab X tab u")

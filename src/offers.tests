@@ -1,7 +1,7 @@
 import random
 import extra/term_ui as ui
 import ./choices { Rules }
-import ./design { Design }
+import ./design { Design, Setting }
 import ./geometry { Housing, Mm, Point }
 import ./model
 import ./samples { add_shaft, example, pair, reducer, twin_pairs, want }
@@ -46,6 +46,23 @@ test "Enter takes the chosen offer as one step of undo, and Esc takes none" {
   expect ratios_after(example(), list + "{down}\x1bw\r\r")[2] == "-11:7"
   expect screen_after(example(), list + each("\ru", "{down}\x1b", "Xkq"))
     == screen_after(example(), third)
+}
+
+test "an offer may change the ratio of a setting that has no wanted ratio" {
+  var design = Design.new()
+  design.housing = Housing { width: 400, height: 300 }
+  add_shaft(edit design, 60, 150, [20])
+  add_shaft(edit design, 140, 150, [60, 20, 45])
+  add_shaft(edit design, 230, 150, [none, 70, 45])
+  design.give_role(2, :output)
+  design.add_setting(Setting { name: "2nd" })
+  for setting in 0..2 { design.toggle_clutch(2, setting + 2, setting) }
+  want(edit design, 0, 12)
+
+  second = "w\r{down}"
+  expect chosen_after(design, second)[0].starts_with("19 61 19 71 ")
+  expect ratios_after(design, second + "\r") == ["4331:361", "61:19"]
+  expect ratios_after(design, second + "\ru") == ["21:2", "3:1"]
 }
 
 test "the present teeth are no step of undo, and an empty list has nothing to take" {
@@ -241,6 +258,15 @@ test "the last offer is one that can be taken, though nearer teeth hit a shaft" 
   expect layout_after(under_a_shaft(), to_last + "\r")
     == ["140 × 106 mm", "35, 41: 21", "95, 41: 39", "95, 88:"]
   expect screen_after(under_a_shaft(), to_last + "\r").contains("Nothing collides")
+}
+
+test "teeth that hit only walls are the last offer, even if their housing would pass 100 m" {
+  var design = pair(Housing { width: 100_000, height: 100 }, 99_905, 50, 2)
+  add_shaft(edit design, 99_965, 97, [])
+  design.rename_shaft(2, "D")
+  expect chosen_after(design, to_last)
+    == ["No room for -13:7. B.1 doesn't fit in the housing.", "21 39 -13:7 ≈-1.857 ≈7.143% low"]
+  expect_refused(design, to_last, "The housing would be more than 100 m across.")
 }
 
 test "a last offer that can't be taken names what blocks it" {

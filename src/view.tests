@@ -1,7 +1,7 @@
 import ./design { Design, Setting }
 import ./dots { Ink }
 import ./samples { add_shaft, example, gearbox }
-import ./screens { Screen, app_after, frame_after, left, right, screen_after, shift_tab }
+import ./screens { Screen, app_after, down, frame_after, left, right, screen_after, shift_tab }
 
 test "an empty sketch says how to begin" {
   expect screen_after(Design.new(), "").contains("Press s to add a shaft")
@@ -124,6 +124,25 @@ test "r shows the ratio table, which scrolls both ways, until Esc" {
   expect not screen_after(gearbox(), "r{right}", 60).contains("│2nd")
   expect screen_after(gearbox(), "r\x1b[F").contains("it all fits in 240 × 160 mm")
   expect screen_after(gearbox(), "rX{right}\x1b") == screen_after(gearbox(), "")
+}
+
+test "r, ?, q and Esc each close any page, and leave the screen as it was" {
+  var screen = Screen(example())
+  before = screen.frame().runs()
+  expect screen.frame(each("r", "?", "w\r{down}")).runs() != before and screen.app.page is not none
+  expect screen.frame(each("r", "?", "q", "\x1b")).runs() == before
+  expect not screen.session.has_quit()
+}
+
+test "the zoom, the plane and the step stop at their ends, and none is a step of undo" {
+  var screen = Screen(example())
+  first = screen.frame().runs()
+  expect screen.frame("zz").runs() != first
+  for keys in ["ZZ", "Z", "["] { expect screen.frame(keys).runs() == first }
+  expect screen.frame(",".repeat(6)).text().contains("snap 0.01 mm")
+  expect screen.frame(".".repeat(11)).text().contains("snap 1000 mm")
+  expect screen.frame("f").text().contains("free 1000 mm")
+  expect screen.frame("u").text().contains("There's nothing to undo.")
 }
 
 test "a page that fits doesn't scroll sideways" {
