@@ -3,10 +3,11 @@
 import extra/tui
 import ./assembly { Running }
 import ./choices { Rules }
-import ./design { Design, Gear, Refusal, Setting, Shaft }
+import ./design { Design, Gear, Setting, Shaft }
 import ./forms { Form }
 import ./geometry { Length, Plane }
 import ./offers { Listing }
+import ./refusal { Refusal }
 import ./study { Study }
 
 pub data Selection { shaft: Size = 0, plane: Plane = 1, setting: Size = 0 }
@@ -15,9 +16,6 @@ pub data Selection { shaft: Size = 0, plane: Plane = 1, setting: Size = 0 }
 pub type Zoom = Int where 0 <= it <= 20
 
 data Version { design: Frozen<Design>, selected: Selection }
-
-// Says why something that the user asked for can't be done.
-pub data Complaint { message: Text }
 
 // Text that fills the screen until it's closed. Its longest line takes `width` columns, and
 // `column` is how far it's scrolled sideways.
@@ -71,9 +69,7 @@ pub fn App.running(self) -> read Running {
 // This is none only while there are no shafts.
 pub fn App.shaft(self) -> read Shaft? { @design().shafts.get(@selected.shaft) }
 
-pub fn App.needed_shaft(self) -> read Shaft {
-  @shaft() else fail Complaint { message: "There's no shaft yet. Press s to add one." }
-}
+pub fn App.needed_shaft(self) -> read Shaft { @shaft() else fail Refusal.no_shaft }
 
 pub fn App.gear(self) -> read Gear? { (try @shaft()).gear_on(@selected.plane) }
 
@@ -91,7 +87,7 @@ fn App.show(edit self, take design: Design) {
 // Every change to the design goes through here. One that's refused partway changes nothing.
 pub fn App.change(edit self, joins_last: Bool = false, apply: fn(edit Design) fails Refusal) {
   var design = copy @design()
-  apply(edit design) catch refusal { fail Complaint { message: refusal.message } }
+  apply(edit design)
   if design == @design() { return }
 
   if not joins_last { @past.push(@version()) }
@@ -105,13 +101,13 @@ fn App.restore(edit self, version: Version) {
 }
 
 pub fn App.undo(edit self) {
-  version = @past.pop() else fail Complaint { message: "There's nothing to undo." }
+  version = @past.pop() else fail Refusal.nothing_to_undo
   @future.push(@version())
   @restore(version)
 }
 
 pub fn App.redo(edit self) {
-  version = @future.pop() else fail Complaint { message: "There's nothing to redo." }
+  version = @future.pop() else fail Refusal.nothing_to_redo
   @past.push(@version())
   @restore(version)
 }

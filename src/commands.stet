@@ -1,9 +1,10 @@
 // What each key does to the sketch.
 import unicode
-import ./app { App, Complaint, Page, Zoom }
-import ./design { Design, Refusal }
-import ./forms
+import ./app { App, Page, Zoom }
+import ./design { Design }
+import ./forms { InvalidValue }
 import ./geometry { Housing, Length, Plane, Point, Teeth }
+import ./refusal { Refusal }
 import ./report
 import ./snap { Direction }
 
@@ -55,7 +56,7 @@ const steps: List<Length> = [0.01, 0.1, 0.5, 1, 2, 5, 10, 20, 50, 100, 1000]
 pub fn press(edit app: App, command: Command) {
   app.notice.clear()
   was_moving = replace(edit app.is_moving, false)
-  perform(edit app, command, was_moving) catch complaint { app.notice = complaint.message }
+  perform(edit app, command, was_moving) catch reason { app.notice = "{reason}" }
 }
 
 fn perform(edit app: App, command: Command, was_moving: Bool) {
@@ -163,21 +164,19 @@ fn move_shaft(edit app: App, direction: Direction, was_moving: Bool) {
     snap.step_on_grid(app.design().shafts[shaft].center, direction, app.step)
   }
 
-  center = found else fail Complaint { message: "That's the edge of the sketchpad." }
+  center = found else fail Refusal.at_edge
   app.change(was_moving, (edit design) => design.move_shaft(shaft, center))
   app.is_moving = true
 }
 
 fn jump(edit app: App) {
-  center = snap.next_mesh(app.design(), selected_shaft(app))
-    else fail Complaint { message: "There's no better place for this shaft's gears to mesh." }
+  center = snap.next_mesh(app.design(), selected_shaft(app)) else fail Refusal.no_better_place
   change_shaft(edit app, (edit design, shaft) => design.move_shaft(shaft, center))
 }
 
 fn add_teeth(edit app: App, count: Int) {
-  gear = app.gear() else fail Complaint { message: Refusal.no_gear.message }
-  teeth = Teeth.of(gear.teeth + count)
-    else fail Complaint { message: "Teeth has to be {forms.Field.teeth.hint}." }
+  gear = app.gear() else fail Refusal.no_gear
+  teeth = Teeth.of(gear.teeth + count) else fail InvalidValue { field: :teeth }
   tooth_size = gear.tooth_size
   change_gear(
     edit app,

@@ -1,6 +1,7 @@
 // What the engineer has sketched, and the changes that she can make to it.
 import json { Json }
 import ./geometry { Coordinate, Growth, Housing, Length, Mm, Plane, Point, Teeth, ToothSize, Wheel }
+import ./refusal { Refusal }
 
 pub type Name = Text where it.size > 0, "can't be empty"
 
@@ -83,16 +84,6 @@ pub Design is Json { is_saved = true }
 fn Gear.names_only(self, settings: [Setting]) -> Bool {
   clutch = @clutch else return true
   clutch.engaged_in.all(name => settings.any(setting => setting.name == name))
-}
-
-pub table Refusal | message: Str {
-  name_taken      | "That name is taken."
-  plane_taken     | "This shaft already has a gear on that plane."
-  no_gear         | "This shaft has no gear on this plane."
-  no_clutch       | "This gear is fixed to its shaft, so there's no clutch to engage."
-  last_setting    | "A design needs at least one setting."
-  too_large       | "The housing would be more than 100 m across."
-  too_far         | "A shaft's x or y would be more than 100 m."
 }
 
 pub fn Design.new() -> Design {

@@ -1,12 +1,13 @@
-// The forms in which exact values are typed: what each one offers, and what it does with the
+// The forms in which exact values are typed: what each one starts with, and what it does with the
 // answers.
-import ./app { App, Complaint }
+import ./app { App }
 import ./choices { Rules }
 import ./design { Amount, Name, Setting, Shaft }
 import ./geometry {
   Coordinate, Housing, Length, Mm, Plane, Point, Teeth, ToothSize, Wheel, decimal_text,
 }
 import ./offers
+import ./search
 
 pub table Field | label: Str      | hint: Str {
   name          | "Name"          | "some text"
@@ -24,15 +25,22 @@ pub table Field | label: Str      | hint: Str {
   hunting_teeth | "Hunting teeth" | "yes or no"
 }
 
-// A field that nothing is typed in keeps the value that it offers.
-pub data Entry { field: Field, offered: Text, typed: Text = "" }
+// A value isn't one that the field's hint allows.
+pub data InvalidValue { field: Field }
+
+pub InvalidValue is Shown {
+  fn text(self) -> Text { "{@field.label} has to be {@field.hint}." }
+}
+
+// A field that nothing is typed in keeps its preset value.
+pub data Entry { field: Field, preset: Text, typed: Text = "" }
 
 pub type Subject = shaft | new_gear | gear | new_setting | setting | housing | search
 
 pub data Form { subject: Subject, title: Text, entries: List<Entry>, problem: Text = "" }
 
-fn form_of(subject: Subject, title: Str, offers: [(Field, Text)]) -> Form {
-  Form { subject, title, entries: offers.map(((field, offered)) => Entry { field, offered }) }
+fn form_of(subject: Subject, title: Str, presets: [(Field, Text)]) -> Form {
+  Form { subject, title, entries: presets.map(((field, preset)) => Entry { field, preset }) }
 }
 
 pub fn for_shaft(app: App) -> Form {
@@ -67,7 +75,7 @@ fn suggested_gear(app: App, shaft: Shaft) -> (Teeth, ToothSize) {
   (20, nearest.tooth_size)
 }
 
-// Offers the selected gear, or a new one if the shaft has none on this plane.
+// The form is for the selected gear, or for a new one if the shaft has none on this plane.
 pub fn for_gear(app: App) -> Form {
   shaft = app.needed_shaft()
   plane = app.selected.plane
@@ -121,7 +129,8 @@ pub fn for_housing(app: App) -> Form {
 }
 
 pub fn for_search(app: App) -> Form {
-  offers.check_setting(app)
+  // If there's nothing to search for, that's refused before any question is asked.
+  _ = search.Problem(app.study(), app.selected.setting)
   form_of(:search, "Find teeth for {app.setting().name}", [
     (:fewest_teeth, "{app.rules.fewest_teeth}"),
     (:hunting_teeth, if app.rules.is_hunting { "yes" } else { "no" }),
@@ -130,12 +139,12 @@ pub fn for_search(app: App) -> Form {
 
 fn Form.answer(self, field: Field) -> Str {
   entry = @entries.first_where(entry => entry.field == field) else panic("the form has that field")
-  if entry.typed.is_blank() { entry.offered } else { entry.typed.trim() }
+  if entry.typed.is_blank() { entry.preset } else { entry.typed.trim() }
 }
 
-// Returns the field's value, or complains with what it should have been.
+// Returns the field's value, or fails if it isn't valid.
 fn Form.read<T: Owned>(self, field: Field, parse: fn(Str) -> T?) -> T {
-  parse(@answer(field)) else fail Complaint { message: "{field.label} has to be {field.hint}." }
+  parse(@answer(field)) else fail InvalidValue { field }
 }
 
 fn Form.coordinate(self, field: Field) -> Coordinate {
@@ -214,6 +223,7 @@ fn apply(edit app: App, form: Form) {
       app.change((edit design) => (design.housing, design.input_rpm) = (housing, rpm))
     }
     :search => {
+      // The answers are stored first, so that they outlast a search that's refused.
       app.rules = form.rules()
       offers.show(edit app)
     }
@@ -223,5 +233,5 @@ fn apply(edit app: App, form: Form) {
 // Applies the open form and closes it. If an answer won't do, it stays open and says why.
 pub fn submit(edit app: App) {
   form = app.form.take() else return
-  apply(edit app, form) catch complaint { app.form = Form { ..form, problem: complaint.message } }
+  apply(edit app, form) catch reason { app.form = Form { ..form, problem: "{reason}" } }
 }

@@ -11,7 +11,7 @@ fn answered(take app: App, take form: Form, answers: [Str]) -> App {
 
 fn problem(app: App) -> Text { app.form?.problem else "" }
 
-fn offers(form: Form) -> List<Text> { form.entries.map(entry => entry.offered) }
+fn presets(form: Form) -> List<Text> { form.entries.map(entry => entry.preset) }
 
 test "a form that's left blank changes nothing" (design: Design) {
   app = App(design)
@@ -24,7 +24,7 @@ test "a shaft gets an exact place, a size and a name" {
   app = App(gearbox())
   changed = answered(app, for_shaft(app), [" -1.125", "", "20", "Main "])
   expect changed.form is none
-  expect offers(for_shaft(changed)) == ["-1.125", "80", "20", "Main"]
+  expect presets(for_shaft(changed)) == ["-1.125", "80", "20", "Main"]
 }
 
 test "a form that's refused stays open, and applies none of its answers" {
@@ -86,30 +86,30 @@ test "every field takes exactly the numbers that its hint allows" {
 test "a gear can go to a free plane, and stays selected" {
   app = App(gearbox())
   expect problem(answered(app, for_gear(app), ["", "", "2"])).contains("already has a gear")
-  expect offers(for_gear(answered(app, for_gear(app), ["36", "1", "5"]))) == ["36", "1", "5"]
+  expect presets(for_gear(answered(app, for_gear(app), ["36", "1", "5"]))) == ["36", "1", "5"]
 }
 
 test "the housing and the input's speed can be changed" {
   app = App(gearbox())
-  expect offers(for_housing(answered(app, for_housing(app), ["200", "150.5", "1450"])))
+  expect presets(for_housing(answered(app, for_housing(app), ["200", "150.5", "1450"])))
     == ["200", "150.5", "1450"]
 }
 
-test "a new gear is offered the teeth that would mesh with the nearest, if any would" {
+test "a new gear starts with the teeth that would mesh with the nearest, if any would" {
   (x, teeth) = each((Mm(60), "55"), (59.995, "55"), (60.4, "20"))
   var design = Design.new()
   add_shaft(edit design, x, 0, [])
   add_shaft(edit design, 0, 0, [25])
   design.size_gear(1, 1, 25, 1.5)
   app = App(design)
-  expect offers(for_gear(app)) == [teeth, "1.5"]
-  expect offers(for_gear(answered(app, for_gear(app), []))) == [teeth, "1.5", "1"]
+  expect presets(for_gear(app)) == [teeth, "1.5"]
+  expect presets(for_gear(answered(app, for_gear(app), []))) == [teeth, "1.5", "1"]
 }
 
-test "a new setting is offered the next ordinal, and is selected" {
+test "a new setting starts with the next ordinal, and is selected" {
   app = App(gearbox())
   added = answered(app, for_new_setting(app), [])
-  expect added.selected.setting == 4 and offers(for_setting(added)) == ["3rd", "none"]
+  expect added.selected.setting == 4 and presets(for_setting(added)) == ["3rd", "none"]
   expect [4, 11, 12, 13, 21, 112].map(number => ordinal(number))
     == ["4th", "11th", "12th", "13th", "21st", "112th"]
 }
@@ -117,28 +117,29 @@ test "a new setting is offered the next ordinal, and is selected" {
 test "a wanted ratio can be set and cleared" {
   app = App(gearbox())
   wanted = answered(app, for_setting(app), ["Low", "3.25"])
-  expect offers(for_setting(wanted)) == ["Low", "3.25"]
-  expect offers(for_setting(answered(wanted, for_setting(wanted), ["", "none"]))) == ["Low", "none"]
+  expect presets(for_setting(wanted)) == ["Low", "3.25"]
+  expect presets(for_setting(answered(wanted, for_setting(wanted), ["", "none"])))
+    == ["Low", "none"]
   expect problem(answered(app, for_setting(app), ["", "0"])).starts_with("Wanted ratio")
   expect problem(answered(app, for_setting(app), ["2nd"])) == "That name is taken."
 }
 
-test "the search starts with 17 and no, and then offers the last answers that would do" {
+test "the search starts with 17 and no, and then with the last answers that would do" {
   app = App(example())
-  expect offers(for_search(app)) == ["17", "no"]
+  expect presets(for_search(app)) == ["17", "no"]
   searched = answered(app, for_search(app), ["12", "yes"])
-  expect searched.page is not none and offers(for_search(searched)) == ["12", "yes"]
+  expect searched.page is not none and presets(for_search(searched)) == ["12", "yes"]
 
   expect problem(answered(app, for_search(app), ["2"]))
     == "Fewest teeth has to be a whole number from 3 to 10000."
   refused = answered(app, for_search(app), ["12", "maybe"])
   expect problem(refused) == "Hunting teeth has to be yes or no."
-  expect refused.page is none and offers(for_search(refused)) == ["17", "no"]
+  expect refused.page is none and presets(for_search(refused)) == ["17", "no"]
 }
 
 test "a search that's too large suggests k, and its answers are kept for the next try" {
   app = App(three_stages())
   refused = answered(app, for_search(app), ["16"])
   expect problem(refused).ends_with("keep a gear with k.") and refused.page is none
-  expect offers(for_search(refused)) == ["16", "no"]
+  expect presets(for_search(refused)) == ["16", "no"]
 }

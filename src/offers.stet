@@ -1,6 +1,6 @@
 // The page that lists the offers, and taking one of them.
 import unicode
-import ./app { App, Complaint, Page }
+import ./app { App, Page }
 import ./design { Amount }
 import ./fraction { Fraction }
 import ./geometry { Growth, decimal_text }
@@ -27,13 +27,6 @@ fn listed(found: Findings) -> List<Offer> {
 
 pub fn Listing.count(self) -> Size {
   @findings.offers.size + if @findings.cramped is none { 0 } else { 1 }
-}
-
-// Complains if there's nothing to search for in the selected setting.
-pub fn check_setting(app: App) {
-  _ = search.Problem(app.study(), app.selected.setting) catch refusal {
-    fail Complaint { message: refusal.message }
-  }
 }
 
 fn ratio_cells(ratio: Fraction, wanted: Amount) -> List<Text> {
@@ -70,10 +63,7 @@ fn cramped_line(tried: Study, gears: [Size], offer: Offer) -> Text {
 // Searches the selected setting, and shows what's found.
 pub fn show(edit app: App) {
   study = app.study()
-  found = search.find(study, app.selected.setting, app.rules) catch refusal {
-    fail Complaint { message: refusal.message }
-  }
-
+  found = search.find(study, app.selected.setting, app.rules)
   var lines: List<Text> = [
     "Present ratio: {ratio_cells(found.present, found.wanted).join("  ")}",
     "",

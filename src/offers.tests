@@ -4,6 +4,7 @@ import ./choices { Rules }
 import ./design { Design, Setting }
 import ./geometry { Housing, Mm, Point }
 import ./model
+import ./refusal { Refusal }
 import ./samples { add_shaft, example, pair, reducer, twin_pairs, want }
 import ./screens { app_after, down, frame_after, right, screen_after, up }
 
@@ -337,7 +338,7 @@ fn compare_drawn(seed: u64) -> Growth? {
     after = app.page?.listing else panic("the list stays open")
     (_, some(collision)) = after.problem.cut_text("wouldn't help. ") else panic("it says why")
     expect page.lines.any(line => line.starts_with("No room for ") and line.ends_with(collision))
-    expect app.undo() fails Complaint { .. }
+    expect app.undo() fails Refusal.nothing_to_undo
     return none
   }
 

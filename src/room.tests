@@ -1,4 +1,5 @@
-import ./design { Design, Refusal }
+import ./design { Design }
+import ./refusal { Refusal }
 import ./samples { add_shaft, reducer }
 
 // The reducer's gears are A.1, B.1, B.2 and C.2, in that order.

@@ -5,18 +5,12 @@ import ./design { Amount }
 import ./formulas { Formula }
 import ./fraction { Fraction }
 import ./geometry { Teeth, Wheel }
+import ./refusal { Refusal }
 import ./sets { GearSet }
 import ./study { Study }
 
 const max_combinations = 1_000_000
 const max_offers = 10
-
-pub table Refusal | message: Str {
-  no_wanted_ratio | "This setting has no wanted ratio. Press A to give it one."
-  no_ratio        | "This setting has no ratio to improve, since it's locked or doesn't drive."
-  no_open_set     | "No set is open: each has a kept gear, or another wanted ratio depends on it."
-  too_many        | "That's over a million combinations. Press Esc, and keep a gear with k."
-}
 
 // What there is to search for in one setting.
 pub type Problem { ratio: Fraction, wanted: Amount, open: List<GearSet> }

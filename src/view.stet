@@ -86,7 +86,7 @@ fn form_dialog(edit app: App) {
     for edit entry in form.entries {
       ui.row(() => {
         ui.label("{entry.field.label}", width: :fixed(16))
-        if ui.text_input(entry.field.name, edit entry.typed, entry.offered) { is_submitted = true }
+        if ui.text_input(entry.field.name, edit entry.typed, entry.preset) { is_submitted = true }
       })
     }
 
