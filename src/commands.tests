@@ -1,5 +1,6 @@
 import ./geometry { Coordinate }
 import ./samples { example, gearbox }
+import ./wording { gear_name, ratio_text }
 
 // Presses keys whose names are separated by spaces.
 fn after(take design: Design, keys: Str) -> App {
@@ -247,7 +248,7 @@ fn kept(app: App) -> List<Text> {
   List
     .filled_by(gears.size, at => at)
     .filter(at => gears[at].gear.is_kept)
-    .map(at => app.study().gear_name(at))
+    .map(at => gear_name(app.study(), at))
 }
 
 test "k keeps the selected gear or lets it go, and can be undone" {
@@ -269,7 +270,7 @@ test "an older file opens with no gear kept, and the mark is saved" {
   expect kept(App(Design.from_json(saved))) == ["A.1"]
 }
 
-fn ratio(app: App) -> Text { app.study().ratio(app.selected.setting).text() }
+fn ratio(app: App) -> Text { ratio_text(app.study().ratio(app.selected.setting)) }
 
 test "Space and b go round the settings" {
   expect ratio(after(gearbox(), "space")) == "-41:31"

@@ -1,9 +1,10 @@
 import ./design { Design }
 import ./samples { add_shaft, example, reducer, twin_pairs, want }
+import ./wording { gear_name }
 
 fn Formula.text(self, study: Study) -> Text {
-  above = @above.map(gear => study.gear_name(gear)).join(" ")
-  "{above} / {@below.map(gear => study.gear_name(gear)).join(" ")}"
+  above = @above.map(gear => gear_name(study, gear)).join(" ")
+  "{above} / {@below.map(gear => gear_name(study, gear)).join(" ")}"
 }
 
 fn ratio(design: Design, setting: Size) -> Text {

@@ -6,6 +6,7 @@ import ./collisions { Collision }
 import ./design { Design, Number, Setting }
 import ./geometry { Housing, Mm, Point, Teeth }
 import ./study { Study }
+import ./wording { ratio_text }
 
 // With module 2, many pairs of these are a whole number of teeth apart. Two shafts can be in line.
 const spots = [(0, 0), (24, 0), (48, 0), (0, 18), (24, 18), (48, 18), (0, 0), (24, 36)]
@@ -212,7 +213,7 @@ fn trial(teeth: Map<Size, Teeth>, was: Study, is_hunting: Bool) -> Trial? {
     bottom: wanted.units * bottom,
     change: gears.sum(gear => (teeth[gear] - mounted[gear].gear.teeth).abs()),
     teeth: gears.map(gear => teeth[gear]),
-    ratio: now.ratio(0).text(),
+    ratio: ratio_text(now.ratio(0)),
     collisions: now.collisions.filter(it => gears.any(gear => it.involves(:gear(gear)))),
   }
 }

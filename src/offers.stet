@@ -7,7 +7,8 @@ import ./geometry { Growth, decimal_text }
 import ./refit
 import ./room { Room }
 import ./search { Findings, Offer }
-import ./study { Ratio, Study, off_by_text }
+import ./study { Study }
+import ./wording { collision_text, gear_name, off_by_text, ratio_text }
 
 // The offers are on a page's lines from `first_line` on. Each has one line, except that the cramped
 // offer, which comes last, has all the rest.
@@ -30,13 +31,13 @@ pub fn Listing.count(self) -> Size {
 }
 
 fn ratio_cells(ratio: Fraction, wanted: Amount) -> List<Text> {
-  [Ratio.exact(ratio).text(), ratio.decimal_text(), off_by_text(ratio, wanted)]
+  [ratio_text(:exact(ratio)), ratio.decimal_text(), off_by_text(ratio, wanted)]
 }
 
 // Returns a heading, and then a line for each offer.
 fn table_lines(study: Study, found: Findings) -> List<Text> {
   present = found.gears.map(gear => study.assembly.gears[gear].gear.teeth)
-  var heading = found.gears.map(gear => study.gear_name(gear))
+  var heading = found.gears.map(gear => gear_name(study, gear))
   heading += ["Ratio", "Decimal", "Off by"]
   rows = listed(found).map(offer => {
     var cells = offer.teeth.map(teeth => "{teeth}") + ratio_cells(offer.ratio, found.wanted)
@@ -54,7 +55,7 @@ fn cramped_line(tried: Study, gears: [Size], offer: Offer) -> Text {
   collision = room.blocker(tried, gears)
     else tried.collisions.first_where(it => gears.any(gear => it.involves(:gear(gear))))
     else panic("those teeth collide")
-  line = "No room for {Ratio.exact(offer.ratio).text()}. {tried.collision_text(collision)}"
+  line = "No room for {ratio_text(:exact(offer.ratio))}. {collision_text(tried, collision)}"
 
   // This replaces any control characters in a name.
   unicode.format_table([[line]], []).trim_suffix("\n")

@@ -7,6 +7,7 @@ import ./model
 import ./refusal { Refusal }
 import ./samples { add_shaft, example, pair, reducer, twin_pairs, want }
 import ./screens { app_after, down, frame_after, right, screen_after, up }
+import ./wording { collision_text, ratio_text }
 
 // Returns the lines inside a page's border, with single spaces and no blank ones.
 fn page_after(take design: Design, keys: Str) -> List<Text> {
@@ -37,7 +38,7 @@ test "w lists the present ratio and the ten best offers" {
 fn ratios_after(take design: Design, keys: Str) -> List<Text> {
   app = app_after(design, keys)
   expect app.page is none and app.form is none
-  List.filled_by(app.design().settings.size, setting => app.study().ratio(setting).text())
+  List.filled_by(app.design().settings.size, setting => ratio_text(app.study().ratio(setting)))
 }
 
 test "Enter takes the chosen offer as one step of undo, and Esc takes none" {
@@ -191,7 +192,7 @@ test "a wall moves by whole millimeters, and not for a part outside the open set
   expect layout_after(design, to_last + "\r")
     == ["302.5 × 160 mm", "60, 80: 20", "140, 80: 60 20", "230, 80: 70", "20, 200:"]
   study = app_after(design, to_last + "\r").study()
-  expect study.collisions.map(it => study.collision_text(it))
+  expect study.collisions.map(it => collision_text(study, it))
     == ["Shaft D doesn't fit in the housing."]
 }
 

@@ -8,8 +8,10 @@ import ./design { Gear, Setting }
 import ./dots { Ink }
 import ./geometry { Plane, decimal_text }
 import ./plan
-import ./study { speed_text }
 import ./train { Motion }
+import ./wording {
+  collision_text, conflict_text, gear_name, off_by_text, ratio_text, rpm_text, speed_text,
+}
 
 const muted = Style { dim: true }
 
@@ -27,7 +29,7 @@ pub fn settings(app: App, max_rows: Size) {
       ui.row(gap: 1, () => {
         ui.label(all[at].name, Style { reverse: at == app.selected.setting }, width: :fixed(8))
         ui.label(
-          ratio.text(),
+          ratio_text(ratio),
           if ratio is :locked { Ink.locked.style } else { Style {} },
           width: :fill,
         )
@@ -36,8 +38,9 @@ pub fn settings(app: App, max_rows: Size) {
     }
 
     if app.setting().wanted_ratio is some(wanted) {
-      miss = app.study().miss_text(app.selected.setting).map(text => ": {text}") else ""
-      ui.label("Wanted {decimal_text(wanted)}{miss}", muted)
+      ratio = app.study().ratio(app.selected.setting)
+      off_by = if ratio is :exact(exact) { ": {off_by_text(exact, wanted)}" } else { "" }
+      ui.label("Wanted {decimal_text(wanted)}{off_by}", muted)
     }
   })
 }
@@ -59,7 +62,7 @@ fn gear_details(app: App, at: Size) {
   if gear.is_kept { ui.label("This gear is kept") }
   partners = assembly.meshes
     .filter(mesh => mesh.a == at or mesh.b == at)
-    .map(mesh => app.study().gear_name(if mesh.a == at { mesh.b } else { mesh.a }))
+    .map(mesh => gear_name(app.study(), if mesh.a == at { mesh.b } else { mesh.a }))
   ui.label(if partners.is_empty() { "Not in mesh" } else { "Meshes with {partners.join(", ")}" })
 
   motion = app.running().gears[at]
@@ -147,7 +150,7 @@ fn draw_shaft_table(edit frame: Frame, app: App) {
   }))
 
   left += put_column(edit frame, left, "rpm", shown.map(at => Run {
-    text: app.study().rpm_text(motions[at]),
+    text: rpm_text(app.study(), motions[at]),
   }))
 
   columns = max((frame.columns - left) / plane_width, 0)
@@ -182,9 +185,9 @@ pub fn problem(app: App) {
   count = conflicts.size + found.size
   more = if count > 1 { "[1 of {count}] " } else { "" }
   if conflicts.first() is some(conflict) {
-    ui.text("{more}Locked: {app.study().conflict_text(conflict)}", Ink.locked.style)
+    ui.text("{more}Locked: {conflict_text(app.study(), conflict)}", Ink.locked.style)
   } else if found.first() is some(collision) {
-    ui.text("{more}Collision: {app.study().collision_text(collision)}", Ink.collision.style)
+    ui.text("{more}Collision: {collision_text(app.study(), collision)}", Ink.collision.style)
   } else if app.study().runs.find_where(run => not run.conflicts.is_empty()) is some(at) {
     name = app.design().settings[at].name
     ui.text("Nothing collides, but something is locked in {name}.", Ink.locked.style)

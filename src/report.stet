@@ -1,7 +1,11 @@
 // The ratio table, as plain text for the screen or a printer.
 import unicode
 import ./geometry { decimal_text }
-import ./study { Study, speed_text }
+import ./study { Study }
+import ./wording {
+  collision_text, conflict_text, engaged_text, gear_name, off_by_text, ratio_text, rpm_text,
+  speed_text,
+}
 
 fn ratio_rows(study: Study) -> List<List<Text>> {
   design = study.design()
@@ -14,12 +18,16 @@ fn ratio_rows(study: Study) -> List<List<Text>> {
     output = design.find_role(:output)
     rows.push([
       setting.name,
-      study.engaged_text(at),
-      ratio.text(),
+      engaged_text(study, at),
+      ratio_text(ratio),
       if ratio is :exact(exact) { exact.decimal_text() } else { "" },
-      output.map(shaft => study.rpm_text(study.runs[at].shafts[shaft])) else "",
+      output.map(shaft => rpm_text(study, study.runs[at].shafts[shaft])) else "",
       setting.wanted_ratio.map(wanted => decimal_text(wanted)) else "",
-      study.miss_text(at) else "",
+      if ratio is :exact(exact) and setting.wanted_ratio is some(wanted) {
+        off_by_text(exact, wanted)
+      } else {
+        ""
+      },
     ])
   }
 
@@ -43,7 +51,7 @@ fn mesh_rows(study: Study) -> List<List<Text>> {
   for mesh in study.assembly.meshes {
     (a, b) = (study.assembly.gears[mesh.a].wheel, study.assembly.gears[mesh.b].wheel)
     rows.push([
-      "{study.gear_name(mesh.a)} {study.gear_name(mesh.b)}",
+      "{gear_name(study, mesh.a)} {gear_name(study, mesh.b)}",
       "{a.teeth}:{b.teeth}",
       decimal_text(a.tooth_size),
       "{decimal_text(a.mesh_distance(b))} mm",
@@ -57,12 +65,12 @@ fn problem_rows(study: Study) -> List<List<Text>> {
   var problems = List<Text>()
   for at, setting in study.design().settings {
     for conflict in study.runs[at].conflicts {
-      problems.push("Locked in {setting.name}: {study.conflict_text(conflict)}")
+      problems.push("Locked in {setting.name}: {conflict_text(study, conflict)}")
     }
   }
 
   for collision in study.collisions {
-    problems.push("Collision: {study.collision_text(collision)}")
+    problems.push("Collision: {collision_text(study, collision)}")
   }
 
   if study.collisions.is_empty() {

@@ -102,3 +102,13 @@ test "a setting's lines are its own, and say so if any of its parts is locked" (
     expect lines.any(words => words[0] == "Locked") == (running.shafts + running.gears).has(:locked)
   }
 }
+
+test "a ratio is compared with the one that's wanted, whichever way it turns" {
+  var design = gearbox()
+  design.replace_setting(0, Setting { name: "1st", wanted_ratio: 3 })
+  design.replace_setting(1, Setting { name: "2nd", wanted_ratio: 1.3 })
+  design.replace_setting(2, Setting { name: "Reverse", wanted_ratio: 3.2 })
+  design.replace_setting(3, Setting { name: "Neutral", wanted_ratio: 1 })
+  expect ratio_rows(Study(design)).map(row => row[6])
+    == ["Off by", "exact", "≈1.737% high", "6.25% low", ""]
+}

@@ -3,6 +3,7 @@ import ./collisions { Collision, is_real }
 import ./design { can_grow }
 import ./geometry { Disc, Growth, Housing, is_grown, is_least_growth }
 import ./study { Study }
+import ./wording { collision_text }
 
 pub type Room =
   | found(Growth, Housing)  // How far the walls move, and the housing that they then make.
@@ -46,7 +47,7 @@ pub fn find(study: Study, gears: [Size]) -> Room {
       })
 
   if blocker(study, gears) is some(collision) {
-    return :refused("A larger housing wouldn't help. {study.collision_text(collision)}")
+    return :refused("A larger housing wouldn't help. {collision_text(study, collision)}")
   }
 
   var design = copy study.design()

@@ -3,12 +3,12 @@ import ./design { Design, Setting }
 import ./model
 import ./refit
 import ./samples { add_shaft, example, layshaft_box, reducer, three_stages, twin_pairs, want }
-import ./study { Ratio }
+import ./wording { ratio_text }
 
 const hunting = Rules { is_hunting: true }
 
 fn Offer.text(self) -> Text {
-  "{@teeth.map(teeth => "{teeth}").join(" ")} = {Ratio.exact(@ratio).text()}"
+  "{@teeth.map(teeth => "{teeth}").join(" ")} = {ratio_text(:exact(@ratio))}"
 }
 
 fn offers(design: Design, setting: Size = 0, rules: Rules = Rules {}) -> List<Text> {

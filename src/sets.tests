@@ -1,11 +1,12 @@
 import ./design { Design }
 import ./samples { add_shaft, example, layshaft_box, reducer, twin_pairs, want }
+import ./wording { gear_name }
 
 // Returns the names of each open set's gears.
 fn open(design: Design, setting: Size = 0) -> List<Text> {
   study = Study(design)
   find_open(study, setting)
-    .map(set => set.members.map(member => study.gear_name(member.gear)).sorted().join(" "))
+    .map(set => set.members.map(member => gear_name(study, member.gear)).sorted().join(" "))
 }
 
 test "a set is a pair, or a row with idlers" {

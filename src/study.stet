@@ -1,10 +1,9 @@
-// All that follows from a design, worked out once, and the words for it.
+// All that follows from a design, worked out once. The words for it are in wording.stet.
 import ./assembly { Assembly, Running }
 import ./collisions { Collision }
-import ./design { Amount, Design, Role, Setting }
+import ./design { Design, Role, Setting }
 import ./fraction { Fraction }
-import ./geometry { decimal_text }
-import ./train { Conflict, Link, Motion, Spin }
+import ./train { Link, Motion, Spin }
 
 part proofs/study
 
@@ -104,89 +103,5 @@ pub fn Study.ratio(self, setting: Size) -> Ratio {
     }
     :idle(_) => :neutral
     :locked => :locked
-  }
-}
-
-pub fn Ratio.text(self) -> Text {
-  match self {
-    :exact(ratio) => "{ratio.numerator.decimal()}:{ratio.denominator.decimal()}"
-    :neutral => "neutral"
-    :locked => "LOCKED"
-    :no_input => "no input"
-    :no_output => "no output"
-  }
-}
-
-// Returns how far the ratio's size is from the one that's wanted, as in "2.5% high".
-pub fn off_by_text(ratio: Fraction, wanted: Amount) -> Text {
-  percent = ratio.abs().scaled(100_000, wanted.units).plus(-100)
-  if percent.numerator.is_zero() { return "exact" }
-  "{percent.abs().decimal_text()}% {if percent.is_negative() { "low" } else { "high" }}"
-}
-
-pub fn Study.miss_text(self, setting: Size) -> Text? {
-  wanted = try @design().settings[setting].wanted_ratio
-  :exact(ratio) = @ratio(setting) else return none
-  off_by_text(ratio, wanted)
-}
-
-pub fn speed_text(motion: Motion) -> Text {
-  match motion {
-    :driven(speed) => speed.text()
-    :idle(_) => "idle"
-    :locked => "LOCKED"
-  }
-}
-
-pub fn Study.rpm_text(self, motion: Motion) -> Text {
-  :driven(speed) = motion else return ""
-  speed.scaled(@design().input_rpm.units, 1000).decimal_text()
-}
-
-// A gear is named for its shaft and its plane, as in "B.2".
-pub fn Study.gear_name(self, gear: Size) -> Text {
-  mounted = @assembly.gears[gear]
-  "{@shaft_name(mounted.shaft)}.{mounted.gear.plane}"
-}
-
-pub fn Study.engaged_text(self, setting: Size) -> Text {
-  var names = List<Text>()
-  for at, mounted in @assembly.gears {
-    if mounted.gear.clutch is not none and mounted.gear.is_held(@design().settings[setting]) {
-      names.push(@gear_name(at))
-    }
-  }
-
-  names.join(" ")
-}
-
-fn Study.shaft_name(self, shaft: Size) -> Str { @design().shafts[shaft].name }
-
-fn Study.body_name(self, body: Size) -> Text {
-  match @assembly.part_of(body) {
-    :shaft(shaft) => "shaft {@shaft_name(shaft)}"
-    :gear(gear) => "gear {@gear_name(gear)}"
-  }
-}
-
-pub fn Study.conflict_text(self, conflict: Conflict) -> Text {
-  "A loop turns {@body_name(conflict.link.b)} both {conflict.one.text()} and "
-    + "{conflict.other.text()} for each turn of {@body_name(conflict.start)}."
-}
-
-fn Study.why_not_in_mesh(self, first: Size, second: Size) -> Text {
-  (a, b) = (@assembly.gears[first].wheel, @assembly.gears[second].wheel)
-  if not a.matches(b) { return "their tooth sizes differ" }
-  "they mesh at {decimal_text(a.mesh_distance(b))} mm, not {decimal_text(a.center.distance_to(b.center))}"
-}
-
-pub fn Study.collision_text(self, collision: Collision) -> Text {
-  match collision {
-    :gears(a, b) => "{@gear_name(a)} hits {@gear_name(b)}: {@why_not_in_mesh(a, b)}."
-    :gear_and_shaft(gear, shaft) => "{@gear_name(gear)} hits shaft {@shaft_name(shaft)}."
-    :shafts(a, b) => "Shaft {@shaft_name(a)} hits shaft {@shaft_name(b)}."
-    :gear_and_wall(gear) => "{@gear_name(gear)} doesn't fit in the housing."
-    :shaft_and_wall(shaft) => "Shaft {@shaft_name(shaft)} doesn't fit in the housing."
-    :bore(gear) => "{@gear_name(gear)} is too small for its shaft."
   }
 }

@@ -46,6 +46,10 @@ test "a gearbox is sketched from nothing" {
   expect screen.contains("Nothing collides, and nothing is locked.")
 }
 
+test "a setting with no ratio shows the one that's wanted, and isn't off by anything" {
+  expect screen_after(gearbox(), "bA\t1\r").contains("│Wanted 1  ")
+}
+
 test "a released gear shows a speed of its own" {
   screen = screen_after(gearbox(), "\t]")
   expect screen.contains("41 teeth, module 2, released") and screen.contains("Gear speed ↺ -31/41")
