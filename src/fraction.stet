@@ -42,6 +42,17 @@ pub fn Fraction.scaled(self, times: Int, over: Positive) -> Fraction {
   lowest_terms(@numerator.mul_int(times), @denominator.mul_int(over))
 }
 
+// A decimal is stored as a whole number of units, so 1.25 with three places is 1250 / 10³.
+pub fn Fraction.times_decimal<D: Decimal>(self, number: D) -> Fraction {
+  @scaled(number.units, (10).pow(D.places))
+}
+
+pub fn Fraction.over_decimal<D: Decimal>(self, number: D) -> Fraction {
+  require number.units > 0
+
+  @scaled((10).pow(D.places), number.units)
+}
+
 fn product(factors: [Positive]) -> Integer {
   claim result.value() > 0
 

@@ -36,3 +36,10 @@ test "a decimal says when it was rounded" {
   expect of(1, 2000).decimal_text() == "≈0.001"
   expect of(1, 3000).decimal_text() == "≈0.000"
 }
+
+type Hundredths = Decimal(2)
+
+test "a fraction is multiplied or divided by a decimal exactly" {
+  expect Fraction.whole(3).times_decimal(Hundredths(-1.25)).text() == "-15/4"
+  expect Fraction.whole(3).over_decimal(Hundredths(1.25)).text() == "12/5"
+}

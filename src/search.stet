@@ -138,7 +138,7 @@ fn Problem.gears(self, assembly: Assembly) -> List<Size> {
 
 fn Problem.offer(self, entry: Entry) -> Offer {
   sign = if @ratio.is_negative() { -1 } else { 1 }
-  Offer { teeth: entry.teeth, ratio: entry.share.scaled(sign * @wanted.units, 1000) }
+  Offer { teeth: entry.teeth, ratio: entry.share.times_decimal(@wanted * sign) }
 }
 
 pub fn find(study: Study, setting: Size, rules: Rules) -> Findings {
@@ -158,7 +158,7 @@ pub fn find(study: Study, setting: Size, rules: Rules) -> Findings {
   formula = formulas.of_ratio(study, setting, sets)
   var search = Search { gears, wheels: study.assembly.wheels() }
   without_sets = formula.value(search.wheels).inverse() else panic("no gear has 0 teeth")
-  share = problem.ratio.abs().times(without_sets).scaled(1000, problem.wanted.units)
+  share = problem.ratio.abs().times(without_sets).over_decimal(problem.wanted)
   search.try_all(plan(study, sets, formula, rules), share, 0, :clear)
 
   colliding = search.hitting_walls + search.blocked

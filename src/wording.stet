@@ -18,7 +18,7 @@ pub fn ratio_text(ratio: Ratio) -> Text {
 
 // Returns how far the ratio's size is from the one that's wanted, as in "2.5% high".
 pub fn off_by_text(ratio: Fraction, wanted: Amount) -> Text {
-  percent = ratio.abs().scaled(100_000, wanted.units).plus(-100)
+  percent = ratio.abs().over_decimal(wanted).plus(-1).times(Fraction.whole(100))
   if percent.numerator.is_zero() { return "exact" }
   "{percent.abs().decimal_text()}% {if percent.is_negative() { "low" } else { "high" }}"
 }
@@ -33,7 +33,7 @@ pub fn speed_text(motion: Motion) -> Text {
 
 pub fn rpm_text(study: Study, motion: Motion) -> Text {
   :driven(speed) = motion else return ""
-  speed.scaled(study.design().input_rpm.units, 1000).decimal_text()
+  speed.times_decimal(study.design().input_rpm).decimal_text()
 }
 
 // A gear is named for its shaft and its plane, as in "B.2".
