@@ -58,18 +58,17 @@ pub fn neighbors_of(set: GearSet, assembly: Assembly) -> List<Neighbors> {
   found
 }
 
-pub type Contact = clear | collision | new_mesh
-
-// A new mesh outranks a collision, since more room wouldn't mend it.
-pub fn contact(neighbors: [Neighbors], wheels: [Wheel]) -> Contact {
-  var found: Contact = :clear
+// Returns how the gears fit among their neighbors, or none if two of them would mesh. That rules
+// the teeth out even as the last offer, since an offer adds no mesh.
+pub fn fit_among(neighbors: [Neighbors], wheels: [Wheel]) -> Fit? {
+  var fit: Fit = :clear
   for pair in neighbors {
     (own, other) = (wheels[pair.own], wheels[pair.other])
-    if own.meshes_with(other) { return :new_mesh }
-    if collisions.gears_collide(own, other) { found = :collision }
+    if own.meshes_with(other) { return none }
+    if collisions.gears_collide(own, other) { fit = :blocked }
   }
 
-  found
+  fit
 }
 
 pub fn put_teeth(edit wheels: [Wheel], set: GearSet, teeth: [Teeth]) {
@@ -80,8 +79,11 @@ fn hunts(mesh: Mesh, wheels: [Wheel]) -> Bool {
   wheels[mesh.a].teeth.gcd(wheels[mesh.b].teeth) == 1
 }
 
-// Returns how the set's wheels fit among the shafts and the walls.
-fn fit_of(set: GearSet, wheels: [Wheel], assembly: Assembly) -> Fit {
+// Returns how the set's wheels fit among their neighbors, the shafts and the walls, or none if
+// they'd add a mesh.
+fn fit_of(set: GearSet, neighbors: [Neighbors], wheels: [Wheel], assembly: Assembly) -> Fit? {
+  if (try fit_among(neighbors, wheels)) is :blocked { return :blocked }
+
   design = assembly.design
   clears_shafts = set.members.all(member => {
     collisions.clears_shafts(wheels[member.gear], assembly.gears[member.gear].shaft, design)
@@ -106,10 +108,7 @@ pub fn list(
     teeth = set.members.map(member => Teeth(member.teeth_at(shift)))
     put_teeth(edit wheels, set, teeth)
     if rules.is_hunting and not set.meshes.all(mesh => hunts(mesh, wheels)) { continue }
-    met = contact(neighbors, wheels)
-    if met is :new_mesh { continue }
-
-    fit: Fit = if met is :collision { :blocked } else { fit_of(set, wheels, assembly) }
+    fit = fit_of(set, neighbors, wheels, assembly) else continue
     found.push(Choice { teeth, change: shift.abs() * teeth.size, fit })
   }
 

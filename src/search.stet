@@ -75,57 +75,57 @@ fn plan(study: Study, sets: [GearSet], ratio: Formula, rules: Rules) -> List<Sta
   })
 }
 
-// `miss` is how far the ratio's size is from the wanted one, as a share of that.
-data Entry { miss: Fraction, change: Int, teeth: List<Teeth>, share: Fraction }
+// `share` is the ratio's size over the wanted one, and `off_by` is how far that is from 1.
+data Entry { teeth: List<Teeth>, share: Fraction, off_by: Fraction, change: Int }
 
-// Puts the entry in its place, in a ranking that has room for so many.
-fn rank(edit ranking: List<Entry>, room: Size, take entry: Entry, teeth: fn() -> List<Teeth>) {
-  var at = ranking.size
+// The best combinations so far, with the best first.
+type Ranking { max_size: Size, entries: List<Entry> = [] }
+
+// Most combinations aren't good enough to rank, so their teeth are only listed if they're needed.
+fn Ranking.add(edit self, take share: Fraction, change: Int, teeth: fn() -> List<Teeth>) {
+  off_by = share.plus(-1).abs()
+  var at = @entries.size
   while at > 0 {
-    above = ranking[at - 1]
-    order = (entry.miss.compare(above.miss), entry.change)
+    above = @entries[at - 1]
+    order = (off_by.compare(above.off_by), change)
     if order > (0, above.change) or order == (0, above.change) and teeth() > above.teeth { break }
     at -= 1
   }
 
-  if at == room { return }
-  entry.teeth = teeth()
-  ranking.insert(at, entry)
-  ranking.truncate(room)
+  if at == @max_size { return }
+  @entries.insert(at, Entry { teeth: teeth(), share, off_by, change })
+  @entries.truncate(@max_size)
 }
 
 type Search {
   gears: List<Size>,
   wheels: List<Wheel>,
-  clear: List<Entry> = [],
-  hitting_walls: List<Entry> = [],
-  blocked: List<Entry> = [],
+  clear: Ranking = Ranking { max_size: max_offers },
+  hitting_walls: Ranking = Ranking { max_size: 1 },
+  blocked: Ranking = Ranking { max_size: 1 },
 }
 
 // `share` is the ratio's size over the wanted one, without the factors of these stages.
 fn Search.try_all(edit self, stages: [Stage], take share: Fraction, change: Int, fit: Fit) {
   stage = stages.first() else {
-    entry = Entry { miss: share.plus(-1).abs(), change, teeth: [], share }
     edit ranking = match fit {
       :clear => @clear
       :hits_walls => @hitting_walls
       :blocked => @blocked
     }
 
-    room = if fit is :clear { max_offers } else { 1 }
-    return rank(edit ranking, room, entry, () => @gears.map(gear => @wheels[gear].teeth))
+    return ranking.add(share, change, () => @gears.map(gear => @wheels[gear].teeth))
   }
 
   for (choice, factor) in stage.choices {
     choices.put_teeth(edit @wheels, stage.set, choice.teeth)
     if not stage.loops.all(((formula, value)) => formula.value(@wheels).equals(value)) { continue }
-    met = choices.contact(stage.neighbors, @wheels)
-    if met is :new_mesh { continue }
+    among_sets = choices.fit_among(stage.neighbors, @wheels) else continue
     @try_all(
       stages[1..],
       share.times(factor),
       change + choice.change,
-      if met is :collision { :blocked } else { fit.or_worse(choice.fit) },
+      fit.or_worse(choice.fit).or_worse(among_sets),
     )
   }
 }
@@ -161,14 +161,14 @@ pub fn find(study: Study, setting: Size, rules: Rules) -> Findings {
   share = problem.ratio.abs().times(without_sets).over_decimal(problem.wanted)
   search.try_all(plan(study, sets, formula, rules), share, 0, :clear)
 
-  colliding = search.hitting_walls + search.blocked
+  colliding = search.hitting_walls.entries + search.blocked.entries
   cramped = colliding.first_where(entry => {
-    search.clear.all(offer => entry.miss.compare(offer.miss) < 0)
+    search.clear.entries.all(offer => entry.off_by.compare(offer.off_by) < 0)
   })
 
   Findings {
     ..nothing,
-    offers: search.clear.map(entry => problem.offer(entry)),
+    offers: search.clear.entries.map(entry => problem.offer(entry)),
     cramped: cramped.map(entry => problem.offer(entry)),
   }
 }
