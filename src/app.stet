@@ -17,19 +17,18 @@ pub type Zoom = Int where 0 <= it <= 20
 
 data Version { design: Frozen<Design>, selected: Selection }
 
-// Text that fills the screen until it's closed. Its longest line takes `width` columns, and
-// `column` is how far it's scrolled sideways.
-pub data Page {
-  title: Text,
-  lines: List<Text>,
-  width: Size,
-  column: Size = 0,
-  listing: Listing? = none,
+// Text that fills the screen until it's closed, with any offers below it. The longest line of
+// either takes `width` columns, and `column` is how far they're scrolled sideways.
+pub data Page { title: Text, lines: List<Text>, listing: Listing?, width: Size, column: Size = 0 }
+
+pub fn Page.new(title: Str, take lines: List<Text>, take listing: Listing? = none) -> Page {
+  listed = listing.map(it => it.items.flat_map(item => item.lines)) else []
+  width = (lines + listed).map(line => tui.display_width(line)).max() else 0
+  Page { title, lines, listing, width }
 }
 
-pub fn Page.new(title: Str, text: Str) -> Page {
-  lines = text.lines().map(line => Text(line))
-  Page { title, lines, width: lines.map(line => tui.display_width(line)).max() else 0 }
+pub fn Page.of_text(title: Str, text: Str) -> Page {
+  Page(title, text.lines().map(line => Text(line)))
 }
 
 pub type App {

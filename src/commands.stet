@@ -106,8 +106,8 @@ fn perform(edit app: App, command: Command, was_moving: Bool) {
     :zoom_out => app.zoom = Zoom.of(app.zoom - 1) else app.zoom
     :undo => app.undo()
     :redo => app.redo()
-    :show_table => app.page = Page("Ratio table", report.text(app.study()))
-    :show_help => app.page = Page("Keys", help_text())
+    :show_table => app.page = Page.of_text("Ratio table", report.text(app.study()))
+    :show_help => app.page = Page.of_text("Keys", help_text())
   }
 }
 

@@ -218,15 +218,15 @@ fn trial(teeth: Map<Size, Teeth>, was: Study, is_hunting: Bool) -> Trial? {
   }
 }
 
-// Returns the offers among these combinations, and the teeth for the line under the list.
+// Returns the offers among these combinations, and the last offer.
 pub fn best(tried: [Map<Size, Teeth>], study: Study, is_hunting: Bool) -> (List<Text>, Text?) {
   var trials = tried.filter_map(teeth => trial(teeth, study, is_hunting))
   trials.sort_with((a, b) => a.is_better(b))
   offers = trials.filter(it => it.collisions.is_empty())
   nearer = trials.filter(it => offers.all(offer => it.is_nearer(offer)))
-  cramped =
+  last_offer =
     nearer.first_where(it => it.collisions.all(hit => hit is :gear_and_wall(_))) else nearer.first()
-  (offers.first_items(10).map(offer => offer.text()), cramped.map(it => it.text()))
+  (offers.first_items(10).map(offer => offer.text()), last_offer.map(it => it.text()))
 }
 
 // Returns the design that taking these teeth as the last offer makes, or none if they'd still

@@ -3,91 +3,110 @@ import unicode
 import ./app { App, Page }
 import ./design { Amount }
 import ./fraction { Fraction }
-import ./geometry { Growth, decimal_text }
+import ./geometry { Growth, Teeth, decimal_text }
 import ./refit
-import ./room { Room }
+import ./room
 import ./search { Findings, Offer }
 import ./study { Study }
 import ./wording { collision_text, gear_name, off_by_text, ratio_text }
 
-// The offers are on a page's lines from `first_line` on. Each has one line, except that the cramped
-// offer, which comes last, has all the rest.
+// What Enter does with an offer.
+pub type Outcome =
+  | taken(Growth)  // Only the last offer moves any wall.
+  | refused(reason: Text)
+
+// An offer as it's listed.
+pub data Item { teeth: List<Teeth>, lines: List<Text>, outcome: Outcome }
+
+// The offers that can be chosen, which come below their page's own lines.
 pub data Listing {
-  findings: Findings,
-  first_line: Size,
-  // This is for the cramped offer, if there is one.
-  room: Room?,
+  // These are the gears that each item's teeth are for.
+  gears: List<Size>,
+  items: List<Item> where it.size > 0,
   chosen: Size = 0,
   // Says why Enter didn't take the chosen offer.
   problem: Text = "",
-}
-
-fn listed(found: Findings) -> List<Offer> {
-  if found.cramped is some(offer) { found.offers + [offer] } else { found.offers }
-}
-
-pub fn Listing.count(self) -> Size {
-  @findings.offers.size + if @findings.cramped is none { 0 } else { 1 }
 }
 
 fn ratio_cells(ratio: Fraction, wanted: Amount) -> List<Text> {
   [ratio_text(:exact(ratio)), ratio.decimal_text(), off_by_text(ratio, wanted)]
 }
 
-// Returns a heading, and then a line for each offer.
-fn table_lines(study: Study, found: Findings) -> List<Text> {
+// Returns a heading, and a row for each of the offers, with their columns lined up.
+fn tabulate(study: Study, found: Findings, offers: [Offer]) -> (Text, List<Text>) {
   present = found.gears.map(gear => study.assembly.gears[gear].gear.teeth)
   var heading = found.gears.map(gear => gear_name(study, gear))
   heading += ["Ratio", "Decimal", "Off by"]
-  rows = listed(found).map(offer => {
+  rows = offers.map(offer => {
     var cells = offer.teeth.map(teeth => "{teeth}") + ratio_cells(offer.ratio, found.wanted)
     if offer.teeth == present { cells.push("now") }
     cells
   })
 
-  unicode.format_table([heading] + rows, List.filled(heading.size - 1, unicode.Align.right))
-    .lines()
-    .map(line => Text(line))
+  text = unicode.format_table([heading] + rows, List.filled(heading.size - 1, unicode.Align.right))
+  lines = text.lines()
+  (lines[0], lines[1..].map(line => Text(line)))
 }
 
-// `tried` is the design with the offer's teeth.
-fn cramped_line(tried: Study, gears: [Size], offer: Offer) -> Text {
-  collision = room.blocker(tried, gears)
-    else tried.collisions.first_where(it => gears.any(gear => it.involves(:gear(gear))))
-    else panic("those teeth collide")
-  line = "No room for {ratio_text(:exact(offer.ratio))}. {collision_text(tried, collision)}"
+// Above its row, the last offer says what's in its way. Below, it has any housing that would help.
+fn last_item(study: Study, gears: [Size], offer: Offer, row: Str) -> Item {
+  tried = Study(refit.with_teeth(study, gears, offer.teeth))
+  needed = room.find(tried, gears)
+  collision = if needed is :blocked(blocker) {
+    blocker
+  } else {
+    tried.collisions.first_where(it => gears.any(gear => it.involves(:gear(gear))))
+      else panic("those teeth collide")
+  }
 
-  // This replaces any control characters in a name.
-  unicode.format_table([[line]], []).trim_suffix("\n")
+  obstacle = collision_text(tried, collision)
+  no_room = "No room for {ratio_text(:exact(offer.ratio))}. {obstacle}"
+
+  // format_table replaces any control characters in a name.
+  var lines: List<Text> = [unicode.format_table([[no_room]], []).trim_suffix("\n"), row]
+  if needed is :found(_, housing) { lines.push("It needs a housing of {housing.text()}.") }
+  outcome: Outcome = match needed {
+    :found(growth, _) => :taken(growth)
+    :blocked(_) => :refused("A larger housing wouldn't help. {obstacle}")
+    :refused(refusal) => :refused(refusal.message)
+  }
+
+  Item { teeth: offer.teeth, lines, outcome }
 }
 
-// Searches the selected setting, and shows what's found.
-pub fn show(edit app: App) {
-  study = app.study()
-  found = search.find(study, app.selected.setting, app.rules)
+fn page_of(study: Study, found: Findings, title: Str) -> Page {
   var lines: List<Text> = [
     "Present ratio: {ratio_cells(found.present, found.wanted).join("  ")}",
     "",
   ]
-  if listed(found).is_empty() {
+
+  offers = if found.last_offer is some(last) { found.offers + [last] } else { found.offers }
+  if offers.is_empty() {
     lines.push("There's no offer, since no teeth meet all of the rules.")
-  } else if found.offers.is_empty() {
+    return Page(title, lines)
+  }
+
+  if found.offers.is_empty() {
     lines += ["There's no offer that fits, since no teeth meet all of the rules.", ""]
   }
 
-  var listing = Listing { findings: found, first_line: lines.size + 1, room: none }
-  if listing.count() > 0 { lines += table_lines(study, found) }
-  if found.cramped is some(offer) {
-    tried = Study(refit.with_teeth(study, found.gears, offer.teeth))
-    lines.insert(lines.size - 1, cramped_line(tried, found.gears, offer))
-    listing.room = room.find(tried, found.gears)
-    if listing.room is some(:found(_, housing)) {
-      lines.push("It needs a housing of {housing.text()}.")
+  (heading, rows) = tabulate(study, found, offers)
+  items = List.filled_by(offers.size, at => {
+    if at < found.offers.size {
+      Item { teeth: offers[at].teeth, lines: [rows[at]], outcome: :taken(Growth {}) }
+    } else {
+      last_item(study, found.gears, offers[at], rows[at])
     }
-  }
+  })
 
+  Page(title, lines + [heading], Listing { gears: found.gears, items })
+}
+
+// Searches the selected setting, and shows what's found.
+pub fn show(edit app: App) {
+  found = search.find(app.study(), app.selected.setting, app.rules)
   title = "Teeth for {decimal_text(found.wanted)} in {app.setting().name}"
-  app.page = Page { ..Page(title, lines.join("\n")), listing }
+  app.page = page_of(app.study(), found, title)
 }
 
 // Takes the chosen offer, as one step of undo, and closes the list. If it can't be taken, the list
@@ -95,20 +114,14 @@ pub fn show(edit app: App) {
 pub fn take_chosen(edit app: App) {
   edit page = app.page else return
   edit listing = page.listing else return
-  offer = listed(listing.findings).get(listing.chosen) else return
-  growth = match listing.room {
-    _ if listing.chosen < listing.findings.offers.size => Growth {}
-    some(:found(needed, _)) => needed
-    some(:refused(reason)) => {
-      listing.problem = "That can't be taken. {reason}"
-      return
+  (gears, item) = (copy listing.gears, copy listing.items[listing.chosen])
+  match item.outcome {
+    :refused(reason) => listing.problem = "That can't be taken. {reason}"
+    :taken(growth) => {
+      now = refit.checked(app.study(), app.selected.setting, gears, item.teeth, growth)
+        else panic("an offer does no harm")
+      app.change((edit design) => design = now.design()) catch _ { panic("that isn't refused") }
+      app.page = none
     }
-    none => panic("the cramped offer has its room")
   }
-
-  gears = copy listing.findings.gears
-  now = refit.checked(app.study(), app.selected.setting, gears, offer.teeth, growth)
-    else panic("an offer does no harm")
-  app.change((edit design) => design = now.design()) catch _ { panic("that isn't refused") }
-  app.page = none
 }

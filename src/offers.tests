@@ -74,7 +74,7 @@ test "the present teeth are no step of undo, and an empty list has nothing to ta
     == ["There's no offer, since no teeth meet all of the rules."]
 }
 
-test "a line under the list says when space holds back nearer teeth" {
+test "the last offer says when space holds back nearer teeth" {
   expect page_after(example(), "bbA\t2.6\rw12\r")[9..] == [
     "No room for 53:21. A.4 hits B.4: they mesh at 74 mm, not 72.",
     "21 53 15 53:21 ≈2.524 ≈2.930% low",
@@ -90,7 +90,7 @@ test "a line under the list says when space holds back nearer teeth" {
   ]
 }
 
-test "that line names a gear of the offer, and is there even if no offer fits" {
+test "the last offer names one of its own gears, and is there even if no other fits" {
   // A.1 is kept, and is too small for its shaft.
   expect page_after(reducer(10.5), "ke\t\t36\rh240\rw\r")[1..] == [
     "There's no offer that fits, since no teeth meet all of the rules.",
@@ -314,12 +314,15 @@ fn with_last_offer(edit rng: random.Rng) -> App {
 
     var app = App(design)
     app.rules = Rules { fewest_teeth: rng.between(6, 11), is_hunting: rng.chance(0.2) }
-    show(edit app) catch _ { continue }
+    found = search.find(app.study(), 0, app.rules) catch _ { continue }
+    offer = found.last_offer else continue
+    show(edit app)
     edit page = app.page else panic("the list is open")
-    if edit page.listing is some(listing) and listing.findings.cramped is not none {
-      listing.chosen = listing.count() - 1
-      return app
-    }
+    edit listing = page.listing else panic("the page is a list")
+    listing.chosen = found.offers.size
+    expect listing.items.size == listing.chosen + 1 and listing.gears == found.gears
+    expect listing.items[listing.chosen].teeth == offer.teeth
+    return app
   }
 }
 
@@ -329,16 +332,17 @@ fn compare_drawn(seed: u64) -> Growth? {
   before = with_last_offer(edit rng)
   page = before.page else panic("the list is open")
   listing = page.listing else panic("the page is a list")
-  offer = listing.findings.cramped else panic("there's a last offer")
-  shown = page.lines.filter(line => line.contains(" × "))
+  offer = listing.items[listing.chosen]
+  shown =
+    (page.lines + listing.items.flat_map(item => item.lines)).filter(line => line.contains(" × "))
   var app = copy before
   take_chosen(edit app)
 
-  expected = model.with_room(before.study(), listing.findings.gears, offer.teeth) else {
+  expected = model.with_room(before.study(), listing.gears, offer.teeth) else {
     expect shown.is_empty() and app.design() == before.design()
     after = app.page?.listing else panic("the list stays open")
     (_, some(collision)) = after.problem.cut_text("wouldn't help. ") else panic("it says why")
-    expect page.lines.any(line => line.starts_with("No room for ") and line.ends_with(collision))
+    expect offer.lines[0].starts_with("No room for ") and offer.lines[0].ends_with(collision)
     expect app.undo() fails Refusal.nothing_to_undo
     return none
   }
@@ -349,7 +353,7 @@ fn compare_drawn(seed: u64) -> Growth? {
   expect app.design() == before.design()
   app.redo()
   expect app.design() == expected
-  some(:found(growth, _)) = listing.room else panic("it was taken")
+  :taken(growth) = offer.outcome else panic("it was taken")
   growth
 }
 

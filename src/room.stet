@@ -2,12 +2,13 @@
 import ./collisions { Collision, is_real }
 import ./design { can_grow }
 import ./geometry { Disc, Growth, Housing, is_grown, is_least_growth }
+import ./refusal { Refusal }
 import ./study { Study }
-import ./wording { collision_text }
 
 pub type Room =
   | found(Growth, Housing)  // How far the walls move, and the housing that they then make.
-  | refused(reason: Text)
+  | blocked(Collision)      // No wall can end this collision.
+  | refused(Refusal)        // A length or a coordinate would pass 100 m.
 
 // One of these gears is in the collision, and moving a wall wouldn't end it.
 spec fn should_block(collision: Collision, gears: [Size]) -> Bool {
@@ -22,11 +23,6 @@ fn blocks(collision: Collision, gears: [Size]) -> Bool {
   claim result == should_block(collision, gears)
 
   collision is not :gear_and_wall(_) and gears.any(gear => collision.involves(:gear(gear)))
-}
-
-// Returns the first collision of these gears that moving a wall wouldn't end.
-pub fn blocker(study: Study, gears: [Size]) -> Collision? {
-  study.collisions.first_where(it => blocks(it, gears))
 }
 
 fn tips(study: Study, gears: [Size]) -> List<Disc> {
@@ -46,12 +42,12 @@ pub fn find(study: Study, gears: [Size]) -> Room {
         not is_real(collision, study.assembly) or not should_block(collision, gears)
       })
 
-  if blocker(study, gears) is some(collision) {
-    return :refused("A larger housing wouldn't help. {collision_text(study, collision)}")
+  if study.collisions.first_where(it => blocks(it, gears)) is some(collision) {
+    return :blocked(collision)
   }
 
   var design = copy study.design()
   growth = design.housing.growth_for(tips(study, gears))
-  design.grow_housing(growth) catch refusal { return :refused(refusal.message) }
+  design.grow_housing(growth) catch refusal { return :refused(refusal) }
   :found(growth, design.housing)
 }

@@ -1,6 +1,6 @@
 import ./design { Design }
-import ./refusal { Refusal }
 import ./samples { add_shaft, reducer }
+import ./wording { collision_text }
 
 // The reducer's gears are A.1, B.1, B.2 and C.2, in that order.
 fn narrow_reducer() -> Design {
@@ -27,13 +27,14 @@ test "no housing gives room to a gear that hits a gear or a shaft, or is too sma
     else => design.size_shaft(2, 135)
   }
 
-  expect find(Study(design), [2, 3]) is :refused(reason) and reason.contains(collision)
-  expect find(Study(design), [0]) is :found(_, _)
+  study = Study(design)
+  expect find(study, [2, 3]) is :blocked(found) and collision_text(study, found).contains(collision)
+  expect find(study, [0]) is :found(_, _)
 }
 
 test "there's no room if a shaft far outside the housing would be carried past 100 m" {
   var design = narrow_reducer()
   design.move_shaft(0, geometry.Point { x: 140, y: 0 })
   add_shaft(edit design, 0, 99_990, [])
-  expect find(Study(design), [0, 1]) == :refused(Refusal.too_far.message)
+  expect find(Study(design), [0, 1]) == :refused(:too_far)
 }

@@ -30,10 +30,11 @@ pub data Findings {
   wanted: Amount,
   // The gears of the open sets, in order of shafts and then planes. An offer's teeth are for these.
   gears: List<Size>,
+  // These fit in the present housing.
   offers: List<Offer> = [],
   // The best of the teeth that fail only by colliding and are nearer than every offer. Those that
   // hit nothing but walls come before the rest.
-  cramped: Offer? = none,
+  last_offer: Offer? = none,
 }
 
 // The search has a stage for each set, which tests all that's settled once that set has its teeth.
@@ -162,13 +163,13 @@ pub fn find(study: Study, setting: Size, rules: Rules) -> Findings {
   search.try_all(plan(study, sets, formula, rules), share, 0, :clear)
 
   colliding = search.hitting_walls.entries + search.blocked.entries
-  cramped = colliding.first_where(entry => {
+  last = colliding.first_where(entry => {
     search.clear.entries.all(offer => entry.off_by.compare(offer.off_by) < 0)
   })
 
   Findings {
     ..nothing,
     offers: search.clear.entries.map(entry => problem.offer(entry)),
-    cramped: cramped.map(entry => problem.offer(entry)),
+    last_offer: last.map(entry => problem.offer(entry)),
   }
 }

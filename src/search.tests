@@ -15,8 +15,8 @@ fn offers(design: Design, setting: Size = 0, rules: Rules = Rules {}) -> List<Te
   find(Study(design), setting, rules).offers.map(offer => offer.text())
 }
 
-fn cramped(design: Design, setting: Size = 0, rules: Rules = Rules {}) -> Text? {
-  find(Study(design), setting, rules).cramped.map(offer => offer.text())
+fn last_offer(design: Design, setting: Size = 0, rules: Rules = Rules {}) -> Text? {
+  find(Study(design), setting, rules).last_offer.map(offer => offer.text())
 }
 
 test "the ten nearest are offered, high or low" {
@@ -27,12 +27,12 @@ test "the ten nearest are offered, high or low" {
   expect offers(design, 2, hunting)[..2] == ["29 43 = -43:29", "31 41 = -41:31"]
 }
 
-test "teeth that would add a mesh are neither offered nor held back by space" {
+test "teeth that would add a mesh are in no offer, not even the last" {
   var design = example()
   want(edit design, 3, 2.6)
   rules = Rules { fewest_teeth: 12 }
   expect offers(design, 3, rules).size == 7 and offers(design, 3, rules)[0] == "18 50 18 = 25:9"
-  expect cramped(design, 3, rules) == "21 53 15 = 53:21"
+  expect last_offer(design, 3, rules) == "21 53 15 = 53:21"
 }
 
 test "both stages of a reducer change, unless one is kept" {
@@ -45,9 +45,10 @@ test "both stages of a reducer change, unless one is kept" {
 
 test "the present teeth win a tie, unless they don't fit" {
   var design = reducer(10.5)
-  expect offers(design)[0] == "20 60 20 70 = 21:2" and cramped(design) is none
+  expect offers(design)[0] == "20 60 20 70 = 21:2" and last_offer(design) is none
   design.housing.width = 290
-  expect offers(design)[0] == "17 63 32 58 = 1827:272" and cramped(design) == "20 60 20 70 = 21:2"
+  expect offers(design)[0] == "17 63 32 58 = 1827:272"
+    and last_offer(design) == "20 60 20 70 = 21:2"
 }
 
 test "a set that another wanted ratio needs is left alone, and a tie goes to fewer teeth first" {
@@ -62,7 +63,7 @@ test "no offer locks the box" {
   expect offers(design)[0] == "24 24 36 36 = -3:2"
   design.toggle_kept(0, 2)
   expect offers(design) == ["20 40 = -2:1"]
-  expect offers(design, rules: hunting).is_empty() and cramped(design, rules: hunting) is none
+  expect offers(design, rules: hunting).is_empty() and last_offer(design, rules: hunting) is none
 }
 
 test "there has to be a wanted ratio, a ratio and an open set" {
@@ -105,7 +106,7 @@ fn compare_with_model(design: Design, rules: Rules) -> Findings? {
 
   found = find(study, 0, rules)
   tried = model.combinations(open.flat_map(set => set), study, rules.fewest_teeth)
-  expect (found.offers.map(offer => offer.text()), found.cramped.map(offer => offer.text()))
+  expect (found.offers.map(offer => offer.text()), found.last_offer.map(offer => offer.text()))
     == model.best(tried, study, rules.is_hunting)
   expect found.offers.all(offer => refit.checked(study, 0, found.gears, offer.teeth) is not none)
   found
@@ -121,12 +122,12 @@ fn compare_drawn(seed: u64) -> Findings {
 
 test "the search agrees with the slow model" (seed: u64) { _ = compare_drawn(seed) }
 
-test "the drawn layouts reach full lists, empty ones and teeth that space holds back" {
+test "the drawn layouts reach full lists, empty ones and last offers" {
   set_time_limit(120s)
   found = List.filled_by(400, seed => compare_drawn(u64(seed)))
   expect found.count(it => it.offers.size == 10) > 20
   expect found.count(it => it.offers.is_empty()) > 20
-  expect found.count(it => it.cramped is not none and not it.offers.is_empty()) > 20
+  expect found.count(it => it.last_offer is not none and not it.offers.is_empty()) > 20
 }
 
 // The drawn layouts seldom reach the cases below.

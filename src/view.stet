@@ -38,7 +38,7 @@ fn page_view(edit app: App) {
   }
 
   save_warning(app.save_problem)
-  has_offers = page.listing is some(listing) and listing.count() > 0
+  has_offers = page.listing is not none
   hints = if has_offers { "↑ ↓ choose  ← → scroll  Enter take" } else { "arrows scroll" }
   ui.label("{hints}  Esc back", style: Style { dim: true })
   if has_offers and ui.is_pressed(:enter) { offers.take_chosen(edit app) }
@@ -57,8 +57,10 @@ fn page_lines(edit page: Page, columns: Size) {
 
   // The terminal may have been widened since the page was scrolled.
   column = min(page.column, last_column)
-  if edit page.listing is some(listing) and listing.count() > 0 {
-    offer_lines(edit listing, page.lines, column)
+  if edit page.listing is some(listing) {
+    // The lines above the offers stay in view.
+    labels(page.lines, column)
+    offer_list(edit listing, column)
   } else {
     ui.scroll_list("page", page.lines.size, at => ui.label(page.lines[at], first_column: column))
   }
@@ -67,13 +69,13 @@ fn page_lines(edit page: Page, columns: Size) {
   if ui.is_pressed(:right) { page.column = min(column + sideways_step, last_column) }
 }
 
-// The lines above the offers stay in view.
-fn offer_lines(edit listing: Listing, lines: [Text], column: Size) {
-  (first, count) = (listing.first_line, listing.count())
-  for line in lines[..first] { ui.label(line, first_column: column) }
-  chosen = ui.list("offers", count, listing.chosen, at => {
-    end = if at == count - 1 { lines.size } else { first + at + 1 }
-    for line in lines[first + at..end] { ui.label(line, first_column: column) }
+fn labels(lines: [Text], column: Size) {
+  for line in lines { ui.label(line, first_column: column) }
+}
+
+fn offer_list(edit listing: Listing, column: Size) {
+  chosen = ui.list("offers", listing.items.size, listing.chosen, at => {
+    labels(listing.items[at].lines, column)
   })
 
   if chosen != listing.chosen { (listing.chosen, listing.problem) = (chosen, "") }
