@@ -1,12 +1,14 @@
 // What each key does to the sketch.
 import unicode
 import ./app { App, Page, Zoom }
+import ./arrows
 import ./design { Design }
 import ./forms { InvalidValue }
 import ./geometry { Housing, Length, Plane, Point, Teeth }
+import ./grid { Direction }
+import ./jump
 import ./refusal { Refusal }
 import ./report
-import ./snap { Direction }
 
 // A key is named as `tui.Keystroke` reads it.
 pub table Command  | key: Str    | help: Str {
@@ -71,7 +73,7 @@ fn perform(edit app: App, command: Command, was_moving: Bool) {
     :down => move_shaft(edit app, :down, was_moving)
     :finer_step => app.step = steps.last_where(step => step < app.step) else app.step
     :coarser_step => app.step = steps.first_where(step => step > app.step) else app.step
-    :jump => jump(edit app)
+    :jump => jump_into_mesh(edit app)
     :toggle_snap => app.snaps = not app.snaps
     :make_input => change_shaft(edit app, (edit design, shaft) => design.give_role(shaft, :input))
     :make_output => change_shaft(edit app, (edit design, shaft) => design.give_role(shaft, :output))
@@ -159,9 +161,9 @@ fn add_shaft(edit app: App) {
 fn move_shaft(edit app: App, direction: Direction, was_moving: Bool) {
   shaft = selected_shaft(app)
   found = if app.snaps {
-    snap.step_with_snap(app.design(), shaft, direction, app.step)
+    arrows.step_with_snap(app.design(), shaft, direction, app.step)
   } else {
-    snap.step_on_grid(app.design().shafts[shaft].center, direction, app.step)
+    grid.step_on_grid(app.design().shafts[shaft].center, direction, app.step)
   }
 
   center = found else fail Refusal.at_edge
@@ -169,8 +171,8 @@ fn move_shaft(edit app: App, direction: Direction, was_moving: Bool) {
   app.is_moving = true
 }
 
-fn jump(edit app: App) {
-  center = snap.next_mesh(app.design(), selected_shaft(app)) else fail Refusal.no_better_place
+fn jump_into_mesh(edit app: App) {
+  center = jump.next_mesh(app.design(), selected_shaft(app)) else fail Refusal.no_better_place
   change_shaft(edit app, (edit design, shaft) => design.move_shaft(shaft, center))
 }
 

@@ -6,7 +6,7 @@ import ./assembly { Part }
 import ./collisions
 import ./dots { Ink, Picture }
 import ./geometry { Mm, Point }
-import ./snap
+import ./places
 import ./train { Motion }
 
 // Maps millimeters to dots. The origin is the dot at which 0, 0 falls.
@@ -104,7 +104,7 @@ fn draw_shafts(edit picture: Picture, app: App, view: Viewport) {
 
 // Shows where the moving shaft's gears would mesh.
 fn draw_rings(edit picture: Picture, app: App, view: Viewport) {
-  for pair in snap.pairs_of(app.design(), app.selected.shaft) {
+  for pair in places.pairs_of(app.design(), app.selected.shaft) {
     (x, y) = view.place(pair.other.center)
     picture.circle(x, y, pair.radius() * view.dots_per_mm, :guide, spacing: 2)
   }
