@@ -79,7 +79,7 @@ fn is_new_ahead(pairs: [Pair], from: Point, to: Point, direction: Direction) -> 
 // A press of less than a quarter of a step has to go straight, or gain a mesh and give none up.
 fn is_allowed(pairs: [Pair], from: Point, to: Point, direction: Direction, step: Length) -> Bool {
   direction.progress(from, to) * 4 >= step
-    or (if direction.y == 0 { to.y == from.y } else { to.x == from.x })
+    or (if direction.is_level { to.y == from.y } else { to.x == from.x })
     or (gains_mesh(pairs, from, to) and not gains_mesh(pairs, to, from))
 }
 
@@ -104,7 +104,7 @@ fn best_landing(
 
   from = design.shafts[moving].center
   pairs = pairs_of(design, moving)
-  straight = pairs.flat_map(pair => line_crossings(pair, from, is_level: direction.y == 0))
+  straight = pairs.flat_map(pair => line_crossings(pair, from, direction.is_level))
   best = try best_place(design, moving, target, step, straight, place => {
     is_wanted(place) and is_allowed(pairs, from, place, direction, step)
   })

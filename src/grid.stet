@@ -1,11 +1,11 @@
 // The directions of the arrows, and the grid that a shaft steps along.
 import ./geometry { Coordinate, Length, Mm, Point }
 
-pub table Direction | x: Int | y: Int {
-  left              | -1     | 0
-  right             | 1      | 0
-  up                | 0      | 1
-  down              | 0      | -1
+pub table Direction | x: Int | y: Int | is_level: Bool {
+  left              | -1     | 0      | true
+  right             | 1      | 0      | true
+  up                | 0      | 1      | false
+  down              | 0      | -1     | false
 }
 
 // Returns how much further that way `to` is than `from`.

@@ -9,14 +9,18 @@ import ./places {
 import ./rings { compass_points, is_in_range, proposals, ring_of }
 
 // `other` is a stub that the moving shaft could be in line with, and that's a better place for it.
-pub spec fn gains_in_line(other: Shaft, design: Design, moving: Size) -> Bool {
+pub spec fn is_better_in_line(other: Shaft, design: Design, moving: Size) -> Bool {
   moving < design.shafts.size
     and not collisions.should_share_a_plane(design.shafts[moving], other)
     and is_better(other.center, design.shafts[moving].center, design, moving)
 }
 
+// A ring's radius is rounded by up to 0.0005 mm. So are a point's x and y, which moves it by up to
+// 0.0005 × √2. This is their sum, rounded up.
+const most_rounding = 0.0013
+
 // How far from a ring a point can be, and still be in mesh when both it and the radius are rounded.
-const leeway = F64(geometry.mesh_tolerance) - 0.0013
+const leeway = F64(geometry.mesh_tolerance) - most_rounding
 
 // Returns the nearest place, however far, that's better for the shaft than where it is. One that's
 // in line with another stub comes before any other.
@@ -39,26 +43,26 @@ pub fn next_mesh(design: Design, moving: Size) -> Point? {
 
   // If a place in line with a stub would do, it goes to one, and no other such place is nearer.
   claim every stub in design.shafts {
-    if gains_in_line(stub, design, moving) {
+    if is_better_in_line(stub, design, moving) {
       result is some(place)
         and start.distance_to(place) <= start.distance_to(stub.center)
         and any other in design.shafts {
-          other.center == place and gains_in_line(other, design, moving)
+          other.center == place and is_better_in_line(other, design, moving)
         }
     }
   }
 
   from = design.shafts[moving].center
   pairs = pairs_of(design, moving)
-  if nearest_gain(places_in_line(design, moving), design, moving) is some(place) { return place }
+  if nearest_better(places_in_line(design, moving), design, moving) is some(place) { return place }
 
   rings = pairs.map(pair => ring_of(pair))
-  if nearest_gain(proposals(rings, from), design, moving) is some(place) { return place }
+  if nearest_better(proposals(rings, from), design, moving) is some(place) { return place }
 
   // A pair meshes in a band around its ring. Three bands can share a patch that holds no crossing
   // of their rings, but its corners are crossings of their edges.
   edges = pairs.map(pair => ring_of(pair, -leeway)) + pairs.map(pair => ring_of(pair, leeway))
-  if nearest_gain(proposals(edges, from), design, moving) is some(place) { return place }
+  if nearest_better(proposals(edges, from), design, moving) is some(place) { return place }
 
   // A ring's nearest point may be off the sketchpad.
   others = pairs.flat_map(pair => compass_points(pair))
@@ -72,11 +76,11 @@ pub fn next_mesh(design: Design, moving: Size) -> Point? {
     if pairs.any(pair => pair.meshes_at(place)) { pairs_in_mesh(pairs, place) > 0 }
   }
 
-  nearest_gain(others, design, moving)
+  nearest_better(others, design, moving)
 }
 
 // Returns the nearest of these places that's better for the shaft than where it is.
-fn nearest_gain(places: [Point], design: Design, moving: Size) -> Point? {
+fn nearest_better(places: [Point], design: Design, moving: Size) -> Point? {
   spec start = design.shafts[moving].center
   claim match result {
     some(place) => is_better(place, start, design, moving)

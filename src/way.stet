@@ -46,7 +46,7 @@ fn stops_for(pair: Pair, from: Point, to: Point, direction: Direction) -> List<P
     pair.meshes_at(to) or not result.is_empty()
   }
 
-  (center, is_level) = (pair.other.center, direction.y == 0)
+  (center, is_level) = (pair.other.center, direction.is_level)
   abreast = if is_level { Point { ..from, x: center.x } } else { Point { ..from, y: center.y } }
   places = line_crossings(pair, from, is_level) + [abreast]
   prove every parted: Point {

@@ -28,7 +28,7 @@ proof fn passes_a_stop(
 
 proof fn meshes_in_band(pair: Pair, from: Point, place: Point, direction: Direction) {
   ahead = along(place, direction) - along(pair.other.center, direction)
-  aside = offset(pair, from, direction.y == 0).units
+  aside = offset(pair, from, direction.is_level).units
 
   require pair.own.matches(pair.other), is_straight(from, place, direction)
 
@@ -51,7 +51,8 @@ proof fn has_a_stop(
   abreast: Point,
   places: [Point],
 ) {
-  (span, middle, is_level) = (span_of(pair), along(pair.other.center, direction), direction.y == 0)
+  (span, middle, is_level) =
+    (span_of(pair), along(pair.other.center, direction), direction.is_level)
   aside = offset(pair, from, is_level)
 
   require is_straight(from, to, direction), not pair.meshes_at(to)
