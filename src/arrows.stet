@@ -33,83 +33,105 @@ pub spec fn only_gains(from: Point, to: Point, design: Design, moving: Size) -> 
   }
 }
 
-// Returns the best wanted place within `reach` of `target`, if any gears mesh there. Of those that
-// are as good, it prefers one in line with another shaft, and then the nearest. It tries `extra`
-// along with the usual places.
-fn best_place(
-  design: Design,
+// One press of an arrow, which may try several grid points. What they all need is worked out once.
+type Press {
+  design: read Design,
   moving: Size,
-  target: Point,
-  reach: Length,
-  extra: [Point],
-  is_wanted: fn(Point) -> Bool,
-) -> Point? {
-  claim if result is some(place) {
-    is_in_mesh_at(place, design, moving) and is_near(place, target, reach)
+  from: Point,
+  direction: Direction,
+  step: Length,
+  pairs: List<Pair>,
+  in_line: List<Point>,
+}
+  claim @moving < @design.shafts.size and @from == @design.shafts[@moving].center
+  claim every pair in @pairs { is_real(pair, @design, @moving) }
+  claim every pair: Pair {
+    if could_mesh(pair, @design, @moving) { @pairs.has(pair) }
   }
 
-  // A place in reach can mesh on a ring that's just out of reach, or lie halfway to it.
-  near = pairs_of(design, moving).filter(pair => {
-    gap = (target.distance_to(pair.other.center) - pair.own.mesh_distance(pair.other)).abs()
-    gap <= reach + widest_miss
-  })
-
-  in_line = places_in_line(design, moving)
-  rings = near.map(pair => ring_of(pair))
-  places = (in_line + proposals(rings, target) + extra).filter(place => {
-    target.distance_to(place) <= reach
-      and near.any(pair => pair.meshes_at(place))
-      and is_wanted(place)
-  })
-
-  places.min_by(place => {
-    (gears, meshes) = merit(design.shafts[moving], near, place)
-    (-gears, -meshes, not in_line.has(place), target.distance_to(place))
-  })
+fn Press.new(design: Design, moving: Size, direction: Direction, step: Length) -> Press {
+  Press {
+    design,
+    moving,
+    from: design.shafts[moving].center,
+    direction,
+    step,
+    pairs: pairs_of(design, moving),
+    in_line: places_in_line(design, moving),
+  }
 }
 
 fn gains_mesh(pairs: [Pair], from: Point, to: Point) -> Bool {
   pairs.any(pair => pair.meshes_at(to) and not pair.meshes_at(from))
 }
 
-fn is_new_ahead(pairs: [Pair], from: Point, to: Point, direction: Direction) -> Bool {
-  direction.progress(from, to) > 0 and gains_mesh(pairs, from, to)
+fn Press.gains_ahead(self, to: Point) -> Bool {
+  @direction.progress(@from, to) > 0 and gains_mesh(@pairs, @from, to)
 }
 
-// A press of less than a quarter of a step has to go straight, or gain a mesh and give none up.
-fn is_allowed(pairs: [Pair], from: Point, to: Point, direction: Direction, step: Length) -> Bool {
-  direction.progress(from, to) * 4 >= step
-    or (if direction.is_level { to.y == from.y } else { to.x == from.x })
-    or (gains_mesh(pairs, from, to) and not gains_mesh(pairs, to, from))
+// A press that goes less than a quarter of a step is a short one.
+fn Press.goes_far_enough(self, to: Point) -> Bool { @direction.progress(@from, to) * 4 >= @step }
+
+// A short press has to go straight, or gain a mesh and give none up.
+fn Press.allows(self, to: Point) -> Bool {
+  @goes_far_enough(to)
+    or (if @direction.is_level { to.y == @from.y } else { to.x == @from.x })
+    or (gains_mesh(@pairs, @from, to) and not gains_mesh(@pairs, to, @from))
 }
 
-// Returns the best wanted place within a step of the grid point `target`, of those that are allowed
-// for this press. Each ring also offers the places where it crosses the shaft's straight way.
-fn best_landing(
-  design: Design,
-  moving: Size,
-  direction: Direction,
-  step: Length,
+// A place within a step of `target` can mesh on a ring that's just further off, or lie halfway to
+// it.
+fn Press.pairs_near(self, target: Point) -> List<Pair> {
+  claim every pair in result { is_real(pair, @design, @moving) }
+
+  @pairs.filter(pair => {
+    gap = (target.distance_to(pair.other.center) - pair.own.mesh_distance(pair.other)).abs()
+    gap <= @step + widest_miss
+  })
+}
+
+// Returns the best wanted place within a step of `target`, if any gears mesh there, whichever way
+// it lies. Of those that are as good, it prefers one in line with another shaft, and then the
+// nearest. It tries `extra` along with the usual places.
+fn Press.best_mesh_near(
+  self,
   target: Point,
+  extra: [Point],
   is_wanted: fn(Point) -> Bool,
 ) -> Point? {
-  spec start = design.shafts[moving].center
   claim if result is some(place) {
-    is_in_mesh_at(place, design, moving) and is_near(place, target, step)
+    is_in_mesh_at(place, @design, @moving) and is_near(place, target, @step)
   }
 
-  claim if result is some(place) and is_short(start, place, direction, step) {
-    is_straight(start, place, direction) or only_gains(start, place, design, moving)
-  }
-
-  from = design.shafts[moving].center
-  pairs = pairs_of(design, moving)
-  straight = pairs.flat_map(pair => line_crossings(pair, from, direction.is_level))
-  best = try best_place(design, moving, target, step, straight, place => {
-    is_wanted(place) and is_allowed(pairs, from, place, direction, step)
+  near = @pairs_near(target)
+  rings = near.map(pair => ring_of(pair))
+  places = (@in_line + proposals(rings, target) + extra).filter(place => {
+    target.distance_to(place) <= @step
+      and near.any(pair => pair.meshes_at(place))
+      and is_wanted(place)
   })
 
-  proof gains_in_design(pairs, from, best, design, moving)
+  prove every place in places { is_in_mesh_at(place, @design, @moving) }
+  places.min_by(place => {
+    (gears, meshes) = merit(@design.shafts[@moving], near, place)
+    (-gears, -meshes, not @in_line.has(place), target.distance_to(place))
+  })
+}
+
+// The same, of just the places that the rule for a short press allows. It also tries those where a
+// ring crosses the shaft's straight way.
+fn Press.best_allowed_mesh_near(self, target: Point, is_wanted: fn(Point) -> Bool) -> Point? {
+  claim if result is some(place) {
+    is_in_mesh_at(place, @design, @moving) and is_near(place, target, @step)
+  }
+
+  claim if result is some(place) and is_short(@from, place, @direction, @step) {
+    is_straight(@from, place, @direction) or only_gains(@from, place, @design, @moving)
+  }
+
+  straight = @pairs.flat_map(pair => line_crossings(pair, @from, @direction.is_level))
+  best = try @best_mesh_near(target, straight, place => is_wanted(place) and @allows(place))
+  proof gains_in_design(@pairs, @from, best, @design, @moving)
   best
 }
 
@@ -148,17 +170,10 @@ pub fn step_with_snap(design: Design, moving: Size, direction: Direction, step: 
     )
   }
 
-  from = design.shafts[moving].center
-  pairs = pairs_of(design, moving)
+  press = Press(design, moving, direction, step)
+  from = press.from
   first = try step_on_grid(from, direction, step)
-  gain = best_landing(
-    design,
-    moving,
-    direction,
-    step,
-    first,
-    place => is_new_ahead(pairs, from, place, direction),
-  )
+  gain = press.best_allowed_mesh_near(first, place => press.gains_ahead(place))
   if gain is not none { return gain }
 
   var target = from
@@ -171,10 +186,8 @@ pub fn step_with_snap(design: Design, moving: Size, direction: Direction, step: 
     decreases 100_000_000 - along(target, direction)
 
     target = try step_on_grid(target, direction, step)
-    place = best_landing(design, moving, direction, step, target, _ => true)
-      else return mesh_on_the_way(pairs, from, target, direction) else target
-    if direction.progress(from, place) * 4 >= step or is_new_ahead(pairs, from, place, direction) {
-      return place
-    }
+    place = press.best_allowed_mesh_near(target, _ => true)
+      else return mesh_on_the_way(press.pairs, from, target, direction) else target
+    if press.goes_far_enough(place) or press.gains_ahead(place) { return place }
   }
 }

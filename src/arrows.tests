@@ -20,7 +20,7 @@ fn path(take design: Design, direction: Direction, presses: Size) -> List<Point>
 
 // Returns the best place within `reach` of `target`, whichever way it lies.
 fn snap(design: Design, moving: Size, target: Point, reach: Length) -> Point? {
-  best_place(design, moving, target, reach, [], _ => true)
+  Press(design, moving, :right, reach).best_mesh_near(target, [], _ => true)
 }
 
 test "a shaft stops at the mesh on its way, and the next press pulls it free" {

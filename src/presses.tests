@@ -11,16 +11,16 @@ import ./places { Pair, pairs_of }
 import ./samples { add_shaft }
 
 // One press of an arrow, with the first shaft selected.
-pub data Press { design: Design, direction: Direction, step: Length }
+pub data ModelPress { design: Design, direction: Direction, step: Length }
 
-pub fn Press.from(self) -> Point { @design.shafts[0].center }
+pub fn ModelPress.from(self) -> Point { @design.shafts[0].center }
 
-fn Press.to(self) -> Point {
+fn ModelPress.to(self) -> Point {
   step_with_snap(@design, 0, @direction, @step) else panic("it's far from the end")
 }
 
 // Returns how much further `place` is than the shaft, the way that the arrow points.
-fn Press.lead(self, place: Point) -> Mm {
+fn ModelPress.lead(self, place: Point) -> Mm {
   (place.x - @from().x) * @direction.x + (place.y - @from().y) * @direction.y
 }
 
@@ -29,7 +29,7 @@ const tooth_sizes: List<ToothSize> = [0.05, 0.5, 2, 10]
 
 // Draws a shaft among partners whose rings pass through it or within a few steps of it. A partner's
 // gears share a ring, or are a tooth off.
-pub fn draw_press(edit rng: random.Rng) -> Press {
+pub fn draw_press(edit rng: random.Rng) -> ModelPress {
   step = step_sizes[rng.below(step_sizes.size)]
   tooth_size = tooth_sizes[rng.below(tooth_sizes.size)]
   from = around(Point { x: 0, y: 0 }, F64(step) * rng.float() * 3.0, rng.float() * tau)
@@ -47,7 +47,7 @@ pub fn draw_press(edit rng: random.Rng) -> Press {
     }
   }
 
-  Press { design, direction: Direction.all[rng.below(4)], step }
+  ModelPress { design, direction: Direction.all[rng.below(4)], step }
 }
 
 // Returns true if the pair comes into mesh on the straight way from `from` to `to`. That way leads
@@ -84,24 +84,24 @@ fn nearest_on_ring(pair: Pair, target: Point) -> Point {
   around(center, pair.radius(), F64(target.y - center.y).atan2(F64(target.x - center.x)))
 }
 
-fn Press.target(self) -> Point {
+fn ModelPress.target(self) -> Point {
   step_on_grid(@from(), @direction, @step) else panic("it's far from the end")
 }
 
-fn Press.pairs(self) -> List<Pair> { pairs_of(@design, 0) }
+fn ModelPress.pairs(self) -> List<Pair> { pairs_of(@design, 0) }
 
-fn Press.unmeshed(self) -> List<Pair> { @pairs().filter(pair => not pair.meshes_at(@from())) }
+fn ModelPress.unmeshed(self) -> List<Pair> { @pairs().filter(pair => not pair.meshes_at(@from())) }
 
 // The same press, with the shaft somewhere else.
-fn Press.starting_at(take self, place: Point) -> Press {
+fn ModelPress.starting_at(take self, place: Point) -> ModelPress {
   @design.move_shaft(0, place)
   self
 }
 
-fn Press.gains(self, place: Point) -> Bool { @unmeshed().any(pair => pair.meshes_at(place)) }
+fn ModelPress.gains(self, place: Point) -> Bool { @unmeshed().any(pair => pair.meshes_at(place)) }
 
 // The rule for a short press, from NOTES.md.
-fn Press.allows(self, place: Point) -> Bool {
+fn ModelPress.allows(self, place: Point) -> Bool {
   aside = if @direction is :left | :right { place.y - @from().y } else { place.x - @from().x }
   gives_up = @pairs().any(pair => pair.meshes_at(@from()) and not pair.meshes_at(place))
   @lead(place) * 4 >= @step or aside == 0 or (@gains(place) and not gives_up)
@@ -116,7 +116,7 @@ fn either_side(pair: Pair, heading: F64, cosine: F64) -> List<Point> {
 }
 
 // Returns the points where the pair's ring crosses the shaft's straight way.
-fn Press.on_the_way(self, pair: Pair) -> List<Point> {
+fn ModelPress.on_the_way(self, pair: Pair) -> List<Point> {
   (from, center) = (@from(), pair.other.center)
   if @direction is :left | :right {
     either_side(pair, tau / 4.0, F64(from.y - center.y) / pair.radius())
@@ -135,11 +135,11 @@ pub fn rank_of(meshes: [Pair], distance: Mm = 0) -> Rank {
   (-Set.of(meshes.map(pair => pair.own)).size, -meshes.size, distance)
 }
 
-pub fn Press.meshes_at(self, place: Point) -> List<Pair> {
+pub fn ModelPress.meshes_at(self, place: Point) -> List<Pair> {
   @pairs().filter(pair => pair.meshes_at(place))
 }
 
-fn Press.rank(self, place: Point) -> Rank {
+fn ModelPress.rank(self, place: Point) -> Rank {
   rank_of(@meshes_at(place), @target().distance_to(place))
 }
 
@@ -148,14 +148,14 @@ fn is_same_ring(a: Pair, b: Pair) -> Bool {
 }
 
 // Returns true if the press may end at `place`, whichever way that's rounded.
-fn Press.surely_allows(self, place: Point) -> Bool {
+fn ModelPress.surely_allows(self, place: Point) -> Bool {
   nudges: List<Mm> = [-0.001, 0, 0.001]
   nudges.all(x => nudges.all(y => @allows(Point { x: place.x + x, y: place.y + y })))
 }
 
 // Returns the rank that the press has to match, for each of these places that's ahead and in reach.
 // They all lie on each of `rings`.
-fn Press.ranks_on(self, rings: [Pair], places: [Point]) -> List<Rank> {
+fn ModelPress.ranks_on(self, rings: [Pair], places: [Point]) -> List<Rank> {
   target = @target()
   meshes = @pairs().filter(pair => rings.any(ring => is_same_ring(pair, ring)))
   places
@@ -165,7 +165,7 @@ fn Press.ranks_on(self, rings: [Pair], places: [Point]) -> List<Rank> {
 }
 
 // The same, for the places where the pair's ring crosses another, or only just misses it.
-fn Press.ranks_at_crossings(self, pair: Pair) -> List<Rank> {
+fn ModelPress.ranks_at_crossings(self, pair: Pair) -> List<Rank> {
   (center, radius) = (pair.other.center, pair.radius())
   @pairs().filter(ring => ring.other.center != center).flat_map(ring => {
     (dx, dy) = (F64(ring.other.center.x - center.x), F64(ring.other.center.y - center.y))
@@ -187,7 +187,7 @@ fn Press.ranks_at_crossings(self, pair: Pair) -> List<Rank> {
   })
 }
 
-fn expect_best_gain(press: Press) {
+fn expect_best_gain(press: ModelPress) {
   (to, target, unmeshed) = (press.to(), press.target(), press.unmeshed())
   for pair in unmeshed {
     places = (press.on_the_way(pair) + [nearest_on_ring(pair, target)]).filter(
@@ -208,9 +208,9 @@ test "a press gains a mesh that's ahead and in reach, at the best place" (seed: 
 
 // Draws a press whose grid point is within a step of where two rings only just miss each other. One
 // may be inside the other.
-fn draw_near_miss(edit rng: random.Rng) -> Press {
+fn draw_near_miss(edit rng: random.Rng) -> ModelPress {
   step = if rng.chance(0.5) { step_sizes[0] } else { step_sizes[rng.below(step_sizes.size)] }
-  var press = Press { design: Design.new(), direction: Direction.all[rng.below(4)], step }
+  var press = ModelPress { design: Design.new(), direction: Direction.all[rng.below(4)], step }
   from = around(Point { x: 0, y: 0 }, F64(step) * rng.float() * 3.0, rng.float() * tau)
   add_shaft(edit press.design, from.x, from.y, [20, 20])
 
@@ -261,7 +261,7 @@ test "a press may end halfway between two rings where only one of them meshes" {
   for shaft, teeth in [12, 20, 53] { design.add_gear(shaft, 1, teeth, 0.05) }
   design.add_gear(0, 2, 12, 0.05)
   design.add_gear(2, 2, 53, 0.05)
-  to = Press { design, direction: :up, step: 2 }.to()
+  to = ModelPress { design, direction: :up, step: 2 }.to()
   expect to == Point { x: -1.751, y: -0.234 }
   expect pairs_of(design, 0).map(pair => pair.meshes_at(to)) == [false, true, true]
 }
@@ -269,12 +269,12 @@ test "a press may end halfway between two rings where only one of them meshes" {
 test "an arrow goes to the best of the places that it reaches" (seed: u64) {
   var rng = random.new(seed)
   (design, spots) = draw_spots(edit rng)
-  to = Press { design, direction: :right, step: 1000 }.to()
+  to = ModelPress { design, direction: :right, step: 1000 }.to()
   expect spots.all(spot => tally(design, to) >= tally(design, spot))
 }
 
 // Holds the arrow until the shaft is `distance` further on, and returns how many presses that took.
-fn hold(first: Press, distance: Mm) -> Size {
+fn hold(first: ModelPress, distance: Mm) -> Size {
   var press = copy first, count = 0, hops = 0
   while first.lead(press.from()) < distance {
     to = press.to()
@@ -300,13 +300,13 @@ fn hold(first: Press, distance: Mm) -> Size {
 }
 
 // Returns how far the shaft has to go to be past every ring.
-fn Press.clearance(self) -> Mm {
+fn ModelPress.clearance(self) -> Mm {
   ends = @pairs().map(pair => @lead(pair.other.center) + pair.own.mesh_distance(pair.other))
   (ends.max() else panic("there's a ring")) + 0.011
 }
 
 // Sliding may take four presses for a step, and a few more stop at meshes.
-fn Press.most_presses(self) -> Int { 4 * @clearance().units.ceil_div(@step.units) + 10 }
+fn ModelPress.most_presses(self) -> Int { 4 * @clearance().units.ceil_div(@step.units) + 10 }
 
 test "a held arrow doesn't keep hopping among any rings" (seed: u64) {
   var rng = random.new(seed)
@@ -317,7 +317,7 @@ test "a held arrow doesn't keep hopping among any rings" (seed: u64) {
 }
 
 // Draws an idler that meshes with two neighbors, at any angles.
-fn draw_idler(edit rng: random.Rng) -> Press {
+fn draw_idler(edit rng: random.Rng) -> ModelPress {
   step = step_sizes[rng.below(step_sizes.size)]
   from = around(Point { x: 0, y: 0 }, F64(step) * rng.float() * 3.0, rng.float() * tau)
 
@@ -332,7 +332,7 @@ fn draw_idler(edit rng: random.Rng) -> Press {
     design.add_gear(neighbor, 1, teeth, tooth_size)
   }
 
-  Press { design, direction: Direction.all[rng.below(4)], step }
+  ModelPress { design, direction: Direction.all[rng.below(4)], step }
 }
 
 test "a held arrow gets an idler clear of both its neighbors" (seed: u64) {
@@ -356,6 +356,6 @@ test "between two rings that run side by side, a held arrow soon gets free" {
   design.add_shaft(Point { x: 0.239, y: -53.596 })
   design.add_shaft(Point { x: 0.17, y: -53.599 })
   for shaft, teeth in [12, 33, 33] { design.add_gear(shaft, 1, teeth, 2.5) }
-  press = Press { design, direction: :right, step: 5 }
+  press = ModelPress { design, direction: :right, step: 5 }
   expect hold(press, press.clearance()) == 19
 }
