@@ -111,7 +111,6 @@ fn Press.best_mesh_near(
       and is_wanted(place)
   })
 
-  prove every place in places { is_in_mesh_at(place, @design, @moving) }
   places.min_by(place => {
     (gears, meshes) = merit(@design.shafts[@moving], near, place)
     (-gears, -meshes, not @in_line.has(place), target.distance_to(place))

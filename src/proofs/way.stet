@@ -70,6 +70,8 @@ proof fn has_a_stop(
   meshes_in_band(pair, from, to, direction)
   meshes_in_band(pair, from, abreast, direction)
   chord = half_chord(pair, aside)
+
+  // A way that misses the exact ring can only graze it, so it meshes abreast of the partner.
   if chord is none { grazes(span, along(met, direction) - middle, aside.units) }
   passes_a_stop(
     span,
