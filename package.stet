@@ -3,5 +3,6 @@ stet 55 sha384:26ddffcae810c9e652173bd82c143449b901fbec22662ef3d37be99e9c436ea6b
 // All that this program may access. If its code needs more, stet check says what to add.
 limits src/main.stet
   // A rescue file is beside the design, and a limit can't name the folder that an argument is in.
+  // The owner accepts this limit so long as the claims on what writes files stay.
   may edit anything
   only src/storage may use files except files.read

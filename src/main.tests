@@ -51,6 +51,21 @@ test "--table prints the ratios, and needs no terminal" {
   expect main() == 0 and Stdout.out == report.text(Study(gearbox()))
 }
 
+const readme: [u8] = embed "../README.md"
+
+test "README.md's keys make the gearbox whose table it shows" {
+  run_as_written()
+  Stdin.after(1s, "sg18\r]g31\r[sog54\rmca\r]g\rc[\r")
+  Stdin.after(2s, "u r\x1b")
+  Stdin.after(3s, "q")
+  expect main() == 0 and Stdout.out.contains("LOCKED")
+
+  Stdout.out.clear()
+  Env.arguments = ["box.json", "--table"]
+  expect main() == 0 and Stdout.out.contains("-41:31")
+  expect readme.replace("\n    ", "\n").contains(Stdout.out)
+}
+
 test "--table says so if the file is missing or damaged" {
   run_as_written()
   Env.arguments = ["box.json", "--table"]
