@@ -66,11 +66,17 @@ fn gains_mesh(pairs: [Pair], from: Point, to: Point) -> Bool {
 }
 
 fn Press.gains_ahead(self, to: Point) -> Bool {
+  claim if result { is_further(@from, to, @direction) }
+
   @direction.progress(@from, to) > 0 and gains_mesh(@pairs, @from, to)
 }
 
 // A press that goes less than a quarter of a step is a short one.
-fn Press.goes_far_enough(self, to: Point) -> Bool { @direction.progress(@from, to) * 4 >= @step }
+fn Press.goes_far_enough(self, to: Point) -> Bool {
+  claim result == not is_short(@from, to, @direction, @step)
+
+  @direction.progress(@from, to) * 4 >= @step
+}
 
 // A short press has to go straight, or gain a mesh and give none up.
 fn Press.allows(self, to: Point) -> Bool {
@@ -120,6 +126,7 @@ fn Press.best_mesh_near(
 // The same, of just the places that the rule for a short press allows. It also tries those where a
 // ring crosses the shaft's straight way.
 fn Press.best_allowed_mesh_near(self, target: Point, is_wanted: fn(Point) -> Bool) -> Point? {
+  claim if result is some(place) { is_wanted(place) }
   claim if result is some(place) {
     is_in_mesh_at(place, @design, @moving) and is_near(place, target, @step)
   }
